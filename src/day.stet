@@ -1,0 +1,65 @@
+// A day's work: the farms to collect, the tankers that can do it, and the way between them.
+import ./units { ClockTime, Litres, Minutes }
+
+// Positions in a Day's lists.
+pub type FarmId = Size
+pub type TankerId = Size
+
+// The farms that one tanker collects, in order. It starts and ends at the depot.
+pub type Route = List<FarmId>
+
+pub data Farm { name: Text, litres: Litres, opens: ClockTime, closes: ClockTime?, pumping: Minutes }
+
+pub data Tanker { name: Text, capacity: Litres, leaves: ClockTime, back_by: ClockTime? }
+
+pub type Place = depot | farm(FarmId)
+
+// In metres, on a flat map.
+pub type Coordinate = Int where -100_000_000 <= it <= 100_000_000
+pub data Point { x: Coordinate, y: Coordinate }
+
+pub type Speed = Int where 1 <= it <= 1000
+
+// A drive from one place to another.
+pub data Leg { metres: Size, minutes: Size }
+
+pub data Day {
+  farms: List<Farm>,
+  tankers: List<Tanker>,
+  depot_name: Text,
+  depot_point: Point?,
+  farm_points: List<Point?>,
+  speed_kmh: Speed,
+  roads: Map<(Place, Place), Leg>,
+}
+
+pub fn Day.name_of(self, place: Place) -> Str {
+  match place {
+    :depot => @depot_name
+    :farm(farm) => @farms[farm].name
+  }
+}
+
+pub fn Day.point_of(self, place: Place) -> Point? {
+  match place {
+    :depot => @depot_point
+    :farm(farm) => @farm_points[farm]
+  }
+}
+
+// Goes by the road if one is listed, and otherwise in a straight line.
+pub fn Day.leg(self, from: Place, to: Place) -> Leg {
+  if from == to { return Leg { metres: 0, minutes: 0 } }
+  if @roads.get((from, to)) is some(road) { return road }
+  (some(a), some(b)) = (@point_of(from), @point_of(to))
+    else panic("a day is only read if roads join the places that have no position")
+  metres = ((a.x - b.x) * (a.x - b.x) + (a.y - b.y) * (a.y - b.y)).isqrt()
+  Leg { metres, minutes: driving_minutes(metres, @speed_kmh) }
+}
+
+// Rounds up, so that a timetable never counts on a drive being quicker than it is.
+pub fn driving_minutes(metres: Size, speed_kmh: Speed) -> Size {
+  (metres * 60).ceil_div(speed_kmh * 1000)
+}
+
+expect driving_minutes(50_000, 50) == 60 and driving_minutes(50_001, 50) == 61

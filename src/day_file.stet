@@ -1,0 +1,181 @@
+// Reads a day and its starting routes from JSON. README.md describes the format.
+import json { Json }
+import scan
+import ./day { Coordinate, Day, Farm, Leg, Place, Point, Route, Speed, Tanker, driving_minutes }
+import ./units { ClockTime, Km, Litres, Minutes, parse_clock }
+
+// `routes` has one for each tanker. No farm is in them twice, but some may be left out.
+pub data Input { day: Day, routes: List<Route> }
+
+pub data BadDay { message: Text }
+
+type Name = Text where not it.is_blank(), "can't be blank"
+type Offset = Km where -100_000 <= it <= 100_000
+type Length = Km where 0 <= it <= 100_000
+
+data DepotEntry { name: Name, x: Offset?, y: Offset? }
+
+data FarmEntry {
+  name: Name,
+  x: Offset?,
+  y: Offset?,
+  litres: Litres,
+  opens: Text = "00:00",
+  closes: Text?,
+  minutes: Minutes = 0,
+}
+
+data TankerEntry {
+  name: Name,
+  capacity: Litres,
+  leaves: Text,
+  back_by: Text?,
+  route: List<Text> = [],
+}
+
+data RoadEntry { from: Text, to: Text, km: Length, minutes: Minutes?, one_way: Bool = false }
+
+data DayEntry {
+  depot: DepotEntry,
+  speed_kmh: Speed = 50,
+  farms: List<FarmEntry>,
+  tankers: List<TankerEntry>,
+  roads: List<RoadEntry> = [],
+}
+
+DayEntry is Json
+
+type Places = Map<Text, Place>
+
+pub fn parse(text: Str) -> Input {
+  entry = json.decode_strict<DayEntry>(text) catch e { fail BadDay { message: locate(e, text) } }
+  places = name_places(entry)
+  day = Day {
+    farms: entry.farms.map(farm => read_farm(farm)),
+    tankers: read_tankers(entry.tankers),
+    depot_name: entry.depot.name,
+    depot_point: read_point(entry.depot.name, entry.depot.x, entry.depot.y),
+    farm_points: entry.farms.map(farm => read_point(farm.name, farm.x, farm.y)),
+    speed_kmh: entry.speed_kmh,
+    roads: read_roads(entry.roads, places, entry.speed_kmh),
+  }
+
+  check_legs_are_known(day, places.values())
+  Input { day, routes: read_routes(entry.tankers, places) }
+}
+
+// The library gives a line only for a name that it doesn't know, so this adds it for the rest.
+fn locate(e: json.Error, text: Str) -> Text {
+  if e.offset is some(at) and not "{e.reason}".starts_with("line ") {
+    "line {scan.position(text, at).line}: {e}"
+  } else {
+    "{e}"
+  }
+}
+
+fn name_places(entry: DayEntry) -> Places {
+  var places = Places()
+  places[entry.depot.name] = :depot
+  for id, farm in entry.farms {
+    if places.has(farm.name) { fail BadDay { message: "two places are named {farm.name}" } }
+    places[farm.name] = :farm(id)
+  }
+
+  places
+}
+
+fn read_clock(owner: Str, text: Str) -> ClockTime {
+  parse_clock(text) else fail BadDay { message: "{owner}: \"{text}\" isn't a time such as 05:30" }
+}
+
+// Reads the end of a window, which may be left open.
+fn read_deadline(owner: Str, begins: ClockTime, text: Text?) -> ClockTime? {
+  written = try text
+  deadline = read_clock(owner, written)
+  if deadline < begins {
+    fail BadDay {
+      message: "{owner}: {written} is before its start (for 1 a.m. the next day, write 25:00)",
+    }
+  }
+
+  deadline
+}
+
+fn read_point(owner: Str, x: Offset?, y: Offset?) -> Point? {
+  match (x, y) {
+    (some(east), some(north)) => Point { x: east.units, y: north.units }
+    (none, none) => none
+    else => fail BadDay { message: "{owner}: give both x and y, or neither" }
+  }
+}
+
+fn read_farm(entry: FarmEntry) -> Farm {
+  opens = read_clock(entry.name, entry.opens)
+  closes = read_deadline(entry.name, opens, entry.closes)
+  Farm { name: entry.name, litres: entry.litres, opens, closes, pumping: entry.minutes }
+}
+
+fn read_tankers(entries: [TankerEntry]) -> List<Tanker> {
+  var names = Set<Text>()
+  entries.map(entry => {
+    if names.has(entry.name) {
+      fail BadDay { message: "two tankers are named {entry.name}" }
+    }
+
+    names.add(entry.name)
+    leaves = read_clock(entry.name, entry.leaves)
+    back_by = read_deadline(entry.name, leaves, entry.back_by)
+    Tanker { name: entry.name, capacity: entry.capacity, leaves, back_by }
+  })
+}
+
+fn read_roads(entries: [RoadEntry], places: Places, speed_kmh: Speed) -> Map<(Place, Place), Leg> {
+  var roads = Map<(Place, Place), Leg>()
+  for road in entries {
+    (some(from), some(to)) = (places.get(road.from), places.get(road.to)) else {
+      unknown = if places.has(road.from) { road.to } else { road.from }
+      fail BadDay { message: "roads: no place is named {unknown}" }
+    }
+
+    if from == to {
+      fail BadDay { message: "roads: one leads from {road.from} to itself" }
+    }
+
+    if roads.has((from, to)) or (not road.one_way and roads.has((to, from))) {
+      fail BadDay { message: "roads: two join {road.from} and {road.to} in the same direction" }
+    }
+
+    metres = road.km.units
+    leg = Leg { metres, minutes: road.minutes else driving_minutes(metres, speed_kmh) }
+    roads[(from, to)] = leg
+    if not road.one_way { roads[(to, from)] = leg }
+  }
+
+  roads
+}
+
+// A strategy may put any two places next to each other, so every leg needs a length.
+fn check_legs_are_known(day: Day, places: [Place]) {
+  for place in places {
+    if day.point_of(place) is not none { continue }
+    for other in places {
+      if other == place or (day.roads.has((place, other)) and day.roads.has((other, place))) {
+        continue
+      }
+
+      (name, other_name) = (day.name_of(place), day.name_of(other))
+      fail BadDay { message: "{name} needs an x and a y, or a road to and from {other_name}" }
+    }
+  }
+}
+
+fn read_routes(tankers: [TankerEntry], places: Places) -> List<Route> {
+  var listed = Set<Int>()
+  tankers.map(tanker => tanker.route.map(name => {
+    some(:farm(farm)) = places.get(name)
+      else fail BadDay { message: "{tanker.name}: no farm is named {name}" }
+    if listed.has(farm) { fail BadDay { message: "{name} is in the routes twice" } }
+    listed.add(farm)
+    farm
+  }))
+}

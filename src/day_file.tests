@@ -1,0 +1,72 @@
+const sample: Str = embed "../test/data/two_farms.json"
+
+fn complaint(written: Str, replacement: Str) -> Text {
+  _ = parse(sample.replace(written, replacement)) catch e { return e.message }
+  "accepted"
+}
+
+test "farms, tankers and routes are read, with their defaults" {
+  Input { day, routes } = parse(sample)
+  expect day.farms == [
+    Farm { name: "Ash", litres: 900, opens: 300, closes: 1530, pumping: 9 },
+    Farm { name: "Elm", litres: 700, opens: 0, closes: none, pumping: 0 },
+  ]
+  expect day.tankers == [
+    Tanker { name: "Red", capacity: 2000, leaves: 270, back_by: 720 },
+    Tanker { name: "Blue", capacity: 1000, leaves: 360, back_by: none },
+  ]
+  expect routes == [[1, 0], []]
+}
+
+test "a leg goes by its road, or else in a straight line" {
+  day = parse(sample).day
+  expect day.leg(:depot, :farm(0)) == Leg { metres: 5000, minutes: 5 }
+  expect day.leg(:farm(0), :farm(1)) == Leg { metres: 7500, minutes: 8 }
+  expect day.leg(:farm(1), :farm(0)) == Leg { metres: 7500, minutes: 8 }
+  expect day.leg(:farm(1), :depot) == Leg { metres: 2000, minutes: 11 }
+  expect day.leg(:depot, :farm(1)) == Leg { metres: 250, minutes: 1 }
+}
+
+test "a place needs no position if roads join it to every other, both ways" {
+  unplaced = sample.replace(`"x": 0.25, "y": 0, `, "")
+  expect parse(unplaced) fails BadDay {
+    message: "Elm needs an x and a y, or a road to and from Dairy",
+  }
+
+  expect parse(unplaced.replace("true", "false")).day.leg(:depot, :farm(1)).metres == 2000
+}
+
+test "a mistake is refused by name" {
+  expect complaint(`"name": "Elm"`, `"name": "Ash"`) == "two places are named Ash"
+  expect complaint(`"name": "Elm"`, `"name": "Dairy"`) == "two places are named Dairy"
+  expect complaint("Blue", "Red") == "two tankers are named Red"
+  expect complaint(`["Elm", "Ash"]`, `["Elm", "Elm"]`) == "Elm is in the routes twice"
+  expect complaint(`"06:00"`, `"06:00", "route": ["Ash"]`) == "Ash is in the routes twice"
+  expect complaint(`["Elm", "Ash"]`, `["Dairy"]`) == "Red: no farm is named Dairy"
+  expect complaint("04:30", "4.30") == `Red: "4.30" isn't a time such as 05:30`
+  expect complaint("25:30", "01:30").starts_with("Ash: 01:30 is before its start")
+  expect complaint(`"x": 3, `, "") == "Ash: give both x and y, or neither"
+  expect complaint(`"to": "Elm"`, `"to": "Oak"`) == "roads: no place is named Oak"
+  expect complaint(`"to": "Elm"`, `"to": "Ash"`) == "roads: one leads from Ash to itself"
+  expect complaint(`"to": "Dairy"`, `"to": "Ash"`)
+    == "roads: two join Elm and Ash in the same direction"
+}
+
+test "a misspelled field or a number out of range is refused with its line" {
+  expect complaint("closes", "close")
+    == `"farms[0]": line 3: close isn't allowed here. Did you mean closes?`
+  expect complaint("700", "-1").starts_with(`line 4: "farms[1].litres"`)
+  expect complaint("7.5", "100001").starts_with(`line 9: "roads[0].km"`)
+  expect complaint(": 60", ": 0").starts_with("line 1: ")
+}
+
+test "a damaged file is refused, or has a length for every leg" (position: u16, byte: u8?) {
+  var bytes = copy sample.bytes
+  at = Int(position) % bytes.size
+  if byte is some(new_byte) { bytes[at] = new_byte } else { _ = bytes.remove(at) }
+  input = parse(bytes.utf8_lossy()) catch _ { return }
+  places: List<Place> = [:depot, :farm(0), :farm(1)]
+  for from in places {
+    for to in places { _ = input.day.leg(from, to) }
+  }
+}
