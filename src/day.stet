@@ -1,5 +1,5 @@
 // A day's work: the farms to collect, the tankers that can do it, and the way between them.
-import ./units { ClockTime, Litres, Minutes }
+import ./units { ClockTime, Litres, Metres, Minutes }
 
 // Positions in a Day's lists.
 pub type FarmId = Size
@@ -21,7 +21,7 @@ pub data Point { x: Coordinate, y: Coordinate }
 pub type Speed = Int where 1 <= it <= 1000
 
 // A drive from one place to another.
-pub data Leg { metres: Size, minutes: Size }
+pub data Leg { metres: Metres, minutes: Minutes }
 
 pub data Day {
   farms: List<Farm>,
@@ -43,22 +43,25 @@ pub fn Day.name_of(self, place: Place) -> Str {
 pub fn Day.point_of(self, place: Place) -> Point? {
   match place {
     :depot => @depot_point
-    :farm(farm) => @farm_points[farm]
+    :farm(farm) => try @farm_points.get(farm)
   }
 }
 
-// Goes by the road if one is listed, and otherwise in a straight line.
 pub fn Day.leg(self, from: Place, to: Place) -> Leg {
+  @find_leg(from, to) else panic("a day is refused unless it has a leg between every two places")
+}
+
+// Goes by the road if one is listed, and otherwise in a straight line.
+pub fn Day.find_leg(self, from: Place, to: Place) -> Leg? {
   if from == to { return Leg { metres: 0, minutes: 0 } }
   if @roads.get((from, to)) is some(road) { return road }
-  (some(a), some(b)) = (@point_of(from), @point_of(to))
-    else panic("a day is only read if roads join the places that have no position")
+  (a, b) = (try @point_of(from), try @point_of(to))
   metres = ((a.x - b.x) * (a.x - b.x) + (a.y - b.y) * (a.y - b.y)).isqrt()
   Leg { metres, minutes: driving_minutes(metres, @speed_kmh) }
 }
 
 // Rounds up, so that a timetable never counts on a drive being quicker than it is.
-pub fn driving_minutes(metres: Size, speed_kmh: Speed) -> Size {
+pub fn driving_minutes(metres: Metres, speed_kmh: Speed) -> Minutes {
   (metres * 60).ceil_div(speed_kmh * 1000)
 }
 

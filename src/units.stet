@@ -2,6 +2,7 @@
 // checked exactly. The ranges are far beyond any dairy's, and keep the arithmetic from overflowing.
 
 pub type Litres = Int where 0 <= it <= 1_000_000_000
+pub type Metres = Int where 0 <= it <= 1_000_000_000
 pub type Minutes = Int where 0 <= it <= 1_000_000_000
 
 // Its `units` are metres.
