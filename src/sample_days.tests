@@ -1,14 +1,15 @@
 // Days for the other modules' tests.
-import ./day { Day, Farm, Point, Tanker }
+import random
+import ./day { Day, Farm, Leg, Point, Route, Tanker }
 
 // The depot is at 0 on a straight road, and farms a, b, c and so on are at these kilometres. Each
 // has 100 litres and is always open. Tankers hold 1,000 litres, and drive a kilometre a minute.
-pub fn along_a_road(kms: [u8], tanker_count: u8) -> Day {
+pub fn along_a_road(kms: [u8], tankers: u8) -> Day {
   Day {
     farms: List.filled_by(kms.size, id => {
       Farm { name: "{Char(u8(97 + id))}", litres: 100, opens: 0, closes: none, pumping: 0 }
     }),
-    tankers: List.filled_by(tanker_count, id => {
+    tankers: List.filled_by(tankers, id => {
       Tanker { name: "T{id + 1}", capacity: 1000, leaves: 0, back_by: none }
     }),
     depot_name: "Dairy",
@@ -17,4 +18,57 @@ pub fn along_a_road(kms: [u8], tanker_count: u8) -> Day {
     speed_kmh: 60,
     roads: Map(),
   }
+}
+
+// Few enough that generated moves often name the same ones.
+pub const farm_count = 6
+pub const tanker_count = 3
+
+// A day on which some plans are valid, and many are overloaded or late. Some roads are one-way.
+pub fn random_day(edit rng: random.Rng) -> Day {
+  var day = along_a_road([0; farm_count], tanker_count)
+  for id, edit farm in day.farms {
+    farm.litres = rng.between(0, 5) * 100
+    farm.opens = rng.between(0, 30)
+    farm.closes = if rng.chance(0.5) { farm.opens + rng.between(20, 90) } else { none }
+    farm.pumping = rng.between(0, 9)
+    day.farm_points[id] = Point { x: rng.between(-9, 9) * 1000, y: rng.between(-9, 9) * 1000 }
+  }
+
+  for edit tanker in day.tankers {
+    tanker.capacity = rng.between(5, 12) * 100
+    tanker.leaves = rng.between(0, 20)
+    tanker.back_by = if rng.chance(0.5) { rng.between(80, 140) } else { none }
+  }
+
+  for from in 0..farm_count {
+    to = rng.below(farm_count)
+    day.roads[(:farm(from), if to == from { :depot } else { :farm(to) })] = Leg {
+      metres: rng.below(30_000),
+      minutes: rng.below(30),
+    }
+  }
+
+  day
+}
+
+// These may leave farms out.
+pub fn random_routes(edit rng: random.Rng) -> List<Route> {
+  var routes = List.filled(tanker_count, Route())
+  for farm in 0..farm_count {
+    if rng.chance(0.1) { continue }
+    edit route = routes[rng.below(tanker_count)]
+    route.insert(rng.below(route.size + 1), farm)
+  }
+
+  routes
+}
+
+// Reads routes that are written as "abc/de/", for three tankers of which the last is empty.
+pub fn routes_of(text: Str) -> List<Route> {
+  text.split('/').map(names => names.bytes.map(name => Size(Int(name) - 97)))
+}
+
+pub fn spelled(routes: [Route]) -> Text {
+  routes.map(route => route.map(farm => "{Char(u8(97 + farm))}").join("")).join("/")
 }

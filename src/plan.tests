@@ -1,0 +1,89 @@
+import random
+import ./sample_days {
+  along_a_road, farm_count, random_day, random_routes, routes_of, spelled, tanker_count,
+}
+import ./schedule
+
+const a = 0
+const b = 1
+const c = 2
+const d = 3
+const e = 4
+const f = 5
+const missed = 6
+
+fn outcome(move: Move) -> Text {
+  day = along_a_road([1, 2, 3, 4, 5, 6, 7], 3)
+  next = Plan.new(day, routes_of("abcd/ef/")).after(day, move) else return "refused"
+  spelled(next.routes())
+}
+
+test "swap trades two farms' places" {
+  expect outcome(:swap(a, c)) == "cbad/ef/"
+  expect outcome(:swap(b, f)) == "afcd/eb/"
+  expect outcome(:swap(missed, b)) == "agcd/ef/"
+  expect outcome(:swap(a, a)) == "refused" and outcome(:swap(missed, missed)) == "refused"
+}
+
+test "reverse turns part of one run around, whichever end is named first" {
+  expect outcome(:reverse(b, d)) == "adcb/ef/" and outcome(:reverse(d, b)) == "adcb/ef/"
+  expect outcome(:reverse(a, each(a, e, missed))) == "refused"
+}
+
+test "cross trades the ends of two runs" {
+  expect outcome(:cross(c, f)) == "abf/ecd/"
+  expect outcome(:cross(a, e)) == "ef/abcd/"
+  expect outcome(:cross(a, each(a, c, missed))) == "refused"
+}
+
+test "a farm is put beside another, or at the end of a run" {
+  expect outcome(:put_before(a, d)) == "bcad/ef/" and outcome(:put_after(a, d)) == "bcda/ef/"
+  expect outcome(:put_before(d, a)) == "dabc/ef/" and outcome(:put_after(d, a)) == "adbc/ef/"
+  expect outcome(:put_after(b, e)) == "acd/ebf/" and outcome(:put_before(missed, e)) == "abcd/gef/"
+  expect outcome(:put_onto(b, 2)) == "acd/ef/b" and outcome(:put_onto(b, 0)) == "acdb/ef/"
+  expect outcome(:put_before(a, each(a, b, missed))) == "refused"
+  expect outcome(:put_after(b, each(a, b, missed))) == "refused"
+  expect outcome(:put_onto(d, 0)) == "refused"
+}
+
+test "drop takes a farm off its run" {
+  expect outcome(:drop(e)) == "abcd/f/" and outcome(:drop(missed)) == "refused"
+}
+
+test "every fault is listed and scored" {
+  var day = along_a_road([10, 20, 30], 1)
+  day.tankers[0].capacity = 150
+  day.tankers[0].back_by = 39
+  day.farms[b].closes = 15
+  plan = Plan.new(day, routes_of("ab"))
+  expect plan.score == Score { missed_farms: 1, excess_litres: 50, late_minutes: 6, metres: 40_000 }
+  expect plan.faults(day)
+    == [:missed(c), :overloaded(0, 50), :late(0, :farm(b), 5), :late(0, :depot, 1)]
+}
+
+fn random_move(edit rng: random.Rng) -> Move {
+  (one, other) = (rng.below(farm_count), rng.below(farm_count))
+  match rng.below(13) / 2 {
+    0 => :swap(one, other)
+    1 => :reverse(one, other)
+    2 => :cross(one, other)
+    3 => :put_before(one, other)
+    4 => :put_after(one, other)
+    5 => :put_onto(one, rng.below(tanker_count))
+    else => :drop(one)
+  }
+}
+
+test "after any moves, no farm is there twice, and the score agrees with the check" (seed: u32) {
+  var rng = random.new(seed)
+  day = random_day(edit rng)
+  var plan = Plan.new(day, random_routes(edit rng))
+  for _ in 0..50 {
+    plan = plan.after(day, random_move(edit rng)) else continue
+    expect (plan.collected_farms() + plan.missed_farms(day)).sorted() == [a, b, c, d, e, f]
+    expect plan.score == Plan.new(day, plan.routes()).score
+    expect plan.score.has_faults() == not plan.faults(day).is_empty()
+    expect schedule.check(day, plan.routes())?.metres
+      == if plan.score.has_faults() { none } else { some(plan.score.metres) }
+  }
+}

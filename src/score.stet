@@ -1,0 +1,72 @@
+// How good a plan is. A strategy may pass through invalid plans, so this also ranks those.
+import ./day { Day, FarmId, Place, TankerId }
+
+// Lower is better, and an earlier field outweighs all the later ones. So any valid plan beats any
+// invalid one. The difference between two scores is a Score too.
+pub data Score {
+  missed_farms: Int = 0,
+  excess_litres: Int = 0,
+  late_minutes: Int = 0,
+  metres: Int = 0,
+}
+
+pub Score is Ordered
+
+pub fn Score.has_faults(self) -> Bool {
+  @missed_farms != 0 or @excess_litres != 0 or @late_minutes != 0
+}
+
+pub fn Score.plus(self, other: Score) -> Score {
+  Score {
+    missed_farms: @missed_farms + other.missed_farms,
+    excess_litres: @excess_litres + other.excess_litres,
+    late_minutes: @late_minutes + other.late_minutes,
+    metres: @metres + other.metres,
+  }
+}
+
+pub fn Score.minus(self, other: Score) -> Score {
+  Score {
+    missed_farms: @missed_farms - other.missed_farms,
+    excess_litres: @excess_litres - other.excess_litres,
+    late_minutes: @late_minutes - other.late_minutes,
+    metres: @metres - other.metres,
+  }
+}
+
+// What a route adds to the score of a plan that has no routes, and so misses every farm.
+// `on_late` hears of each place where the tanker is late, and by how many minutes.
+pub fn of_route(day: Day, tanker_id: TankerId, route: [FarmId], on_late: fn(Place, Int)) -> Score {
+  tanker = day.tankers[tanker_id]
+  var place = Place.depot, time: Int = tanker.leaves, litres = 0, late_minutes = 0, metres = 0
+  for id in route {
+    farm = day.farms[id]
+    leg = day.leg(place, :farm(id))
+    place = :farm(id)
+    time = max(time + leg.minutes, farm.opens) + farm.pumping
+    litres += farm.litres
+    metres += leg.metres
+    if farm.closes is some(closes) and time > closes {
+      late_minutes += time - closes
+      on_late(place, time - closes)
+    }
+  }
+
+  home = day.leg(place, :depot)
+  time += home.minutes
+  if tanker.back_by is some(back_by) and time > back_by {
+    late_minutes += time - back_by
+    on_late(:depot, time - back_by)
+  }
+
+  Score {
+    missed_farms: -route.size,
+    excess_litres: max(litres - tanker.capacity, 0),
+    late_minutes,
+    metres: metres + home.metres,
+  }
+}
+
+expect Score { metres: 1_000_000 } < Score { late_minutes: 1 }
+expect Score { late_minutes: 1_000_000 } < Score { excess_litres: 1 }
+expect Score { excess_litres: 1_000_000 } < Score { missed_farms: 1 }
