@@ -40,6 +40,8 @@ pub fn Plan.new(day: Day, routes: [Route]) -> Plan {
 
 pub fn Plan.route(self, tanker: TankerId) -> [FarmId] { @runs[tanker].route }
 
+pub fn Plan.score_of(self, tanker: TankerId) -> Score { @runs[tanker].score }
+
 pub fn Plan.routes(self) -> List<Route> { @runs.map(run => run.route) }
 
 // Returns none for a missed farm.
