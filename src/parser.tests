@@ -1,0 +1,116 @@
+// Farms a and b are in slots 0 and 1, and tanker t is in slot 2.
+fn body(text: Str) -> List<Instruction> {
+  parse("tactic main(farm a, farm b, tanker t) \{ {text} }")[0].body
+}
+
+fn selection_of(text: Str) -> Selection {
+  [:each_in(selection, _)] = body("each x in {text} \{ skip }") else panic("that's an each")
+  selection
+}
+
+fn complaint(text: Str) -> Text {
+  _ = parse(text) catch e { return "{e.line}:{e.column}: {e.message}" }
+  "accepted"
+}
+
+test "moves" {
+  expect body("swap a with b; reverse b to a\n cross a with b # a comment\n drop b;")
+    == [:move(:swap(0, 1)), :move(:reverse(1, 0)), :move(:cross(0, 1)), :move(:drop(1))]
+  expect body("move a before b; move b after a; move b onto t")
+    == [:move(:put_before(0, 1)), :move(:put_after(1, 0)), :move(:put_onto(1, 2))]
+}
+
+test "combinations" {
+  expect body(`try { fail } improve { valid }`) == [:attempt([:give_up]), :improve([:valid])]
+  expect body(`repeat { skip } repeat 3 { skip }`) == [:repeat(none, [:skip]), :repeat(3, [:skip])]
+  expect body(`tolerate 2.5 km { skip }`) == [:tolerate(2500, [:skip])]
+  expect body(`first { skip; fail | valid }`) == [:choose(:first, [[:skip, :give_up], [:valid]])]
+  expect body(`best { skip }`) == [:choose(:best, [[:skip]])]
+}
+
+test "several selections nest, and each name lasts for its block" {
+  expect body(`best c in farms, u in tankers { move c onto u }`)
+    == body(`best c in farms { best u in tankers { move c onto u } }`)
+  expect body(`first c in missed { drop c } each c in farms { drop c }`) == [
+    :choose_in(:first, :missed_farms([]), [:move(:drop(3))]),
+    :each_in(:collected_farms([]), [:move(:drop(3))]),
+  ]
+}
+
+test "selections" {
+  expect selection_of("farms before a after b not with a on t late not overloaded")
+    == :collected_farms([
+      :only(:ahead_of(0)),
+      :only(:behind(1)),
+      :omit(:sharing(0)),
+      :only(:on(2)),
+      :only(:late),
+      :omit(:overloaded),
+    ])
+  expect selection_of("missed near b by litres by closing by detour shuffled top 4")
+    == :missed_farms([
+      :sort(:near(1)),
+      :sort(:litres),
+      :sort(:closing),
+      :sort(:detour),
+      :shuffled,
+      :top(4),
+    ])
+  expect selection_of("tankers with b late overloaded not empty by litres shuffled top 1")
+    == :tankers([
+      :only(:carrying(1)),
+      :only(:late),
+      :only(:overloaded),
+      :omit(:empty),
+      :sort(:litres),
+      :shuffled,
+      :top(1),
+    ])
+}
+
+test "a tactic calls those above it" {
+  tactics = parse(
+    `tactic one { skip } tactic two(farm x, tanker y) { one }`
+      + `tactic three(tanker t, farm a) { two(a, t) }`
+  )
+  expect tactics[1] == Tactic { name: "two", parameters: [:farm, :tanker], body: [:call(0, [])] }
+  expect tactics[2].body == [:call(1, [1, 0])]
+}
+
+test "a mistake is refused, with its line and column" {
+  expect complaint("tactic x \{\n  x }") == "2:3: no tactic named `x` is defined above this one"
+  expect complaint(`tactic x { drop a }`) == "1:17: no farm has been selected as `a`"
+  expect complaint(`tactic x(tanker t) { drop t }`)
+    == "1:27: `t` is a tanker, and this needs a farm"
+  expect complaint(`tactic x { each a in farms near a { skip } }`)
+    == "1:33: no farm has been selected as `a`"
+  expect complaint(`tactic x(farm a) { each a in farms { skip } }`)
+    == "1:25: `a` is already in use here"
+  expect complaint(`tactic x { skip } tactic x { skip }`) == "1:26: `x` already has a meaning"
+  expect complaint(`tactic best { skip }`) == "1:8: `best` already has a meaning"
+  expect complaint(`tactic x { skip tactic y { skip }`)
+    == "1:17: expected a `}` to end the tactic above"
+  expect complaint(`tactic x { }`).starts_with("1:12: expected a move")
+  expect complaint(`tactic x { repeat 0 { skip } }`) == "1:19: expected a count, such as 5"
+  expect complaint(`tactic x { repeat 99999999999999999999 { skip } }`).starts_with("1:19: ")
+  expect complaint(`tactic x { tolerate 5 { skip } }`).starts_with("1:21: expected a distance")
+  expect complaint(`tactic x { each t in tankers near { skip } }`)
+    .starts_with("1:30: expected `\{`")
+  expect complaint(`tactic x { try { skip | skip } }`).starts_with("1:23: ")
+  expect complaint(`tactic x(farm a) { skip } tactic y { x }`).starts_with("1:40: ")
+}
+
+test "nesting is limited, in braces, in selections and through calls" {
+  too_deep = "this is nested more than 500 deep"
+  expect complaint(`tactic x {` + `try {`.repeat(499) + "skip" + "}".repeat(500)) == "accepted"
+  expect complaint(`tactic x {` + `try {`.repeat(100_000)).ends_with(too_deep)
+  expect complaint(`tactic x { each ` + List.filled_by(600, n => "a{n} in farms,").join(""))
+    .ends_with(too_deep)
+  calls = List.filled_by(500, n => "tactic t{n + 1} \{ t{n} }").join("\n")
+  expect complaint(`tactic t0 { skip }` + calls).ends_with(too_deep)
+}
+
+test "any text is parsed or refused" (text: Text) {
+  _ = complaint(text)
+  _ = complaint(`tactic x(farm a) { ` + text)
+}
