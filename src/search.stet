@@ -1,0 +1,182 @@
+// Runs a strategy's instructions, undoing those that fail and remembering the best plan on the way.
+import random
+import ./day { Day }
+import ./plan { Move, Plan }
+import ./score { Score }
+import ./selection { Selection, View, select }
+import ./strategy { Block, Choice, Instruction, Tactic, TacticId }
+
+// What a tactic's moves did to a plan, including the moves of the tactics that it called.
+pub data Gain { moves: Int = 0, saved: Score = Score {} }
+
+// A plan, and each tactic's part in making it. Undoing a move therefore undoes its credit too.
+pub data State { plan: Plan, gains: List<Gain> }
+
+// What a tactic cost, including the tactics that it called. This is never undone.
+pub data Effort { attempts: Int = 0, successes: Int = 0, steps: Int = 0 }
+
+pub type Search {
+  day: read Day,
+  tactics: [Tactic],
+  rng: random.Rng,  // It isn't undone, or a retry would repeat the experiment that just failed.
+  running: List<TacticId> = [],
+  pub readonly current: Frozen<State>,
+  pub readonly best: Frozen<State>,
+  pub readonly efforts: List<Effort>,
+  pub readonly steps_left: Size,
+  pub readonly ran_out: Bool = false,
+}
+
+pub fn Search.new(day: Day, tactics: [Tactic], take plan: Plan, budget: Size, seed: Int) -> Search {
+  start = Frozen.of(State { plan, gains: List.filled(tactics.size, Gain {}) })
+  Search {
+    day,
+    tactics,
+    rng: random.new(seed),
+    current: start,
+    best: start,
+    efforts: List.filled(tactics.size, Effort {}),
+    steps_left: budget,
+  }
+}
+
+// Returns whether the instruction succeeded. `bound` has the id in each slot. Once the budget is
+// spent every instruction fails, which ends all the loops.
+pub fn Search.run(edit self, instruction: Instruction, bound: [Size]) -> Bool {
+  // A failed instruction leaves the routes, and the tactics' credit, exactly as it found them.
+  claim result or identical(@current, old @current)
+
+  if @steps_left == 0 {
+    @ran_out = true
+    return false
+  }
+
+  @steps_left -= 1
+  before = @current
+  if @perform(instruction, bound) { return true }
+  @current = before
+  false
+}
+
+fn Search.run_block(edit self, block: Block, bound: [Size]) -> Bool {
+  // So does a failed branch or round, however far it got.
+  claim result or identical(@current, old @current)
+
+  before = @current
+  for instruction in block {
+    if not @run(instruction, bound) {
+      @current = before
+      return false
+    }
+  }
+
+  true
+}
+
+// If this fails, `run` undoes whatever it changed.
+fn Search.perform(edit self, instruction: Instruction, bound: [Size]) -> Bool {
+  start = @score()
+  match instruction {
+    :move(move) => @make(resolve(move, bound))
+    :call(tactic, arguments) => @call(tactic, arguments.map(slot => bound[slot]))
+    :attempt(block) => {
+      _ = @run_block(block, bound)
+      true
+    }
+    :repeat(rounds, block) => {
+      var done = 0
+      while rounds != done and @run_block(block, bound) { done += 1 }
+      true
+    }
+    :choose(choice, branches) => {
+      @choose(choice, branches.size, (edit search, at) => search.run_block(branches[at], bound))
+    }
+    :choose_in(choice, selection, block) => {
+      ids = @select(selection, bound)
+      @choose(choice, ids.size, (edit search, at) => search.run_block(block, bound + [ids[at]]))
+    }
+    :each_in(selection, block) => {
+      for id in @select(selection, bound) {
+        if not @run_block(block, bound + [id]) { return false }
+      }
+
+      true
+    }
+    :improve(block) => @run_block(block, bound) and @score() < start
+    :tolerate(metres, block) =>
+      @run_block(block, bound) and @score() <= start.plus(Score { metres })
+    :valid => not start.has_faults()
+    :skip => true
+    :give_up => false
+  }
+}
+
+fn Search.score(self) -> Score { @current.plan.score }
+
+fn Search.select(edit self, selection: Selection, bound: [Size]) -> List<Size> {
+  select(selection, View { day: @day, plan: @current.plan, bound }, edit @rng)
+}
+
+// Starts each option from the same plan. Among the best, the earliest wins.
+fn Search.choose(
+  edit self,
+  choice: Choice,
+  options: Size,
+  run_option: fn(edit Search, Size) -> Bool,
+) -> Bool {
+  start = @current
+  var winner: Frozen<State>? = none
+  for option in 0..options {
+    if not run_option(edit self, option) { continue }
+    if choice is :first { return true }
+    if winner is none or (winner is some(leader) and @score() < leader.plan.score) {
+      winner = @current
+    }
+
+    @current = start
+  }
+
+  @current = winner else return false
+  true
+}
+
+fn Search.call(edit self, tactic: TacticId, arguments: [Size]) -> Bool {
+  steps_before = @steps_left + 1  // The call's own step counts toward the tactic.
+  @running.push(tactic)
+  tactics = @tactics
+  succeeded = @run_block(tactics[tactic].body, arguments)
+  _ = @running.pop()
+
+  edit effort = @efforts[tactic]
+  effort.attempts += 1
+  if succeeded { effort.successes += 1 }
+  effort.steps += steps_before - @steps_left
+  succeeded
+}
+
+// Every new plan is made here, so the best one can't be overlooked.
+fn Search.make(edit self, move: Move) -> Bool {
+  plan = @current.plan.after(@day, move) else return false
+  saved = @score().minus(plan.score)
+  var gains = @current.gains
+  for tactic in @running {
+    gains[tactic] = Gain { moves: gains[tactic].moves + 1, saved: gains[tactic].saved.plus(saved) }
+  }
+
+  @current = Frozen.of(State { plan, gains })
+  if @score() < @best.plan.score { @best = @current }
+  true
+}
+
+// Replaces a move's slots with the ids that they hold.
+fn resolve(move: Move, bound: [Size]) -> Move {
+  match move {
+    :swap(a, b) => :swap(bound[a], bound[b])
+    :reverse(a, b) => :reverse(bound[a], bound[b])
+    :cross(a, b) => :cross(bound[a], bound[b])
+    :put_before(a, b) => :put_before(bound[a], bound[b])
+    :put_after(a, b) => :put_after(bound[a], bound[b])
+    :put_onto(a, tanker) => :put_onto(bound[a], bound[tanker])
+    :drop(a) => :drop(bound[a])
+  }
+}

@@ -1,0 +1,113 @@
+import ./parser
+import ./sample_days { along_a_road, routes_of, spelled }
+
+data Ending {
+  succeeded: Bool,
+  routes: Text,
+  best: Text,
+  steps: Int,
+  efforts: List<Effort>,
+  gains: List<Gain>,
+}
+
+// Farms a to d are 10, 20, 30 and 40 km down the road, and a to d name them in the instructions.
+// So the starting routes, "badc/", are 100 km long, and the best are 80.
+fn ending(instructions: Str, budget: Size = 1000, helpers: Str = "") -> Ending {
+  day = along_a_road([10, 20, 30, 40], 2)
+  tactics =
+    parser.parse("{helpers} tactic main(farm a, farm b, farm c, farm d) \{ {instructions} }")
+  var search = Search.new(day, tactics, Plan.new(day, routes_of("badc/")), budget, 1)
+  succeeded = search.run(:call(tactics.size - 1, [0, 1, 2, 3]), [0, 1, 2, 3])
+  Ending {
+    succeeded,
+    routes: spelled(search.current.plan.routes()),
+    best: spelled(search.best.plan.routes()),
+    steps: budget - search.steps_left,
+    efforts: search.efforts,
+    gains: search.best.gains,
+  }
+}
+
+fn left_by(instructions: Str) -> Text {
+  end = ending(instructions)
+  if end.succeeded { end.routes } else { "failed, leaving {end.routes}" }
+}
+
+const failed = "failed, leaving badc/"
+
+test "a sequence that fails is undone from its start, and try carries on from there" {
+  expect left_by("swap a with b; reverse b to c") == "acdb/"
+  expect left_by("swap a with b; drop c; drop c") == failed
+  expect left_by(`drop d; try { swap a with b; fail } drop a`) == "bc/"
+}
+
+test "first takes the first branch that succeeds, from the untouched routes" {
+  expect left_by(`first { drop a; fail | drop b | drop c }`) == "adc/"
+  expect left_by(`first { drop a; fail | fail }`) == failed
+  expect left_by(`first x in farms { drop x; drop b }`) == "dc/"
+  expect left_by(`first x in missed { skip }`) == failed
+}
+
+test "best takes the best branch, and the earliest of a tie" {
+  expect left_by(`best { swap a with d | swap a with b | move a after c }`) == "abdc/"
+  expect left_by(`best { move a after c | swap a with b }`) == "bdca/"
+  expect left_by(`best { swap a with b; fail | drop a }`) == "bdc/"
+  expect left_by(`best { drop a | skip }`) == "badc/"
+  expect left_by(`best x in farms { move a before x }`) == "abdc/"
+  expect left_by(`best { fail | drop a; fail }`) == failed
+}
+
+test "each needs every one to succeed" {
+  expect left_by(`each x in farms after b { drop x }`) == "b/"
+  expect left_by(`each x in farms { drop x; drop a }`) == failed
+  expect left_by(`each x in missed { fail }`) == "badc/"
+}
+
+test "repeat keeps the rounds that succeeded" {
+  expect left_by(`repeat 3 { first x in farms { drop x } }`) == "c/"
+  expect left_by(`repeat { first x in farms { drop x } first y in farms { skip } }`) == "c/"
+  expect left_by(`repeat { fail }`) == "badc/"
+}
+
+test "improve allows a setback inside it, but needs a gain at its end" {
+  expect left_by(`improve { drop a; move a before b }`) == "abdc/"
+  expect left_by(`improve { swap c with d }`) == failed
+  expect left_by(`improve { drop d }`) == failed
+}
+
+test "tolerate allows so many more kilometres, and no more faults" {
+  setback = `first t in tankers empty { move b onto t }`
+  expect left_by("tolerate 20 km \{ {setback} }") == "adc/b"
+  expect left_by("tolerate 19.999 km \{ {setback} }") == failed
+  expect left_by(`tolerate 1000 km { drop d }`) == failed
+  expect left_by("valid") == "badc/" and left_by("drop a; valid") == failed
+}
+
+test "the best plan is remembered, even from an experiment that failed" {
+  expect ending("swap a with b; fail") is Ending { routes: "badc/", best: "abdc/", .. }
+  expect ending("drop d").best == "badc/"
+}
+
+test "each instruction costs a step, and an endless loop stops at the budget" {
+  expect ending(`skip; try { skip; fail; skip }`).steps == 5
+  expect ending(`repeat { skip }`, 77).steps == 77
+  expect ending(`repeat { try { repeat { fail } } }`, 78).steps == 78
+  expect ending("swap a with b", 1).best == "badc/" and ending("swap a with b", 2).best == "abdc/"
+}
+
+test "a tactic pays for every attempt, but gains only by moves that lead to the best plan" {
+  end = ending(
+    `try { lift(d); fail } lift(a); try { lift(a) } put(a, b); lift(c)`,
+    helpers: `tactic lift(farm x) { drop x } tactic put(farm x, farm y) { move x before y }`,
+  )
+  expect end.efforts == [
+    Effort { attempts: 4, successes: 3, steps: 8 },
+    Effort { attempts: 1, successes: 1, steps: 2 },
+    Effort { attempts: 1, successes: 1, steps: 14 },
+  ]
+  expect end.gains == [
+    Gain { moves: 1, saved: Score { missed_farms: -1, metres: 20_000 } },
+    Gain { moves: 1, saved: Score { missed_farms: 1 } },
+    Gain { moves: 2, saved: Score { metres: 20_000 } },
+  ]
+}
