@@ -1,0 +1,160 @@
+// Writes up an outcome for the dispatcher.
+import unicode
+import ./day { Day, Tanker }
+import ./outcome { Outcome, TacticResult }
+import ./plan { Fault, Plan }
+import ./schedule { Schedule, Trip }
+import ./units { clock_text, km_text }
+
+pub fn render(day: Day, outcome: Outcome) -> Text {
+  proved require if outcome.schedule is some(found) { schedule.is_safe(day, found) }
+
+  var sections: List<Text> = [summary(day, outcome)]
+  if outcome.schedule is some(found) {
+    for at, trip in found.trips { sections.push(timetable(day, day.tankers[at], trip)) }
+  }
+
+  sections.push(tactics_table(outcome.tactics))
+  sections.join("\n")
+}
+
+fn summary(day: Day, outcome: Outcome) -> Text {
+  start = outcome.start.score
+  var text = if start.has_faults() {
+    "Starting plan: {km_text(start.metres)} km, not valid\n{fault_lines(day, outcome.start)}"
+  } else {
+    "Starting plan: {km_text(start.metres)} km, valid\n"
+  }
+
+  text += match outcome.schedule {
+    none => "No valid plan was found. In the closest one:\n{fault_lines(day, outcome.best)}"
+    some(found) => "Best plan: {km_text(found.metres)} km, {change(start.metres, found.metres)}\n"
+  }
+
+  steps = counted(outcome.steps, "step")
+  text + match outcome.ending {
+    :succeeded => "The strategy finished in {steps}.\n"
+    :failed => "The strategy failed after {steps}.\n"
+    :out_of_steps => "The strategy was stopped at its budget of {steps}.\n"
+  }
+}
+
+fn counted(count: Int, noun: Str) -> Text {
+  "{count.with_commas()} {noun}{if count == 1 { "" } else { "s" }}"
+}
+
+fn change(before: Int, after: Int) -> Text {
+  if after < before {
+    "{km_text(before - after)} km shorter"
+  } else if after > before {
+    "{km_text(after - before)} km longer"
+  } else {
+    "the same length"
+  }
+}
+
+// Names come from a file, so they mustn't be able to move the cursor or start a line of their own.
+fn shown(name: Str) -> Text { unicode.format_table([[name]], []).trim_suffix("\n") }
+
+fn fault_lines(day: Day, plan: Plan) -> Text {
+  plan.faults(day).map(fault => "  {shown(describe(day, fault))}\n").join("")
+}
+
+fn describe(day: Day, fault: Fault) -> Text {
+  match fault {
+    :missed(farm) => "{day.farms[farm].name} isn't collected"
+    :overloaded(tanker, litres) => {
+      "{day.tankers[tanker].name} is {counted(litres, "litre")} over capacity"
+    }
+    :late(tanker, place, minutes) => {
+      "{day.tankers[tanker].name} is {counted(minutes, "minute")} late at {day.name_of(place)}"
+    }
+  }
+}
+
+fn timetable(day: Day, tanker: Tanker, trip: Trip) -> Text {
+  if trip.visits.is_empty() { return "{shown(tanker.name)}: not needed\n" }
+  var rows: List<List<Text>> = [
+    ["", "stop", "arrive", "pump", "leave", "window", "litres"],
+    ["", day.depot_name, "", "", clock_text(tanker.leaves)],
+  ]
+
+  for visit in trip.visits {
+    farm = day.farms[visit.farm]
+    rows.push([
+      "",
+      farm.name,
+      clock_text(visit.arrives),
+      clock_text(visit.begins),
+      clock_text(visit.ends),
+      window_text(farm.opens, farm.closes),
+      farm.litres.with_commas(),
+    ])
+  }
+
+  rows.push(["", day.depot_name, clock_text(trip.back)])
+  load = "{trip.litres.with_commas()} of {counted(tanker.capacity, "litre")}"
+  "{shown(tanker.name)}: {km_text(trip.metres)} km, {load}\n"
+    + unicode.format_table(rows, [:left, :left, :left, :left, :left, :left, :right])
+}
+
+fn window_text(opens: Int, closes: Int?) -> Text {
+  if closes is some(time) {
+    "{clock_text(opens)}-{clock_text(time)}"
+  } else if opens > 0 {
+    "from {clock_text(opens)}"
+  } else {
+    "any time"
+  }
+}
+
+table Column | heading: Str    | is_repair: Bool {
+  attempts   | "attempts"      | false
+  successes  | "successes"     | false
+  steps      | "steps"         | false
+  moves      | "moves kept"    | false
+  farms      | "farms placed"  | true
+  litres     | "overload cut"  | true
+  minutes    | "lateness cut"  | true
+  saved      | "km saved"      | false
+  rate       | "km/1000 steps" | false
+}
+
+fn Column.cell(self, tactic: TacticResult) -> Text {
+  (effort, saved) = (tactic.effort, tactic.gain.saved)
+  match self {
+    :attempts => effort.attempts.with_commas()
+    :successes => effort.successes.with_commas()
+    :steps => effort.steps.with_commas()
+    :moves => tactic.gain.moves.with_commas()
+    :farms => saved.missed_farms.with_commas()
+    :litres => saved.excess_litres.with_commas()
+    :minutes => saved.late_minutes.with_commas()
+    :saved => km_text(saved.metres)
+    :rate => if effort.steps == 0 { "-" } else { km_text(saved.metres * 1000 / effort.steps) }
+  }
+}
+
+fn tactics_table(tactics: [TacticResult]) -> Text {
+  columns = Column.all.filter(column => {
+    not column.is_repair or tactics.any(tactic => column.cell(tactic) != "0")
+  })
+
+  var rows: List<List<Text>> = [["tactic"]], alignments: List<unicode.Align> = [:left]
+  for column in columns {
+    rows[0].push(column.heading)
+    alignments.push(:right)
+  }
+
+  for tactic in tactics {
+    rows.push([tactic.name] + columns.map(column => column.cell(tactic)))
+  }
+
+  var text = unicode.format_table(rows, alignments)
+  wasted = tactics.filter(tactic => tactic.effort.attempts > 0 and tactic.gain.moves == 0)
+  if not wasted.is_empty() {
+    text += "\nTried, but added nothing to the plan: {wasted.map(tactic => tactic.name).join(", ")}\n"
+  }
+
+  text
+}
