@@ -1,0 +1,115 @@
+import random
+import ./model { Model, Version }
+import ./parser
+import ./sample_days { random_day, random_routes }
+
+// Writes strategies at random. Tactic t0 takes a farm, and main may call it.
+type Author { rng: random.Rng, may_refine: Bool, may_call: Bool = false }
+
+fn Author.pick(edit self, options: [Str]) -> Text { options[@rng.below(options.size)] }
+
+// Farms f0 up to `farms` are in scope.
+fn Author.block(edit self, farms: Int, depth: Int) -> Text {
+  var text = ""
+  for _ in 0..@rng.between(1, 2) { text += "{@instruction(farms, depth)}; " }
+  text
+}
+
+fn Author.instruction(edit self, farms: Int, depth: Int) -> Text {
+  (a, b) = ("f{@rng.below(farms)}", "f{@rng.below(farms)}")
+  if depth == 0 or @rng.chance(0.2) {
+    if @may_call and @rng.chance(0.3) { return "t0({a})" }
+    if @rng.chance(0.15) { return @pick(["skip", "fail", "valid", "drop {a}"]) }
+    return @pick([
+      "swap {a} with {b}",
+      "reverse {a} to {b}",
+      "cross {a} with {b}",
+      "move {a} before {b}",
+      "move {a} after {b}",
+      "best t in tankers \{ move {a} onto t }",
+    ])
+  }
+
+  match @rng.below(5) {
+    0 | 1 => {
+      wrapper = @pick(["try", "try", "repeat", "repeat 2", "improve", "tolerate 6 km"])
+      "{wrapper} \{ {@block(farms, depth - 1)} }"
+    }
+    2 => "{@pick(["first", "best"])} \{ {@block(farms, depth - 1)} | {@block(farms, depth - 1)} }"
+    else => {
+      refinements = ["", "shuffled", "near {a} top 2", "not with {a}", "late", "by detour"]
+      refinement = if @may_refine { @pick(refinements) } else { "" }
+      selection = "{@pick(["farms", "farms", "farms", "missed"])} {refinement}"
+      "{@pick(["first", "best", "each"])} f{farms} in {selection} \{ {@block(farms + 1, depth - 1)} }"
+    }
+  }
+}
+
+fn random_case(seed: u32, may_refine: Bool) -> (Day, List<Route>, Job) {
+  var author = Author { rng: random.new(seed), may_refine }
+  day = random_day(edit author.rng)
+  routes = random_routes(edit author.rng)
+  helper = "tactic t0(farm f0) \{ {author.block(1, 2)} }"
+  author.may_call = true
+  main = "tactic main \{ best f0 in farms, f1 in farms \{ {author.block(2, 3)} } }"
+  (
+    day,
+    routes,
+    Job { tactics: parser.parse(helper + main), main: 1, budget: author.rng.below(400), seed },
+  )
+}
+
+test "a run agrees with the model, in its plan, its steps and each tactic's figures" (seed: u32) {
+  (day, routes, job) = random_case(seed, may_refine: false)
+  found = find(day, routes, job)
+  start = Version { routes }
+  var plain = Model { day, tactics: job.tactics, steps_left: job.budget, seen: [start] }
+  end = plain.run(:call(job.main, []), [], start)
+  best = plain.seen.sorted_by(version => model.cost(day, version.routes))[0]
+  (missed, excess, late, metres) = model.cost(day, best.routes)
+
+  expect found.best.routes() == best.routes
+  expect found.schedule?.metres == if missed + excess + late == 0 { some(metres) } else { none }
+  expect found.steps == job.budget - plain.steps_left
+  expect found.ending is :out_of_steps or (found.ending is :succeeded) == (end is not none)
+  for id, tactic in found.tactics {
+    moves = best.history.filter(move => move.0.has(id))
+    expect tactic.effort.attempts == plain.calls.count(call => call.0 == id)
+    expect tactic.effort.successes == plain.calls.count(call => call == (id, true))
+    expect tactic.gain.moves == moves.size and tactic.gain.saved.metres == moves.sum(move => move.1)
+  }
+}
+
+test "the main tactic's figures are the whole run's" (seed: u32) {
+  (day, routes, job) = random_case(seed, may_refine: true)
+  found = find(day, routes, job)
+  expect found.tactics[job.main].gain.saved == found.start.score.minus(found.best.score)
+  expect found.tactics[job.main].effort.steps == found.steps
+}
+
+test "a larger budget never gives a worse plan" (seed: u32, extra: u8) {
+  (day, routes, job) = random_case(seed, may_refine: true)
+  longer = find(day, routes, Job { ..job, budget: job.budget + extra })
+  expect longer.best.score <= find(day, routes, job).best.score
+}
+
+test "the random cases reach every ending, and improve and repair plans" {
+  outcomes = List.filled_by(200, seed => {
+    (day, routes, job) = random_case(u32(seed), may_refine: false)
+    find(day, routes, job)
+  })
+
+  for ending in Ending.all { expect outcomes.count(found => found.ending == ending) >= 5 }
+  expect outcomes.count(found => found.start.score.has_faults() and found.schedule is not none) >= 5
+  expect outcomes.count(
+    found => not found.start.score.has_faults() and found.best.score < found.start.score
+  ) >= 5
+  expect outcomes.count(found => found.schedule is none) >= 5
+}
+
+test "a day with no farms or no tankers can be run" {
+  tactics = parser.parse(`tactic main { each a in missed, t in tankers { try { move a onto t } } }`)
+  job = Job { tactics, main: 0, budget: 100, seed: 1 }
+  expect find(sample_days.along_a_road([], 1), [[]], job).schedule?.metres == 0
+  expect find(sample_days.along_a_road([5], 0), [], job).schedule is none
+}
