@@ -30,7 +30,8 @@ pub fn find(day: Day, routes: [Route], job: Job) -> Outcome {
     result.schedule is some(found) and found.metres <= schedule.total_metres(day, routes)
   }
 
-  claim result.steps <= job.budget
+  claim 0 <= result.steps <= job.budget
+  claim terminates
 
   start = Plan.new(day, routes)
   var search = Search.new(day, job.tactics, start, job.budget, job.seed)

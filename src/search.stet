@@ -27,6 +27,11 @@ pub type Search {
   pub readonly ran_out: Bool = false,
 }
 
+// Steps are only ever spent, and the best plan only gives way to a better one.
+spec fn follows(before: Search, after: Search) -> Bool {
+  after.steps_left <= before.steps_left and after.best.plan.score <= before.best.plan.score
+}
+
 pub fn Search.new(day: Day, tactics: [Tactic], take plan: Plan, budget: Size, seed: Int) -> Search {
   start = Frozen.of(State { plan, gains: List.filled(tactics.size, Gain {}) })
   Search {
@@ -45,6 +50,10 @@ pub fn Search.new(day: Day, tactics: [Tactic], take plan: Plan, budget: Size, se
 pub fn Search.run(edit self, instruction: Instruction, bound: [Size]) -> Bool {
   // A failed instruction leaves the routes, and the tactics' credit, exactly as it found them.
   claim result or identical(@current, old @current)
+  claim follows(old self, self)
+  claim if result { @steps_left < old @steps_left }
+  claim terminates
+  decreases (@steps_left, 0)
 
   if @steps_left == 0 {
     @ran_out = true
@@ -61,6 +70,9 @@ pub fn Search.run(edit self, instruction: Instruction, bound: [Size]) -> Bool {
 fn Search.run_block(edit self, block: Block, bound: [Size]) -> Bool {
   // So does a failed branch or round, however far it got.
   claim result or identical(@current, old @current)
+  claim follows(old self, self)
+  claim if result { @steps_left < old @steps_left }
+  decreases (@steps_left, 1)
 
   before = @current
   for instruction in block {
@@ -75,6 +87,9 @@ fn Search.run_block(edit self, block: Block, bound: [Size]) -> Bool {
 
 // If this fails, `run` undoes whatever it changed.
 fn Search.perform(edit self, instruction: Instruction, bound: [Size]) -> Bool {
+  claim follows(old self, self)
+  decreases (@steps_left, 3)
+
   start = @score()
   match instruction {
     :move(move) => @make(resolve(move, bound))
@@ -141,6 +156,9 @@ fn Search.choose(
 }
 
 fn Search.call(edit self, tactic: TacticId, arguments: [Size]) -> Bool {
+  claim follows(old self, self)
+  decreases (@steps_left, 2)
+
   steps_before = @steps_left + 1  // The call's own step counts toward the tactic.
   @running.push(tactic)
   tactics = @tactics
@@ -156,6 +174,9 @@ fn Search.call(edit self, tactic: TacticId, arguments: [Size]) -> Bool {
 
 // Every new plan is made here, so the best one can't be overlooked.
 fn Search.make(edit self, move: Move) -> Bool {
+  claim if result { @best.plan.score <= @score() }
+  claim identical(@best, old @best) or identical(@best, @current)
+
   plan = @current.plan.after(@day, move) else return false
   saved = @score().minus(plan.score)
   var gains = @current.gains
