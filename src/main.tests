@@ -67,9 +67,19 @@ test "an invalid start is explained, and its repair is credited" with scenarios 
     expect repaired.stdout.starts_with("""
       Starting plan: 12.750 km, not valid
         Red is 600 litres over capacity
-      Best plan: 12.250 km, 0.500 km shorter
+      Best plan: 12.250 km, valid
       """)
     expect repaired.stdout.contains("overload cut") and not repaired.stdout.contains("lateness")
+  })
+}
+
+test "only the first ten faults of a start are listed, but all that remain" with scenarios {
+  with_tool(() => {
+    farms = List.filled_by(12, n => `{"x": 1, "y": 1, "litres": 1, "name": ` + "\"F{n}\"},")
+    day = two_farms.replace(`"farms": [`, `"farms": [` + farms.join(""))
+    text = run_on(day, "--steps 0").stdout
+    expect text.contains("  F9 isn't collected\n  and 2 more\nNo valid plan")
+    expect text.contains("  F11 isn't collected\nThe strategy")
   })
 }
 

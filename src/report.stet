@@ -2,7 +2,7 @@
 import unicode
 import ./day { Day, Tanker }
 import ./outcome { Outcome, TacticResult }
-import ./plan { Fault, Plan }
+import ./plan { Fault }
 import ./schedule { Schedule, Trip }
 import ./units { clock_text, km_text }
 
@@ -18,17 +18,32 @@ pub fn render(day: Day, outcome: Outcome) -> Text {
   sections.join("\n")
 }
 
+// A day that's planned from nothing starts with a fault for every farm.
+const max_starting_faults = 10
+
 fn summary(day: Day, outcome: Outcome) -> Text {
-  start = outcome.start.score
-  var text = if start.has_faults() {
-    "Starting plan: {km_text(start.metres)} km, not valid\n{fault_lines(day, outcome.start)}"
-  } else {
-    "Starting plan: {km_text(start.metres)} km, valid\n"
+  (start, faults) = (outcome.start.score, outcome.start.faults(day))
+  var text = "Starting plan: {km_text(start.metres)} km, "
+  text += if faults.is_empty() { "valid\n" } else { "not valid\n" }
+  text += fault_lines(day, faults.first_items(max_starting_faults))
+  if faults.size > max_starting_faults {
+    text += "  and {(faults.size - max_starting_faults).with_commas()} more\n"
   }
 
-  text += match outcome.schedule {
-    none => "No valid plan was found. In the closest one:\n{fault_lines(day, outcome.best)}"
-    some(found) => "Best plan: {km_text(found.metres)} km, {change(start.metres, found.metres)}\n"
+  if outcome.schedule is some(found) {
+    // An invalid plan may be short only because it skips work, so its length is no yardstick.
+    verdict = if not faults.is_empty() {
+      "valid"
+    } else if found.metres < start.metres {
+      "{km_text(start.metres - found.metres)} km shorter"
+    } else {
+      "the same length"
+    }
+
+    text += "Best plan: {km_text(found.metres)} km, {verdict}\n"
+  } else {
+    text += "No valid plan was found. In the closest one:\n"
+    text += fault_lines(day, outcome.best.faults(day))
   }
 
   steps = counted(outcome.steps, "step")
@@ -43,21 +58,11 @@ fn counted(count: Int, noun: Str) -> Text {
   "{count.with_commas()} {noun}{if count == 1 { "" } else { "s" }}"
 }
 
-fn change(before: Int, after: Int) -> Text {
-  if after < before {
-    "{km_text(before - after)} km shorter"
-  } else if after > before {
-    "{km_text(after - before)} km longer"
-  } else {
-    "the same length"
-  }
-}
-
 // Names come from a file, so they mustn't be able to move the cursor or start a line of their own.
 fn shown(name: Str) -> Text { unicode.format_table([[name]], []).trim_suffix("\n") }
 
-fn fault_lines(day: Day, plan: Plan) -> Text {
-  plan.faults(day).map(fault => "  {shown(describe(day, fault))}\n").join("")
+fn fault_lines(day: Day, faults: [Fault]) -> Text {
+  faults.map(fault => "  {shown(describe(day, fault))}\n").join("")
 }
 
 fn describe(day: Day, fault: Fault) -> Text {
@@ -131,7 +136,12 @@ fn Column.cell(self, tactic: TacticResult) -> Text {
     :litres => saved.excess_litres.with_commas()
     :minutes => saved.late_minutes.with_commas()
     :saved => km_text(saved.metres)
-    :rate => if effort.steps == 0 { "-" } else { km_text(saved.metres * 1000 / effort.steps) }
+    :rate => {
+      if effort.steps == 0 { return "-" }
+      rate = saved.metres.mul_div(1000, effort.steps, :half_even)
+        else panic("a step changes at most two runs")
+      km_text(rate)
+    }
   }
 }
 
