@@ -16,3 +16,24 @@
 4. I get the best valid plan that the run came across, even in an experiment that was undone.
 5. Every run ends, and never takes more steps than its budget.
 6. A tactic is credited only with gains that are in the plan that I get.
+
+## Other rules
+- A strategy that fails, or runs out of steps, still prints the best valid plan, and exits with 0.
+- Among equally good plans the earliest is printed, so a tie leaves the starting plan alone.
+- With no valid plan, the report lists the faults of the best invalid one, and the gains refer to it.
+- The report lists the first ten faults of the starting plan, and counts the rest.
+- Calling a tactic costs a step, `main` included. `--steps 0` just checks the starting plan.
+- Once the budget is spent, every instruction fails. So a tactic that's cut off counts as an attempt,
+  and as a success too if it was in a closing `try` or `repeat`.
+- A selection is made once, before its block first runs. Sorts leave ties in the order they had.
+- A word that names farm `a`, as in `near a` or `not with a`, also leaves `a` out of the selection.
+- Undoing doesn't rewind `shuffled`, so a retry gets a new order.
+- A straight line is rounded down to a metre, and each drive is rounded up to a minute.
+- A listed road is used for that pair of places only, even if a straight line would be shorter.
+- A tanker with no farms stays at the depot, and adds no distance.
+- The depot and the farms need different names, and so do the tankers. Names are matched exactly.
+- An unknown field in the day is refused, so that a misspelled window isn't ignored.
+- Kilometres have at most three decimals, and go up to 100,000 in the day. Litres and minutes are
+  whole numbers up to a billion, speeds go from 1 to 1,000, and times up to 99:59.
+- A strategy can nest 500 deep, counting the tactics that it calls.
+- Names in a strategy are ASCII letters, digits and `_`, and start with a letter.
