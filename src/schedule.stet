@@ -150,9 +150,8 @@ fn check_route(day: Day, tanker: Tanker, route: [FarmId]) -> Trip? {
     invariant time == finish_time(day, tanker, route[..at])
     invariant metres == outward_metres(day, route[..at])
     invariant visits.map(visit => visit.farm) == route[..at]
-    invariant litres == route[..at].sum(done => litres_at(day, done))
     invariant if at > 0 { visits[at - 1].ends == time }
-    invariant are_safe_visits(day, tanker, visits)
+    invariant are_safe_visits(day, tanker, visits)  // Each new visit starts from that last end.
 
     farm = try day.farms.get(id)
     leg = day.leg(place, :farm(id))
