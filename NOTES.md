@@ -23,6 +23,7 @@
 - With no valid plan, the report lists the faults of the best invalid one, and the gains refer to it.
 - The report lists the first ten faults of the starting plan, and counts the rest.
 - Calling a tactic costs a step, `main` included. `--steps 0` just checks the starting plan.
+- `first a in X, b in Y` is one `first` inside another, so it costs a step more for each `a` tried.
 - Once the budget is spent, every instruction fails. So a tactic that's cut off counts as an attempt,
   and as a success too if it was in a closing `try` or `repeat`.
 - A selection is made once, before its block first runs. Sorts leave ties in the order they had.

@@ -105,7 +105,7 @@ command above:
     tactic          attempts  successes    steps  moves kept  farms placed  km saved  km/1000 steps
     trade                 45          7    1,074           7             0    54.712         50.942
     swap_and_turn         38          0      433           0             0     0.000          0.000
-    rebuild            1,000      1,000  186,000         112             0     2.778          0.014
+    rebuild            1,000      1,000  186,000         112             0     2.778          0.015
     main                   1          1  191,333         130             0   138.786          0.725
 
 Attempts, successes and steps count all that a tactic did, even if it was undone later. The other
