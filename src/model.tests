@@ -74,9 +74,11 @@ fn locate(routes: [Route], farm: Size) -> (Size, Size)? {
   (tanker, try routes[tanker].find(farm))
 }
 
-// Routes, with the tactics that were running at each move that led to them, and the metres it
-// saved.
-pub data Version { routes: List<Route>, history: List<(List<Size>, Int)> = [] }
+// A move that was made, the tactics that were running at the time, and what it changed.
+pub data Made { by: List<Size>, before: Cost, after: Cost }
+
+// Routes, with the moves that led to them.
+pub data Version { routes: List<Route>, history: List<Made> = [] }
 
 pub data Model {
   day: Day,
@@ -85,6 +87,8 @@ pub data Model {
   seen: List<Version>,
   calls: List<(Size, Bool)> = [],
   running: List<Size> = [],
+  charges: List<Size> = [],  // A tactic is listed once for each step that it pays for.
+  was_cut_off: Bool = false,
 }
 
 fn Model.cost(self, version: Version) -> Cost { cost(@day, version.routes) }
@@ -107,17 +111,23 @@ fn Model.run_all(edit self, block: [Instruction], ids: [Size], from: Version) ->
 }
 
 pub fn Model.run(edit self, instruction: Instruction, ids: [Size], from: Version) -> Version? {
-  if @steps_left == 0 { return none }
+  if @steps_left == 0 {
+    @was_cut_off = true
+    return none
+  }
+
   @steps_left -= 1
+  @charges += @running
   (missed, excess, late, metres) = @cost(from)
   var now = from, results = List<Version>()
   match instruction {
     :move(move) => {
       now.routes = try moved(from.routes, move, ids)
-      now.history.push((@running, metres - @cost(now).3))
+      now.history.push(Made { by: @running, before: @cost(from), after: @cost(now) })
       @seen.push(now)
     }
     :call(tactic, slots) => {
+      @charges.push(tactic)
       @running.push(tactic)
       after = @run_all(copy @tactics[tactic].body, slots.map(slot => ids[slot]), from)
       _ = @running.pop()

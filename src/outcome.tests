@@ -51,7 +51,8 @@ fn random_case(seed: u32, may_refine: Bool) -> (Day, List<Route>, Job) {
   routes = random_routes(edit author.rng)
   helper = "tactic t0(farm f0) \{ {author.block(1, 2)} }"
   author.may_call = true
-  main = "tactic main \{ best f0 in farms, f1 in farms \{ {author.block(2, 3)} } }"
+  other = author.pick(["farms", "farms", "farms", "missed"])
+  main = "tactic main \{ best f0 in {other}, f1 in farms \{ {author.block(2, 3)} } }"
   (
     day,
     routes,
@@ -71,12 +72,24 @@ test "a run agrees with the model, in its plan, its steps and each tactic's figu
   expect found.best.routes() == best.routes
   expect found.schedule?.metres == if missed + excess + late == 0 { some(metres) } else { none }
   expect found.steps == job.budget - plain.steps_left
+  expect (found.ending is :out_of_steps) == plain.was_cut_off
   expect found.ending is :out_of_steps or (found.ending is :succeeded) == (end is not none)
+  expect found.tactics.map(tactic => tactic.name) == job.tactics.map(tactic => tactic.name)
   for id, tactic in found.tactics {
-    moves = best.history.filter(move => move.0.has(id))
-    expect tactic.effort.attempts == plain.calls.count(call => call.0 == id)
-    expect tactic.effort.successes == plain.calls.count(call => call == (id, true))
-    expect tactic.gain.moves == moves.size and tactic.gain.saved.metres == moves.sum(move => move.1)
+    expect tactic.effort == Effort {
+      attempts: plain.calls.count(call => call.0 == id),
+      successes: plain.calls.count(call => call == (id, true)),
+      steps: plain.charges.count(payer => payer == id),
+    }
+
+    moves = best.history.filter(move => move.by.has(id))
+    expect tactic.gain.moves == moves.size
+    expect tactic.gain.saved == Score {
+      missed_farms: moves.sum(move => move.before.0 - move.after.0),
+      excess_litres: moves.sum(move => move.before.1 - move.after.1),
+      late_minutes: moves.sum(move => move.before.2 - move.after.2),
+      metres: moves.sum(move => move.before.3 - move.after.3),
+    }
   }
 }
 
@@ -105,6 +118,12 @@ test "the random cases reach every ending, and improve and repair plans" {
     found => not found.start.score.has_faults() and found.best.score < found.start.score
   ) >= 5
   expect outcomes.count(found => found.schedule is none) >= 5
+
+  // The helper earns a figure in every column, so the model's aren't compared with zeros alone.
+  savings = outcomes.map(found => found.tactics[0].gain.saved)
+  expect savings.count(saved => saved.missed_farms != 0) >= 3
+  expect savings.count(saved => saved.excess_litres != 0) >= 3
+  expect savings.count(saved => saved.late_minutes != 0) >= 3
 }
 
 test "a day with no farms or no tankers can be run" {
