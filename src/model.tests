@@ -1,8 +1,9 @@
 // A slow and plain version of the language, for comparing with the real one. It never undoes
 // anything: an instruction takes routes and returns new ones, or none if it fails.
+import random
 import ./day { Day, Place, Route }
 import ./plan { Move }
-import ./selection { Selection }
+import ./selection { FarmGroup, FarmOrder, Refinement, Selection, TankerGroup, TankerOrder }
 import ./strategy { Instruction, Tactic }
 
 // Farms missed, litres too many, minutes late and metres.
@@ -11,25 +12,37 @@ pub type Cost = (Int, Int, Int, Int)
 pub fn cost(day: Day, routes: [Route]) -> Cost {
   var excess = 0, late = 0, metres = 0
   for at, route in routes {
-    tanker = day.tankers[at]
-    excess += max(route.sum(farm => Int(day.farms[farm].litres)) - tanker.capacity, 0)
-    places = [Place.depot] + route.map(farm => Place.farm(farm)) + [Place.depot]
-    var time = Int(tanker.leaves)
-    for next in 1..places.size {
-      leg = day.leg(places[next - 1], places[next])
-      metres += leg.metres
-      time += leg.minutes
-      var deadline = tanker.back_by
-      if places[next] is :farm(farm) {
-        time = max(time, day.farms[farm].opens) + day.farms[farm].pumping
-        deadline = day.farms[farm].closes
-      }
-
-      if deadline is some(latest) { late += max(time - latest, 0) }
-    }
+    excess += max(load(day, route) - day.tankers[at].capacity, 0)
+    late += lateness(day, at, route).sum()
+    places = places_on(route)
+    for next in 1..places.size { metres += day.leg(places[next - 1], places[next]).metres }
   }
 
   (day.farms.size - routes.sum(route => route.size), excess, late, metres)
+}
+
+fn places_on(route: [Size]) -> List<Place> {
+  [Place.depot] + route.map(farm => Place.farm(farm)) + [Place.depot]
+}
+
+fn load(day: Day, route: [Size]) -> Int { route.sum(farm => Int(day.farms[farm].litres)) }
+
+// The minutes by which a tanker is late at each farm, and then at the depot.
+fn lateness(day: Day, tanker: Size, route: [Size]) -> List<Int> {
+  places = places_on(route)
+  var time = Int(day.tankers[tanker].leaves), minutes = List<Int>()
+  for next in 1..places.size {
+    time += day.leg(places[next - 1], places[next]).minutes
+    var deadline = day.tankers[tanker].back_by
+    if places[next] is :farm(farm) {
+      time = max(time, day.farms[farm].opens) + day.farms[farm].pumping
+      deadline = day.farms[farm].closes
+    }
+
+    minutes.push(if deadline is some(latest) { max(time - latest, 0) } else { 0 })
+  }
+
+  minutes
 }
 
 fn moved(routes: [Route], move: Move, ids: [Size]) -> List<Route>? {
@@ -74,6 +87,97 @@ fn locate(routes: [Route], farm: Size) -> (Size, Size)? {
   (tanker, try routes[tanker].find(farm))
 }
 
+// What a selection looks at.
+pub data Scene { day: Day, routes: List<Route>, ids: List<Size> }
+
+pub fn Scene.select(self, selection: Selection, edit rng: random.Rng) -> List<Size> {
+  collected = @routes.flat_map(route => copy route)
+  missed = List.filled_by(@day.farms.size, id => Size(id)).filter(id => not collected.has(id))
+  match selection {
+    :collected_farms(words) => @farms(collected, words, edit rng)
+    :missed_farms(words) => @farms(missed, words, edit rng)
+    :tankers(words) => @tankers(words, edit rng)
+  }
+}
+
+fn Scene.farms(
+  self,
+  take farms: List<Size>,
+  words: [Refinement<FarmGroup, FarmOrder>],
+  edit rng: random.Rng,
+) -> List<Size> {
+  for word in words {
+    match word {
+      :only(group) => farms.retain(farm => @has_farm(group, farm) == true)
+      :omit(group) => farms.retain(farm => @has_farm(group, farm) == false)
+      :sort(order) => {
+        if order is :near(a) { farms.retain(farm => farm != @ids[a]) }
+        farms.sort_by(farm => @rank(order, farm))
+      }
+      :shuffled => rng.shuffle(edit farms)
+      :top(count) => farms.truncate(count)
+    }
+  }
+
+  farms
+}
+
+// Returns none for the farm that the group names, which is in neither it nor its opposite.
+fn Scene.has_farm(self, group: FarmGroup, farm: Size) -> Bool? {
+  if group is :ahead_of(a) | :behind(a) | :sharing(a) and @ids[a] == farm { return none }
+  (tanker, at) = locate(@routes, farm) else return false
+  (ahead, behind) = (@routes[tanker][..at], @routes[tanker][at + 1..])
+  match group {
+    :ahead_of(a) => behind.has(@ids[a])
+    :behind(a) => ahead.has(@ids[a])
+    :sharing(a) => @routes[tanker].has(@ids[a])
+    :on(t) => tanker == @ids[t]
+    :late => lateness(@day, tanker, @routes[tanker])[at] > 0
+    :overloaded => @has_tanker(:overloaded, tanker)
+  }
+}
+
+fn Scene.rank(self, order: FarmOrder, farm: Size) -> Int {
+  match order {
+    :near(a) => @day.leg(:farm(@ids[a]), :farm(farm)).metres
+    :litres => -@day.farms[farm].litres
+    :closing => if @day.farms[farm].closes is some(time) { Int(time) } else { 1_000_000 }
+    :detour => {
+      without = @routes.map(route => route.filter(other => other != farm))
+      cost(@day, without).3 - cost(@day, @routes).3
+    }
+  }
+}
+
+fn Scene.tankers(
+  self,
+  words: [Refinement<TankerGroup, TankerOrder>],
+  edit rng: random.Rng,
+) -> List<Size> {
+  var tankers = List.filled_by(@day.tankers.size, id => Size(id))
+  for word in words {
+    match word {
+      :only(group) => tankers.retain(tanker => @has_tanker(group, tanker))
+      :omit(group) => tankers.retain(tanker => not @has_tanker(group, tanker))
+      :sort(:litres) => tankers.sort_by(tanker => -load(@day, @routes[tanker]))
+      :shuffled => rng.shuffle(edit tankers)
+      :top(count) => tankers.truncate(count)
+    }
+  }
+
+  tankers
+}
+
+fn Scene.has_tanker(self, group: TankerGroup, tanker: Size) -> Bool {
+  route = @routes[tanker]
+  match group {
+    :carrying(a) => route.has(@ids[a])
+    :late => lateness(@day, tanker, route).sum() > 0
+    :overloaded => load(@day, route) > @day.tankers[tanker].capacity
+    :empty => route.is_empty()
+  }
+}
+
 // A move that was made, the tactics that were running at the time, and what it changed.
 pub data Made { by: List<Size>, before: Cost, after: Cost }
 
@@ -84,6 +188,7 @@ pub data Model {
   day: Day,
   tactics: List<Tactic>,
   steps_left: Int,
+  rng: random.Rng,
   seen: List<Version>,
   calls: List<(Size, Bool)> = [],
   running: List<Size> = [],
@@ -93,15 +198,8 @@ pub data Model {
 
 fn Model.cost(self, version: Version) -> Cost { cost(@day, version.routes) }
 
-// Refinements aren't modelled.
-fn Model.select(self, selection: Selection, from: Version) -> List<Size> {
-  collected = from.routes.flat_map(route => copy route)
-  match selection {
-    :collected_farms(_) => collected
-    :missed_farms(_) =>
-      List.filled_by(@day.farms.size, id => Size(id)).filter(id => not collected.has(id))
-    :tankers(_) => List.filled_by(@day.tankers.size, id => Size(id))
-  }
+fn Model.select(edit self, selection: Selection, ids: [Size], from: Version) -> List<Size> {
+  Scene { day: @day, routes: from.routes, ids }.select(selection, edit @rng)
 }
 
 fn Model.run_all(edit self, block: [Instruction], ids: [Size], from: Version) -> Version? {
@@ -147,14 +245,14 @@ pub fn Model.run(edit self, instruction: Instruction, ids: [Size], from: Version
       return results.sorted_by(version => @cost(version)).first()
     }
     :choose_in(choice, selection, block) => {
-      for id in @select(selection, from) {
+      for id in @select(selection, ids, from) {
         results.push(@run_all(block, ids + [id], from) else continue)
         if choice is :first { break }
       }
 
       return results.sorted_by(version => @cost(version)).first()
     }
-    :each_in(selection, block) => for id in @select(selection, from) {
+    :each_in(selection, block) => for id in @select(selection, ids, from) {
       now = try @run_all(block, ids + [id], now)
     }
     :improve(block) => {

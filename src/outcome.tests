@@ -4,7 +4,7 @@ import ./parser
 import ./sample_days { random_day, random_routes }
 
 // Writes strategies at random. Tactic t0 takes a farm, and main may call it.
-type Author { rng: random.Rng, may_refine: Bool, may_call: Bool = false }
+type Author { rng: random.Rng, may_call: Bool = false }
 
 fn Author.pick(edit self, options: [Str]) -> Text { options[@rng.below(options.size)] }
 
@@ -26,7 +26,8 @@ fn Author.instruction(edit self, farms: Int, depth: Int) -> Text {
       "cross {a} with {b}",
       "move {a} before {b}",
       "move {a} after {b}",
-      "best t in tankers \{ move {a} onto t }",
+      "{@pick(["best", "first"])} t in tankers {@tanker_words(b)} \{ move {a} onto t }",
+      "first t in tankers {@tanker_words(b)}, g in farms on t \{ swap {a} with g }",
     ])
   }
 
@@ -37,22 +38,36 @@ fn Author.instruction(edit self, farms: Int, depth: Int) -> Text {
     }
     2 => "{@pick(["first", "best"])} \{ {@block(farms, depth - 1)} | {@block(farms, depth - 1)} }"
     else => {
-      refinements = ["", "shuffled", "near {a} top 2", "not with {a}", "late", "by detour"]
-      refinement = if @may_refine { @pick(refinements) } else { "" }
-      selection = "{@pick(["farms", "farms", "farms", "missed"])} {refinement}"
+      selection = "{@pick(["farms", "farms", "farms", "missed"])} {@farm_words(a)}"
       "{@pick(["first", "best", "each"])} f{farms} in {selection} \{ {@block(farms + 1, depth - 1)} }"
     }
   }
 }
 
-fn random_case(seed: u32, may_refine: Bool) -> (Day, List<Route>, Job) {
-  var author = Author { rng: random.new(seed), may_refine }
+fn Author.farm_words(edit self, a: Str) -> Text {
+  groups = ["before {a}", "after {a}", "with {a}", "late", "overloaded"]
+  @words(groups, ["near {a}", "by litres", "by closing", "by detour"])
+}
+
+fn Author.tanker_words(edit self, a: Str) -> Text {
+  @words(["with {a}", "late", "overloaded", "empty"], ["by litres"])
+}
+
+// Writes up to two words that refine a selection.
+fn Author.words(edit self, groups: [Text], orders: [Text]) -> Text {
+  words = groups + groups.map(group => "not {group}") + orders + ["shuffled", "shuffled", "top 2"]
+  List.filled_by(@rng.below(3), _ => words[@rng.below(words.size)]).join(" ")
+}
+
+fn random_case(seed: u32) -> (Day, List<Route>, Job) {
+  var author = Author { rng: random.new(seed) }
   day = random_day(edit author.rng)
   routes = random_routes(edit author.rng)
   helper = "tactic t0(farm f0) \{ {author.block(1, 2)} }"
   author.may_call = true
   other = author.pick(["farms", "farms", "farms", "missed"])
-  main = "tactic main \{ best f0 in {other}, f1 in farms \{ {author.block(2, 3)} } }"
+  repair = author.pick(["", `each f0 in missed { try { t0(f0) } }`])
+  main = "tactic main \{ {repair} best f0 in {other}, f1 in farms \{ {author.block(2, 3)} } }"
   (
     day,
     routes,
@@ -61,10 +76,17 @@ fn random_case(seed: u32, may_refine: Bool) -> (Day, List<Route>, Job) {
 }
 
 test "a run agrees with the model, in its plan, its steps and each tactic's figures" (seed: u32) {
-  (day, routes, job) = random_case(seed, may_refine: false)
+  (day, routes, job) = random_case(seed)
   found = find(day, routes, job)
   start = Version { routes }
-  var plain = Model { day, tactics: job.tactics, steps_left: job.budget, seen: [start] }
+  var plain = Model {
+    day,
+    tactics: job.tactics,
+    steps_left: job.budget,
+    rng: random.new(job.seed),
+    seen: [start],
+  }
+
   end = plain.run(:call(job.main, []), [], start)
   best = plain.seen.sorted_by(version => model.cost(day, version.routes))[0]
   (missed, excess, late, metres) = model.cost(day, best.routes)
@@ -94,21 +116,21 @@ test "a run agrees with the model, in its plan, its steps and each tactic's figu
 }
 
 test "the main tactic's figures are the whole run's" (seed: u32) {
-  (day, routes, job) = random_case(seed, may_refine: true)
+  (day, routes, job) = random_case(seed)
   found = find(day, routes, job)
   expect found.tactics[job.main].gain.saved == found.start.score.minus(found.best.score)
   expect found.tactics[job.main].effort.steps == found.steps
 }
 
 test "a larger budget never gives a worse plan" (seed: u32, extra: u8) {
-  (day, routes, job) = random_case(seed, may_refine: true)
+  (day, routes, job) = random_case(seed)
   longer = find(day, routes, Job { ..job, budget: job.budget + extra })
   expect longer.best.score <= find(day, routes, job).best.score
 }
 
 test "the random cases reach every ending, and improve and repair plans" {
   outcomes = List.filled_by(200, seed => {
-    (day, routes, job) = random_case(u32(seed), may_refine: false)
+    (day, routes, job) = random_case(u32(seed))
     find(day, routes, job)
   })
 

@@ -1,4 +1,8 @@
-import ./sample_days { along_a_road, routes_of, spelled }
+import ./day { Leg }
+import ./model { Scene }
+import ./sample_days {
+  along_a_road, farm_count, random_day, random_routes, routes_of, spelled, tanker_count,
+}
 
 // Slot 0 is farm b, slot 1 is the second tanker, and slot 2 is farm f, which is missed. The first
 // tanker is late at c, and the second is late at d and overloaded.
@@ -55,4 +59,70 @@ test "tankers are chosen by what they carry" {
   expect chosen(:tankers([:only(:overloaded)])) == [1]
   expect chosen(:tankers([:omit(:empty)])) == [0, 1]
   expect chosen(:tankers([:sort(:litres), :top(2)])) == [1, 0]
+}
+
+// Farms a, b and c are 10, 20 and 30 km down the road, and one tanker collects them in that order.
+// One drive takes a road of 100 km, which only goes that way. Slot 0 is farm b.
+fn sorted_with_one_way(order: FarmOrder, from: Place, to: Place) -> Text {
+  var day = along_a_road([10, 20, 30], 1), rng = random.new(1)
+  day.roads[(from, to)] = Leg { metres: 100_000, minutes: 100 }
+  plan = Plan.new(day, routes_of("abc"))
+  spelled([select(:collected_farms([:sort(order)]), View { day, plan, bound: [1] }, edit rng)])
+}
+
+test "near measures the drive from the farm that it names" {
+  expect sorted_with_one_way(:near(0), :farm(1), :farm(0)) == "ca"
+  expect sorted_with_one_way(:near(0), :farm(0), :farm(1)) == "ac"
+}
+
+test "a detour is measured in the direction that the tanker drives" {
+  expect sorted_with_one_way(:detour, :depot, :farm(1)) == "cba"
+  expect sorted_with_one_way(:detour, :farm(0), :farm(2)) == "cab"
+  expect sorted_with_one_way(:detour, :farm(1), :depot) == "abc"
+  expect sorted_with_one_way(:detour, :farm(0), :farm(1)) == "abc"
+  expect sorted_with_one_way(:detour, :farm(1), :farm(0)) == "cab"
+}
+
+fn every_word<Group: Copy, Order: Copy>(
+  groups: [Group],
+  orders: [Order],
+) -> List<Refinement<Group, Order>> {
+  var words: List<Refinement<Group, Order>> = [:shuffled, :top(2), :top(9)]
+  for group in groups { words += [:only(group), :omit(group)] }
+  for order in orders { words.push(:sort(order)) }
+  words
+}
+
+// Slot 0 is a farm, and slot 1 is a tanker.
+fn every_selection_of_two_words() -> List<Selection> {
+  farm_words = every_word<FarmGroup, FarmOrder>(
+    [:ahead_of(0), :behind(0), :sharing(0), :on(1), :late, :overloaded],
+    [:near(0), :litres, :closing, :detour],
+  )
+  tanker_words =
+    every_word<TankerGroup, TankerOrder>([:carrying(0), :late, :overloaded, :empty], [:litres])
+  var selections = List<Selection>()
+  for first in farm_words {
+    for second in farm_words {
+      selections += [:collected_farms([first, second]), :missed_farms([first, second])]
+    }
+  }
+
+  for first in tanker_words {
+    for second in tanker_words { selections.push(:tankers([first, second])) }
+  }
+
+  selections
+}
+
+test "any two words select what the model does, in its order" (seed: u32) {
+  var rng = random.new(seed), plain_rng = random.new(seed), dice = random.new(seed)
+  day = random_day(edit dice)
+  routes = random_routes(edit dice)
+  ids: List<Size> = [dice.below(farm_count), dice.below(tanker_count)]
+  (plan, scene) = (Plan.new(day, routes), Scene { day, routes, ids })
+  for selection in every_selection_of_two_words() {
+    expect select(selection, View { day, plan, bound: ids }, edit rng)
+      == scene.select(selection, edit plain_rng)
+  }
 }
