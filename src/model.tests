@@ -25,10 +25,10 @@ fn places_on(route: [Size]) -> List<Place> {
   [Place.depot] + route.map(farm => Place.farm(farm)) + [Place.depot]
 }
 
-fn load(day: Day, route: [Size]) -> Int { route.sum(farm => Int(day.farms[farm].litres)) }
+pub fn load(day: Day, route: [Size]) -> Int { route.sum(farm => Int(day.farms[farm].litres)) }
 
 // The minutes by which a tanker is late at each farm, and then at the depot.
-fn lateness(day: Day, tanker: Size, route: [Size]) -> List<Int> {
+pub fn lateness(day: Day, tanker: Size, route: [Size]) -> List<Int> {
   places = places_on(route)
   var time = Int(day.tankers[tanker].leaves), minutes = List<Int>()
   for next in 1..places.size {

@@ -1,0 +1,155 @@
+// The proofs stop where a timetable is handed to the report, so these tests read the text itself.
+import random
+import ./day { Place, Route }
+import ./model
+import ./outcome { Job }
+import ./parser
+import ./sample_days { random_day, random_routes }
+import ./score { Score }
+import ./search { Effort, Gain }
+
+const strategy = `tactic place(farm a) { best t in tankers { move a onto t } }`
+  + `tactic shift { first a in farms, b in farms { improve { move a before b } } }`
+  + `tactic main { each a in missed { place(a) } repeat { shift } }`
+
+fn random_outcome(seed: u32) -> (Day, Outcome) {
+  var rng = random.new(seed)
+  day = random_day(edit rng)
+  routes = random_routes(edit rng)
+  job = Job { tactics: parser.parse(strategy), main: 2, budget: rng.below(300), seed }
+  (day, outcome.find(day, routes, job))
+}
+
+// The report's paragraphs, as lines that have one space between their words.
+fn paragraphs(day: Day, found: Outcome) -> List<List<Text>> {
+  render(day, found)
+    .split_text("\n\n")
+    .map(paragraph => { paragraph.lines().map(line => line.words().list().join(" ")) })
+}
+
+fn clock(minutes: Int) -> Text { "0{minutes / 60}:{minutes % 60 / 10}{minutes % 10}" }
+
+fn km(metres: Int) -> Text { (F64(metres) / 1000.0).to_fixed(3) }
+
+// Works out what the driver should be told from the day alone.
+fn plain_timetable(day: Day, tanker: Tanker, route: Route) -> List<Text> {
+  if route.is_empty() { return ["{tanker.name}: not needed"] }
+  var place = Place.depot, time = Int(tanker.leaves), metres = 0, litres = 0
+  var rows: List<Text> = ["stop arrive pump leave window litres", "Dairy {clock(time)}"]
+  for id in route {
+    (farm, leg) = (day.farms[id], day.leg(place, :farm(id)))
+    arrives = time + leg.minutes
+    begins = max(arrives, farm.opens)
+    time = begins + farm.pumping
+    window = match (farm.opens, farm.closes) {
+      (_, some(closes)) => "{clock(farm.opens)}-{clock(closes)}"
+      (0, none) => "any time"
+      (_, none) => "from {clock(farm.opens)}"
+    }
+
+    rows.push("{farm.name} {clock(arrives)} {clock(begins)} {clock(time)} {window} {farm.litres}")
+    (place, metres, litres) = (:farm(id), metres + leg.metres, litres + farm.litres)
+  }
+
+  home = day.leg(place, :depot)
+  load = "{litres.with_commas()} of {tanker.capacity.with_commas()} litres"
+  rows.insert(0, "{tanker.name}: {km(metres + home.metres)} km, {load}")
+  rows.push("Dairy {clock(time + home.minutes)}")
+  rows
+}
+
+test "each tanker is printed with its own timetable, if the plan is valid" (seed: u32) {
+  (day, found) = random_outcome(seed)
+  (printed, routes) = (paragraphs(day, found), found.best.routes())
+  (missed, excess, late, _) = model.cost(day, routes)
+  var timetables = List<List<Text>>()
+  if missed + excess + late == 0 {
+    for at, route in routes {
+      timetables.push(plain_timetable(day, day.tankers[at], route))
+    }
+  }
+
+  expect printed[1..1 + timetables.size] == timetables
+  expect printed[1 + timetables.size][0].starts_with("tactic attempts")
+}
+
+// Lists the faults of a plan, as the summary words them.
+fn plain_faults(day: Day, routes: [Route]) -> List<Text> {
+  var faults = List<Text>()
+  for id, farm in day.farms {
+    if not routes.any(route => route.has(id)) { faults.push("{farm.name} isn't collected") }
+  }
+
+  for at, route in routes {
+    tanker = day.tankers[at]
+    excess = model.load(day, route) - tanker.capacity
+    if excess > 0 {
+      faults.push("{tanker.name} is {excess.with_commas()} litres over capacity")
+    }
+
+    for stop, minutes in model.lateness(day, at, route) {
+      place = if stop < route.size { day.farms[route[stop]].name } else { day.depot_name }
+      if minutes > 0 {
+        faults.push("{tanker.name} is {minutes.with_noun("minute", "minutes")} late at {place}")
+      }
+    }
+  }
+
+  faults
+}
+
+test "the summary has both plans' lengths and faults" (seed: u32) {
+  (day, found) = random_outcome(seed)
+  (start, best) = (found.start.routes(), found.best.routes())
+  (was, now) = (model.cost(day, start).3, model.cost(day, best).3)
+  (old_faults, faults) = (plain_faults(day, start), plain_faults(day, best))
+  verdict = if old_faults.is_empty() { "valid" } else { "not valid" }
+  var lines: List<Text> = ["Starting plan: {km(was)} km, {verdict}"]
+  lines += old_faults.first_items(10)
+  if old_faults.size > 10 { lines.push("and {old_faults.size - 10} more") }
+  if not faults.is_empty() {
+    lines.push("No valid plan was found. In the closest one:")
+    lines += faults
+  } else if not old_faults.is_empty() {
+    lines.push("Best plan: {km(now)} km, valid")
+  } else if now == was {
+    lines.push("Best plan: {km(now)} km, the same length")
+  } else {
+    lines.push("Best plan: {km(now)} km, {km(was - now)} km shorter")
+  }
+
+  summary_lines = paragraphs(day, found)[0]
+  expect summary_lines[..summary_lines.size - 1] == lines
+}
+
+test "the random reports have several timetables, or none" {
+  outcomes = List.filled_by(100, seed => random_outcome(u32(seed)).1)
+  expect outcomes.count(found => found.schedule is none) >= 5
+  expect outcomes.count(found => {
+    found.schedule is not none and found.best.routes().all(route => not route.is_empty())
+  }) >= 5
+}
+
+test "each of a tactic's figures is under its own heading" {
+  repair = TacticResult {
+    name: "repair",
+    effort: Effort { attempts: 9, successes: 8, steps: 3000 },
+    gain: Gain {
+      moves: 7,
+      saved: Score { missed_farms: 6, excess_litres: 5000, late_minutes: -4, metres: -2000 },
+    },
+  }
+
+  level = TacticResult {
+    name: "level",
+    effort: Effort { attempts: 1, successes: 0, steps: 2 },
+    gain: Gain { moves: 1 },
+  }
+
+  expect tactics_table([repair, level]) == """
+    tactic  attempts  successes  steps  moves kept  farms placed  overload cut  lateness cut  km saved  km/1000 steps
+    repair         9          8  3,000           7             6         5,000            -4    -2.000         -0.667
+    level          1          0      2           1             0             0             0     0.000          0.000
+
+    """
+}
