@@ -1,4 +1,5 @@
 // These tests run the real main on a simulated machine.
+import random
 import server/scenarios { CommandResult, run_command, start_command, write_file }
 
 // Red drives 0.25 + 7.5 + 5 km. The other way around, the road from Elm makes it 1.75 km longer.
@@ -57,6 +58,33 @@ test "a strategy that fails, or has no budget, still gives back a valid start" w
     expect failed.stdout.ends_with("Tried, but added nothing to the plan: turn\n")
     expect run_on(two_farms, "--steps 0").stdout
       .starts_with("{unchanged}The strategy was stopped at its budget of 0 steps.\n")
+  })
+}
+
+test "the seed decides a shuffle, and is 1 unless it's given" with scenarios {
+  with_tool(() => {
+    // This takes one step more if the shuffle puts Blue first.
+    strategy = `tactic main { first t in tankers shuffled { first a in farms on t { skip } } }`
+    reports = List.filled_by(12, seed => run_on(two_farms, "--seed {seed}", strategy).stdout)
+    for seed, text in reports {
+      var tankers = [0, 1], rng = random.new(seed)
+      rng.shuffle(edit tankers)
+      expect text.contains("The strategy finished in {4 + tankers[0]} steps.")
+    }
+
+    expect reports.any(text => text != reports[0])
+
+    // Each round's shuffle shows in the count of steps, so few seeds give the same report.
+    rounds = strategy.replace("main", "one") + `tactic main { repeat 500 { one } }`
+    expect run_on(two_farms, "", rounds) == run_on(two_farms, "--seed 1", rounds)
+    expect run_on(two_farms, "", rounds) != run_on(two_farms, "--seed 2", rounds)
+  })
+}
+
+test "a run stops at the budget that it's given" with scenarios {
+  with_tool(() => {
+    expect run_on(two_farms, "--steps 1234", `tactic main { repeat { skip } }`).stdout
+      .contains("The strategy was stopped at its budget of 1,234 steps.\n")
   })
 }
 

@@ -9,6 +9,11 @@ grep -qxF 'Best plan: 144.637 km, 138.786 km shorter' report
 # The same input gives the same report.
 "$PROGRAM" "$examples/valley.json" "$examples/tricks.milk" | diff report -
 
+# With no --steps, an endless strategy gets a million.
+echo 'tactic main { repeat { skip } }' > endless.milk
+"$PROGRAM" "$examples/valley.json" endless.milk > report
+grep -qxF 'The strategy was stopped at its budget of 1,000,000 steps.' report
+
 # The deepest nesting that's allowed fits on the stack.
 awk 'BEGIN {
   printf "tactic main {"
