@@ -53,6 +53,13 @@ pub fn Day.leg(self, from: Place, to: Place) -> Leg {
 
 // Goes by the road if one is listed, and otherwise in a straight line.
 pub fn Day.find_leg(self, from: Place, to: Place) -> Leg? {
+  claim if from != to and @roads.get((from, to)) is some(road) { result == road }
+  claim if not @roads.has((from, to)) and (@point_of(from), @point_of(to)) is (some(a), some(b)) {
+    result is some(leg)
+      and is_distance(a, b, leg.metres)
+      and leg.minutes == driving_minutes(leg.metres, @speed_kmh)
+  }
+
   if from == to { return Leg { metres: 0, minutes: 0 } }
   if @roads.get((from, to)) is some(road) { return road }
   (a, b) = (try @point_of(from), try @point_of(to))
@@ -60,8 +67,17 @@ pub fn Day.find_leg(self, from: Place, to: Place) -> Leg? {
   Leg { metres, minutes: driving_minutes(metres, @speed_kmh) }
 }
 
+// Says that two points are this far apart, rounded down to a metre.
+spec fn is_distance(a: Point, b: Point, metres: Int) -> Bool {
+  (east, north) = (a.x - b.x, a.y - b.y)
+  metres * metres <= east * east + north * north < (metres + 1) * (metres + 1)
+}
+
 // Rounds up, so that a timetable never counts on a drive being quicker than it is.
 pub fn driving_minutes(metres: Metres, speed_kmh: Speed) -> Minutes {
+  // That's long enough to cover the distance, and a minute less wouldn't be.
+  claim (result - 1) * speed_kmh * 1000 < metres * 60 <= result * speed_kmh * 1000
+
   (metres * 60).ceil_div(speed_kmh * 1000)
 }
 

@@ -27,6 +27,11 @@ test "a leg goes by its road, or else in a straight line" {
   expect day.leg(:depot, :farm(1)) == Leg { metres: 250, minutes: 1 }
 }
 
+test "the speed is 50 km/h unless it's given, on roads as well as in straight lines" {
+  day = parse(sample.replace(`"speed_kmh": 60,`, "")).day
+  expect day.leg(:depot, :farm(0)).minutes == 6 and day.leg(:farm(0), :farm(1)).minutes == 9
+}
+
 test "a place needs no position if roads join it to every other, both ways" {
   unplaced = sample.replace(`"x": 0.25, "y": 0, `, "")
   expect parse(unplaced) fails BadDay {
