@@ -18,16 +18,16 @@ spec fn leg_of(day: Day, from: Place, to: Place) -> Leg {
   day.find_leg(from, to) else Leg { metres: 0, minutes: 0 }
 }
 
-spec fn last_place(route: [FarmId]) -> Place {
+pub spec fn last_place(route: [FarmId]) -> Place {
   if route.size == 0 { :depot } else { :farm(route[route.size - 1]) }
 }
 
-spec fn in_time(time: Int, deadline: Int?) -> Bool {
+pub spec fn in_time(time: Int, deadline: Int?) -> Bool {
   if deadline is some(latest) { time <= latest } else { true }
 }
 
 // The earliest that a tanker can have collected these farms, waiting for each one to open.
-spec fn finish_time(day: Day, tanker: Tanker, route: [FarmId]) -> Int {
+pub spec fn finish_time(day: Day, tanker: Tanker, route: [FarmId]) -> Int {
   id = route.last() else return tanker.leaves
   farm = day.farms.get(id) else return 0
   earlier = route[..route.size - 1]
@@ -35,13 +35,13 @@ spec fn finish_time(day: Day, tanker: Tanker, route: [FarmId]) -> Int {
   max(arrives, farm.opens) + farm.pumping
 }
 
-spec fn outward_metres(day: Day, route: [FarmId]) -> Int {
+pub spec fn outward_metres(day: Day, route: [FarmId]) -> Int {
   id = route.last() else return 0
   earlier = route[..route.size - 1]
   outward_metres(day, earlier) + leg_of(day, last_place(earlier), :farm(id)).metres
 }
 
-spec fn route_metres(day: Day, route: [FarmId]) -> Int {
+pub spec fn route_metres(day: Day, route: [FarmId]) -> Int {
   outward_metres(day, route) + leg_of(day, last_place(route), :depot).metres
 }
 
@@ -49,9 +49,9 @@ pub spec fn total_metres(day: Day, routes: [Route]) -> Int {
   routes.sum(route => route_metres(day, route))
 }
 
-spec fn litres_at(day: Day, id: FarmId) -> Int { day.farms.get(id)?.litres else 0 }
+pub spec fn litres_at(day: Day, id: FarmId) -> Int { day.farms.get(id)?.litres else 0 }
 
-spec fn is_valid_route(day: Day, tanker: Tanker, route: [FarmId]) -> Bool {
+pub spec fn is_valid_route(day: Day, tanker: Tanker, route: [FarmId]) -> Bool {
   back = finish_time(day, tanker, route) + leg_of(day, last_place(route), :depot).minutes
   every at, id in route {
     id < day.farms.size and in_time(finish_time(day, tanker, route[..at + 1]), day.farms[id].closes)

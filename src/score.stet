@@ -1,5 +1,6 @@
 // How good a plan is. A strategy may pass through invalid plans, so this also ranks those.
-import ./day { Day, FarmId, Place, TankerId }
+import ./day { Day, FarmId, Place, Tanker, TankerId }
+import ./schedule
 
 // Lower is better, and an earlier field outweighs all the later ones. So any valid plan beats any
 // invalid one. The difference between two scores is a Score too.
@@ -34,12 +35,38 @@ pub fn Score.minus(self, other: Score) -> Score {
   }
 }
 
+// Says that a route's score agrees with the rules for a valid plan.
+pub spec fn fits_route(score: Score, day: Day, tanker: Tanker, route: [FarmId]) -> Bool {
+  every id in route { id < day.farms.size }
+    and score.missed_farms == -route.size
+    and score.excess_litres >= 0
+    and score.late_minutes >= 0
+    and (score.excess_litres == 0 and score.late_minutes == 0)
+      == schedule.is_valid_route(day, tanker, route)
+    and score.metres == schedule.route_metres(day, route)
+}
+
 // What a route adds to the score of a plan that has no routes, and so misses every farm.
 // `on_late` hears of each place where the tanker is late, and by how many minutes.
 pub fn of_route(day: Day, tanker_id: TankerId, route: [FarmId], on_late: fn(Place, Int)) -> Score {
+  claim tanker_id < day.tankers.size and fits_route(result, day, day.tankers[tanker_id], route)
+
   tanker = day.tankers[tanker_id]
   var place = Place.depot, time: Int = tanker.leaves, litres = 0, late_minutes = 0, metres = 0
-  for id in route {
+  for at, id in route {
+    invariant place == schedule.last_place(route[..at])
+    invariant time == schedule.finish_time(day, tanker, route[..at])
+    invariant metres == schedule.outward_metres(day, route[..at])
+    invariant litres == route[..at].sum(done => schedule.litres_at(day, done))
+    invariant every done in route[..at] { done < day.farms.size }
+    invariant late_minutes >= 0
+    invariant (late_minutes == 0) == every i in 0..at {
+      schedule.in_time(
+        schedule.finish_time(day, tanker, route[..i + 1]),
+        day.farms[route[i]].closes,
+      )
+    }
+
     farm = day.farms[id]
     leg = day.leg(place, :farm(id))
     place = :farm(id)
