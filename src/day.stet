@@ -8,6 +8,14 @@ pub type TankerId = Size
 // The farms that one tanker collects, in order. It starts and ends at the depot.
 pub type Route = List<FarmId>
 
+pub spec fn times_listed(routes: [Route], farm: FarmId) -> Int {
+  routes.sum(route => route.count_of(farm))
+}
+
+pub spec fn has_no_farm_twice(routes: [Route]) -> Bool {
+  every farm: FarmId { times_listed(routes, farm) <= 1 }
+}
+
 pub data Farm { name: Text, litres: Litres, opens: ClockTime, closes: ClockTime?, pumping: Minutes }
 
 pub data Tanker { name: Text, capacity: Litres, leaves: ClockTime, back_by: ClockTime? }

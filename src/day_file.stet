@@ -1,7 +1,10 @@
 // Reads a day and its starting routes from JSON. README.md describes the format.
 import json { Json }
 import scan
-import ./day { Coordinate, Day, Farm, Leg, Place, Point, Route, Speed, Tanker, driving_minutes }
+import ./day {
+  Coordinate, Day, Farm, FarmId, Leg, Place, Point, Route, Speed, Tanker, driving_minutes,
+  has_no_farm_twice, times_listed,
+}
 import ./units { ClockTime, Km, Litres, Minutes, parse_clock }
 
 // `routes` has one for each tanker. No farm is in them twice, but some may be left out.
@@ -48,6 +51,8 @@ DayEntry is Json
 type Places = Map<Text, Place>
 
 pub fn parse(text: Str) -> Input {
+  claim if succeeds { has_no_farm_twice(result.routes) }
+
   entry = json.decode_strict<DayEntry>(text) catch e { fail BadDay { message: locate(e, text) } }
   places = name_places(entry)
   day = Day {
@@ -170,12 +175,27 @@ fn check_legs_are_known(day: Day, places: [Place]) {
 }
 
 fn read_routes(tankers: [TankerEntry], places: Places) -> List<Route> {
-  var listed = Set<Int>()
-  tankers.map(tanker => tanker.route.map(name => {
-    some(:farm(farm)) = places.get(name)
-      else fail BadDay { message: "{tanker.name}: no farm is named {name}" }
-    if listed.has(farm) { fail BadDay { message: "{name} is in the routes twice" } }
-    listed.add(farm)
-    farm
-  }))
+  claim if succeeds { has_no_farm_twice(result) }
+
+  var listed = Set<Int>(), routes = List<Route>()
+  for tanker in tankers {
+    invariant every farm: FarmId { times_listed(routes, farm) == Int(listed.has(farm)) }
+
+    var route = Route()
+    for name in tanker.route {
+      invariant every farm: FarmId {
+        times_listed(routes, farm) + route.count_of(farm) == Int(listed.has(farm))
+      }
+
+      some(:farm(farm)) = places.get(name)
+        else fail BadDay { message: "{tanker.name}: no farm is named {name}" }
+      if listed.has(farm) { fail BadDay { message: "{name} is in the routes twice" } }
+      listed.add(farm)
+      route.push(farm)
+    }
+
+    routes.push(route)
+  }
+
+  routes
 }

@@ -1,5 +1,5 @@
 // The routes that a strategy works on, and the moves that change them.
-import ./day { Day, FarmId, Place, Route, TankerId }
+import ./day { Day, FarmId, Place, Route, TankerId, has_no_farm_twice, times_listed }
 import ./score { Score }
 
 type Run { route: Route, score: Score }
@@ -26,15 +26,25 @@ pub type Fault =
   | overloaded(TankerId, litres: Int)
   | late(TankerId, Place, minutes: Int)
 
+// The same as `routes`, for claims.
+pub spec fn Plan.listed(self) -> [Route] { @runs.map(run => run.route) }
+
 pub fn Plan.new(day: Day, routes: [Route]) -> Plan {
   require routes.size == day.tankers.size
+  claim result.listed() == routes
 
   var plan = Plan {
     runs: List.filled(routes.size, Frozen.of(Run { route: [], score: Score {} })),
     score: Score { missed_farms: day.farms.size },
   }
 
-  for tanker, route in routes { plan.set_route(day, tanker, route) }
+  for tanker, route in routes {
+    invariant plan.runs.size == routes.size
+    invariant every done in 0..tanker { plan.runs[done].route == routes[done] }
+
+    plan.set_route(day, tanker, route)
+  }
+
   plan
 }
 
@@ -46,6 +56,12 @@ pub fn Plan.routes(self) -> List<Route> { @runs.map(run => run.route) }
 
 // Returns none for a missed farm.
 pub fn Plan.find(self, farm: FarmId) -> Stop? {
+  claim if result is some(stop) {
+    stop.tanker < @runs.size and @runs[stop.tanker].route.get(stop.at) == farm
+  } else {
+    times_listed(@listed(), farm) == 0
+  }
+
   for tanker, run in @runs {
     if run.route.find(farm) is some(at) { return Stop { tanker, at } }
   }
@@ -87,6 +103,10 @@ pub fn Plan.faults(self, day: Day) -> List<Fault> {
 
 // Returns none if the move doesn't apply, or would change nothing.
 pub fn Plan.after(self, day: Day, move: Move) -> Plan? {
+  claim if result is some(next) and has_no_farm_twice(@listed()) {
+    has_no_farm_twice(next.listed())
+  }
+
   changes = try match move {
     :swap(a, b) => @swapped(a, b)
     :reverse(a, b) => @reversed(a, b)
@@ -99,11 +119,19 @@ pub fn Plan.after(self, day: Day, move: Move) -> Plan? {
 
   if changes.all(change => change.route == @route(change.tanker)) { return none }
   var next = self
-  for change in take changes { next.set_route(day, change.tanker, change.route) }
+  spec all = changes
+  for at, change in take changes {
+    invariant next.listed() == changed(@listed(), all[..at])
+
+    next.set_route(day, change.tanker, change.route)
+  }
+
   next
 }
 
 fn Plan.set_route(edit self, day: Day, tanker: TankerId, take route: Route) {
+  claim tanker < old @runs.size and @listed() == (old self).listed().with_item_at(tanker, old route)
+
   route_score = score.of_route(day, tanker, route, (_, _) => {})
   @score = @score.minus(@runs[tanker].score).plus(route_score)
   @runs[tanker] = Frozen.of(Run { route, score: route_score })
@@ -112,19 +140,70 @@ fn Plan.set_route(edit self, day: Day, tanker: TankerId, take route: Route) {
 // A tanker's new route.
 data Change { tanker: TankerId, route: Route }
 
+spec fn changed(routes: [Route], changes: [Change]) -> [Route] {
+  claim result.size == routes.size
+
+  last = changes.last() else return routes
+  earlier = changed(routes, changes[..changes.size - 1])
+  if last.tanker < earlier.size { earlier.with_item_at(last.tanker, last.route) } else { earlier }
+}
+
+spec fn Plan.repeats_no_farm(self, changes: List<Change>?) -> Bool {
+  if changes is some(made) and has_no_farm_twice(@listed()) {
+    has_no_farm_twice(changed(@listed(), made))
+  }
+}
+
 fn Plan.swapped(self, a: FarmId, b: FarmId) -> List<Change>? {
+  claim @repeats_no_farm(result)
+
   var tankers = List<TankerId>()
   for farm in [a, b] {
     if @find(farm) is some(stop) { tankers.push_unique(stop.tanker) }
   }
 
-  tankers.map(tanker => {
-    route = @route(tanker).map(farm => if farm == a { b } else if farm == b { a } else { farm })
-    Change { tanker, route }
+  changes = tankers.map(tanker => {
+    Change { tanker, route: @route(tanker).map(farm => counterpart(farm, a, b)) }
   })
+
+  // Swapping the two farms in every run would give the same routes, as the others have neither.
+  spec after = changed(@listed(), changes)
+  prove if has_no_farm_twice(@listed()) {
+    every tanker, route in @listed() {
+      tankers.has(tanker) or (route.count_of(a) == 0 and route.count_of(b) == 0)
+    }
+  }
+
+  prove if has_no_farm_twice(@listed()) {
+    every tanker, route in @listed() { after[tanker] == route.map(farm => counterpart(farm, a, b)) }
+  }
+
+  prove every farm: FarmId {
+    if has_no_farm_twice(@listed()) { times_listed(after, farm) <= 1 }
+  } by {
+    swap_trades_counts(@listed(), after, a, b, farm)
+  }
+
+  changes
+}
+
+fn counterpart(farm: FarmId, a: FarmId, b: FarmId) -> FarmId {
+  if farm == a { b } else if farm == b { a } else { farm }
+}
+
+proof fn swap_trades_counts(before: [Route], after: [Route], a: FarmId, b: FarmId, farm: FarmId) {
+  require after.size == before.size
+  require every at, route in before { after[at] == route.map(other => counterpart(other, a, b)) }
+  claim times_listed(after, farm) == times_listed(before, counterpart(farm, a, b))
+
+  prove every at, route in before {
+    after[at].count_of(farm) == route.count_of(counterpart(farm, a, b))
+  }
 }
 
 fn Plan.reversed(self, a: FarmId, b: FarmId) -> List<Change>? {
+  claim @repeats_no_farm(result)
+
   (one, other) = (try @find(a), try @find(b))
   if one.tanker != other.tanker { return none }
   var route = copy @route(one.tanker)
@@ -133,6 +212,8 @@ fn Plan.reversed(self, a: FarmId, b: FarmId) -> List<Change>? {
 }
 
 fn Plan.crossed(self, a: FarmId, b: FarmId) -> List<Change>? {
+  claim @repeats_no_farm(result)
+
   (one, other) = (try @find(a), try @find(b))
   if one.tanker == other.tanker { return none }
   (first, second) = (@route(one.tanker), @route(other.tanker))
@@ -144,6 +225,8 @@ fn Plan.crossed(self, a: FarmId, b: FarmId) -> List<Change>? {
 
 // `to` counts positions as they are before the farm leaves its old one.
 fn Plan.moved(self, farm: FarmId, to: Stop) -> List<Change>? {
+  claim @repeats_no_farm(result)
+
   route = @route(to.tanker)
   arrival = Change {
     tanker: to.tanker,
@@ -158,6 +241,8 @@ fn Plan.moved(self, farm: FarmId, to: Stop) -> List<Change>? {
 }
 
 fn Plan.dropped(self, farm: FarmId) -> List<Change>? {
+  claim @repeats_no_farm(result)
+
   tanker = (try @find(farm)).tanker
   [Change { tanker, route: without(@route(tanker), farm) }]
 }
