@@ -1,5 +1,6 @@
 // The routes that a strategy works on, and the moves that change them.
 import ./day { Day, FarmId, Place, Route, TankerId, has_no_farm_twice, times_listed }
+import ./schedule
 import ./score { Score }
 
 type Run { route: Route, score: Score }
@@ -29,9 +30,87 @@ pub type Fault =
 // The same as `routes`, for claims.
 pub spec fn Plan.listed(self) -> [Route] { @runs.map(run => run.route) }
 
+// Says that each run's score is right, and that the plan's is their total.
+spec fn Plan.is_scored(self, day: Day) -> Bool {
+  @runs.size == day.tankers.size
+    and every at, run in @runs { score.fits_route(run.score, day, day.tankers[at], run.route) }
+    and @adds_up(day)
+}
+
+spec fn Plan.adds_up(self, day: Day) -> Bool {
+  @score.missed_farms == day.farms.size + @runs.sum(run => run.score.missed_farms)
+    and @score.excess_litres == @runs.sum(run => run.score.excess_litres)
+    and @score.late_minutes == @runs.sum(run => run.score.late_minutes)
+    and @score.metres == @runs.sum(run => run.score.metres)
+}
+
+// What every plan in a search has, valid or not. `score_agrees_with_rules` says what follows.
+pub spec fn Plan.is_sound(self, day: Day) -> Bool {
+  opaque
+  @is_scored(day) and has_no_farm_twice(@listed())
+}
+
+// A score has no faults exactly if its plan is valid, and then it ranks above any that has some.
+pub proof fn score_agrees_with_rules(day: Day, plan: Plan) {
+  require plan.is_sound(day)
+  claim plan.score.has_faults() == not schedule.is_valid(day, plan.listed())
+  claim plan.score.missed_farms >= 0
+    and plan.score.excess_litres >= 0
+    and plan.score.late_minutes >= 0
+  claim plan.score.metres == schedule.total_metres(day, plan.listed())
+
+  prove plan.is_scored(day) and has_no_farm_twice(plan.listed())
+
+  routes = plan.listed()
+  farms = range_list(0, day.farms.size)
+  stops_by_farm(routes, day.farms.size)
+  prove plan.score.missed_farms == day.farms.size - routes.sum(route => route.size)
+  prove plan.score.missed_farms >= 0
+  prove (plan.score.missed_farms == 0)
+    == every farm in 0..day.farms.size { times_listed(routes, farm) == 1 }
+  prove plan.score.excess_litres >= 0 and plan.score.late_minutes >= 0
+  prove (plan.score.excess_litres == 0) == every run in plan.runs { run.score.excess_litres == 0 }
+  prove (plan.score.late_minutes == 0) == every run in plan.runs { run.score.late_minutes == 0 }
+}
+
+// With no farm twice, there are as many stops as farms only if every farm has one.
+proof fn stops_by_farm(routes: [Route], farm_count: Size) {
+  require every route in routes {
+    every farm in route { farm < farm_count }
+  }
+
+  claim routes.sum(route => route.size)
+    == range_list(0, farm_count).sum(farm => times_listed(routes, farm))
+
+  if routes.last() is some(last) {
+    (earlier, farms) = (routes[..routes.size - 1], range_list(0, farm_count))
+    stops_by_farm(earlier, farm_count)
+    size_by_farm(last, farm_count)
+    prove farms.sum(farm => times_listed(routes, farm))
+      == farms.sum(farm => times_listed(earlier, farm)) + farms.sum(farm => last.count_of(farm))
+  }
+}
+
+proof fn size_by_farm(route: [FarmId], farm_count: Size) {
+  require every farm in route { farm < farm_count }
+  claim route.size == range_list(0, farm_count).sum(farm => route.count_of(farm))
+
+  if route.last() is some(last) {
+    earlier = route[..route.size - 1]
+    size_by_farm(earlier, farm_count)
+    sum_differs_at(
+      range_list(0, farm_count),
+      last,
+      farm => route.count_of(farm),
+      farm => earlier.count_of(farm),
+    )
+  }
+}
+
 pub fn Plan.new(day: Day, routes: [Route]) -> Plan {
   require routes.size == day.tankers.size
   claim result.listed() == routes
+  claim if has_no_farm_twice(routes) { result.is_sound(day) }
 
   var plan = Plan {
     runs: List.filled(routes.size, Frozen.of(Run { route: [], score: Score {} })),
@@ -41,6 +120,11 @@ pub fn Plan.new(day: Day, routes: [Route]) -> Plan {
   for tanker, route in routes {
     invariant plan.runs.size == routes.size
     invariant every done in 0..tanker { plan.runs[done].route == routes[done] }
+    invariant every done in 0..tanker {
+      score.fits_route(plan.runs[done].score, day, day.tankers[done], routes[done])
+    }
+
+    invariant plan.adds_up(day)
 
     plan.set_route(day, tanker, route)
   }
@@ -103,9 +187,7 @@ pub fn Plan.faults(self, day: Day) -> List<Fault> {
 
 // Returns none if the move doesn't apply, or would change nothing.
 pub fn Plan.after(self, day: Day, move: Move) -> Plan? {
-  claim if result is some(next) and has_no_farm_twice(@listed()) {
-    has_no_farm_twice(next.listed())
-  }
+  claim if result is some(next) and @is_sound(day) { next.is_sound(day) }
 
   changes = try match move {
     :swap(a, b) => @swapped(a, b)
@@ -121,6 +203,7 @@ pub fn Plan.after(self, day: Day, move: Move) -> Plan? {
   var next = self
   spec all = changes
   for at, change in take changes {
+    invariant if @is_scored(day) { next.is_scored(day) }
     invariant next.listed() == changed(@listed(), all[..at])
 
     next.set_route(day, change.tanker, change.route)
