@@ -1,8 +1,7 @@
 // Runs one tactic on a day's routes, and checks what it found before anyone sees it.
-import ./day { Day, Route }
+import ./day { Day, Route, has_no_farm_twice }
 import ./plan { Plan }
 import ./schedule { Schedule }
-import ./score { Score }
 import ./search { Effort, Gain, Search }
 import ./strategy { Tactic, TacticId }
 
@@ -22,6 +21,8 @@ pub data Outcome {
 pub data Job { tactics: List<Tactic>, main: TacticId, budget: Size, seed: Int }
 
 pub fn find(day: Day, routes: [Route], job: Job) -> Outcome {
+  proved require has_no_farm_twice(routes)
+
   // Nobody is handed a timetable that loses a farm, spills milk or misses a window.
   claim if result.schedule is some(found) { schedule.is_safe(day, found) }
 
@@ -38,12 +39,8 @@ pub fn find(day: Day, routes: [Route], job: Job) -> Outcome {
   has_succeeded = search.run(:call(job.main, []), [])
   best = search.best.plan
   checked = schedule.check(day, best.routes())
-  check_score(best.score, checked)
-  if schedule.check(day, routes) is some(supplied) {
-    if not (checked is some(found) and found.metres <= supplied.metres) {
-      panic("the search's best plan is never worse than the one it starts from")
-    }
-  }
+  proof plan.score_agrees_with_rules(day, start)
+  proof plan.score_agrees_with_rules(day, best)
 
   Outcome {
     start,
@@ -65,15 +62,4 @@ pub fn find(day: Day, routes: [Route], job: Job) -> Outcome {
       }
     }),
   }
-}
-
-// The search steers by scores, so one that disagrees with the check is a bug to stop at.
-fn check_score(score: Score, checked: Schedule?) {
-  agrees = if checked is some(found) {
-    score == Score { metres: found.metres }
-  } else {
-    score.has_faults()
-  }
-
-  if not agrees { panic("a plan's score agrees with the check") }
 }

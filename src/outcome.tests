@@ -2,6 +2,7 @@ import random
 import ./model { Model, Version }
 import ./parser
 import ./sample_days { random_day, random_routes }
+import ./score { Score }
 
 // Writes strategies at random. Tactic t0 takes a farm, and main may call it.
 type Author { rng: random.Rng, may_call: Bool = false }

@@ -26,13 +26,19 @@ pub type Search {
   pub readonly steps_left: Size,
   pub readonly ran_out: Bool = false,
 }
+  // The scores that steer the search are true ones, and neither plan has a farm twice.
+  claim @current.plan.is_sound(@day) and @best.plan.is_sound(@day)
 
 // Steps are only ever spent, and the best plan only gives way to a better one.
 spec fn follows(before: Search, after: Search) -> Bool {
-  after.steps_left <= before.steps_left and after.best.plan.score <= before.best.plan.score
+  identical(after.day, before.day)
+    and after.steps_left <= before.steps_left
+    and after.best.plan.score <= before.best.plan.score
 }
 
 pub fn Search.new(day: Day, tactics: [Tactic], take plan: Plan, budget: Size, seed: Int) -> Search {
+  proved require plan.is_sound(day)
+
   start = Frozen.of(State { plan, gains: List.filled(tactics.size, Gain {}) })
   Search {
     day,
