@@ -31,6 +31,21 @@ pub fn find(day: Day, routes: [Route], job: Job) -> Outcome {
     result.schedule is some(found) and found.metres <= schedule.total_metres(day, routes)
   }
 
+  // Nor is any valid plan that a move made, even in an experiment that was undone.
+  claim every Plan.after(_, _, _) returned made {
+    if made is some(tried) and schedule.is_valid(day, tried.listed()) {
+      result.schedule is some(found) and found.metres <= schedule.total_metres(day, tried.listed())
+    }
+  }
+
+  // If none was valid, the report is on one that came closest.
+  claim search.is_unbeaten(day, result.best.score) and result.best.score <= result.start.score
+
+  // The timetable is for the plan that the rest of the report is about.
+  claim if result.schedule is some(found) { schedule.routes_of(found) == result.best.listed() }
+  claim result.start.listed() == routes
+  claim result.start.is_sound(day) and result.best.is_sound(day)
+
   claim 0 <= result.steps <= job.budget
   claim terminates
 
@@ -39,8 +54,6 @@ pub fn find(day: Day, routes: [Route], job: Job) -> Outcome {
   has_succeeded = search.run(:call(job.main, []), [])
   best = search.best.plan
   checked = schedule.check(day, best.routes())
-  proof plan.score_agrees_with_rules(day, start)
-  proof plan.score_agrees_with_rules(day, best)
 
   Outcome {
     start,

@@ -52,7 +52,10 @@ pub spec fn Plan.is_sound(self, day: Day) -> Bool {
 
 // A score has no faults exactly if its plan is valid, and then it ranks above any that has some.
 pub proof fn score_agrees_with_rules(day: Day, plan: Plan) {
+  about plan.is_sound(day)
+
   require plan.is_sound(day)
+
   claim plan.score.has_faults() == not schedule.is_valid(day, plan.listed())
   claim plan.score.missed_farms >= 0
     and plan.score.excess_litres >= 0

@@ -104,6 +104,10 @@ spec fn is_safe_trip(day: Day, tanker: Tanker, trip: Trip) -> Bool {
 
 spec fn farms_of(trip: Trip) -> [FarmId] { trip.visits.map(visit => visit.farm) }
 
+pub spec fn routes_of(schedule: Schedule) -> [[FarmId]] {
+  schedule.trips.map(trip => farms_of(trip))
+}
+
 pub spec fn is_safe(day: Day, schedule: Schedule) -> Bool {
   schedule.trips.size == day.tankers.size
     and every at, trip in schedule.trips { is_safe_trip(day, day.tankers[at], trip) }
@@ -121,6 +125,8 @@ pub fn check(day: Day, routes: [Route]) -> Schedule? {
   claim if result is some(schedule) {
     is_safe(day, schedule) and schedule.metres == total_metres(day, routes)
   }
+
+  claim if result is some(schedule) { routes_of(schedule) == routes }
 
   if routes.size != day.tankers.size { return none }
   var trips = List<Trip>(), metres = 0

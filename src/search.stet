@@ -36,6 +36,13 @@ spec fn follows(before: Search, after: Search) -> Bool {
     and after.best.plan.score <= before.best.plan.score
 }
 
+// Says that no move so far has made a plan with a better score, even if it was undone later.
+pub spec fn is_unbeaten(day: Day, score: Score) -> Bool {
+  every Plan.after(_, _, _) returned made {
+    if made is some(plan) { plan.is_sound(day) and score <= plan.score }
+  }
+}
+
 pub fn Search.new(day: Day, tactics: [Tactic], take plan: Plan, budget: Size, seed: Int) -> Search {
   proved require plan.is_sound(day)
 
@@ -57,6 +64,7 @@ pub fn Search.run(edit self, instruction: Instruction, bound: [Size]) -> Bool {
   // A failed instruction leaves the routes, and the tactics' credit, exactly as it found them.
   claim result or identical(@current, old @current)
   claim follows(old self, self)
+  claim is_unbeaten(@day, @best.plan.score)
   claim if result { @steps_left < old @steps_left }
   claim terminates
   decreases (@steps_left, 0)
@@ -77,6 +85,7 @@ fn Search.run_block(edit self, block: Block, bound: [Size]) -> Bool {
   // So does a failed branch or round, however far it got.
   claim result or identical(@current, old @current)
   claim follows(old self, self)
+  claim is_unbeaten(@day, @best.plan.score)
   claim if result { @steps_left < old @steps_left }
   decreases (@steps_left, 1)
 
@@ -94,6 +103,7 @@ fn Search.run_block(edit self, block: Block, bound: [Size]) -> Bool {
 // If this fails, `run` undoes whatever it changed.
 fn Search.perform(edit self, instruction: Instruction, bound: [Size]) -> Bool {
   claim follows(old self, self)
+  claim is_unbeaten(@day, @best.plan.score)
   decreases (@steps_left, 3)
 
   start = @score()
@@ -148,6 +158,8 @@ fn Search.choose(
   start = @current
   var winner: Frozen<State>? = none
   for option in 0..options {
+    invariant follows(old self, self) and is_unbeaten(@day, @best.plan.score)
+
     if not run_option(edit self, option) { continue }
     if choice is :first { return true }
     if winner is none or (winner is some(leader) and @score() < leader.plan.score) {
@@ -163,6 +175,7 @@ fn Search.choose(
 
 fn Search.call(edit self, tactic: TacticId, arguments: [Size]) -> Bool {
   claim follows(old self, self)
+  claim is_unbeaten(@day, @best.plan.score)
   decreases (@steps_left, 2)
 
   steps_before = @steps_left + 1  // The call's own step counts toward the tactic.
