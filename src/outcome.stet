@@ -3,7 +3,7 @@ import ./day { Day, Route, has_no_farm_twice }
 import ./plan { Plan }
 import ./schedule { Schedule }
 import ./search { Effort, Gain, Search }
-import ./strategy { Tactic, TacticId }
+import ./strategy { Tactic, TacticId, has_no_recursion }
 
 pub type Ending = succeeded | failed | out_of_steps
 
@@ -22,6 +22,7 @@ pub data Job { tactics: List<Tactic>, main: TacticId, budget: Size, seed: Int }
 
 pub fn find(day: Day, routes: [Route], job: Job) -> Outcome {
   proved require has_no_farm_twice(routes)
+  proved require has_no_recursion(job.tactics) and job.main < job.tactics.size
 
   // Nobody is handed a timetable that loses a farm, spills milk or misses a window.
   claim if result.schedule is some(found) { schedule.is_safe(day, found) }

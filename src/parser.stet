@@ -2,7 +2,9 @@
 import scan { Scanner }
 import ./plan { Move }
 import ./selection { FarmGroup, FarmOrder, Refinement, Selection, Slot, TankerGroup, TankerOrder }
-import ./strategy { Block, Choice, Instruction, Kind, Tactic, TacticId }
+import ./strategy {
+  Block, Choice, Instruction, Kind, Tactic, TacticId, all_call_above, calls_above, has_no_recursion,
+}
 import ./units { Km, Metres }
 
 // Parsing and running both recurse, so this keeps them within the stack. It counts through calls.
@@ -43,9 +45,13 @@ type Parser {
   nesting: Int = 0,
   deepest: Int = 0,  // The most nesting so far in the current tactic.
 }
+  claim every _, known in @defined { known.id < @tactics.size }
+  claim has_no_recursion(@tactics)
 
 // Fails with a scan.ParseError.
 pub fn parse(text: Str) -> List<Tactic> {
+  claim if succeeds { has_no_recursion(result) }
+
   var parser = Parser { input: scan.new(text.trim_prefix("\u{feff}"), scan.Comments { line: "#" }) }
   while parser.input.skip_to_token() is not none { parser.tactic() }
   parser.tactics
@@ -164,6 +170,8 @@ fn Parser.reach(edit self, nesting: Int) {
 }
 
 fn Parser.braces(edit self) -> Block {
+  claim if succeeds { all_call_above(result, @tactics.size) }
+
   @input.expect_token("\{")
   block = @block()
   @input.expect_token("}")
@@ -172,6 +180,8 @@ fn Parser.braces(edit self) -> Block {
 
 // Stops at the `|` or the `}` that ends it.
 fn Parser.block(edit self) -> Block {
+  claim if succeeds { all_call_above(result, @tactics.size) }
+
   @nesting += 1
   @reach(@nesting)
   var instructions = List<Instruction>()
@@ -187,6 +197,8 @@ fn Parser.block(edit self) -> Block {
 }
 
 fn Parser.instruction(edit self) -> Instruction {
+  claim if succeeds { calls_above(result, @tactics.size) }
+
   at = @here()
   word = @name("a move, a tactic's name, or a word such as `try`")
   keyword = find_keyword(word) else return @call(word, at)
@@ -254,6 +266,8 @@ fn Parser.call(edit self, name: Str, at: Size) -> Instruction {
 }
 
 fn Parser.choice(edit self, choice: Choice) -> Instruction {
+  claim if succeeds { calls_above(result, @tactics.size) }
+
   if not @input.eat_token("\{") { return @over_selections(choice) }
   var branches: List<Block> = [@block()]
   while @input.eat_token("|") { branches.push(@block()) }
@@ -263,6 +277,8 @@ fn Parser.choice(edit self, choice: Choice) -> Instruction {
 
 // Reads `a in X, b in Y { … }` as one instruction inside another. With no choice, it's an `each`.
 fn Parser.over_selections(edit self, choice: Choice?) -> Instruction {
+  claim if succeeds { calls_above(result, @tactics.size) }
+
   name = @new_name()
   @need("in")
   selection = @selection()

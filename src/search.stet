@@ -4,7 +4,9 @@ import ./day { Day }
 import ./plan { Move, Plan }
 import ./score { Score }
 import ./selection { Selection, View, select }
-import ./strategy { Block, Choice, Instruction, Tactic, TacticId }
+import ./strategy {
+  Block, Choice, Instruction, Tactic, TacticId, all_call_above, calls_above, has_no_recursion,
+}
 
 // What a tactic's moves did to a plan, including the moves of the tactics that it called.
 pub data Gain { moves: Int = 0, saved: Score = Score {} }
@@ -28,10 +30,22 @@ pub type Search {
 }
   // The scores that steer the search are true ones, and neither plan has a farm twice.
   claim @current.plan.is_sound(@day) and @best.plan.is_sound(@day)
+  // No tactic runs inside itself, so none is credited twice for a move.
+  claim has_no_recursion(@tactics)
+  claim every inner in 0..@running.size {
+    every outer in 0..inner { @running[inner] < @running[outer] }
+  }
+
+// The tactic whose instruction is running. Before the first call, any tactic may be called.
+pub spec fn Search.caller(self) -> Int {
+  if @running.last() is some(tactic) { tactic } else { @tactics.size }
+}
 
 // Steps are only ever spent, and the best plan only gives way to a better one.
 spec fn follows(before: Search, after: Search) -> Bool {
   identical(after.day, before.day)
+    and identical(after.tactics, before.tactics)
+    and after.running == before.running
     and after.steps_left <= before.steps_left
     and after.best.plan.score <= before.best.plan.score
 }
@@ -44,7 +58,7 @@ pub spec fn is_unbeaten(day: Day, score: Score) -> Bool {
 }
 
 pub fn Search.new(day: Day, tactics: [Tactic], take plan: Plan, budget: Size, seed: Int) -> Search {
-  proved require plan.is_sound(day)
+  proved require plan.is_sound(day) and has_no_recursion(tactics)
 
   start = Frozen.of(State { plan, gains: List.filled(tactics.size, Gain {}) })
   Search {
@@ -61,6 +75,8 @@ pub fn Search.new(day: Day, tactics: [Tactic], take plan: Plan, budget: Size, se
 // Returns whether the instruction succeeded. `bound` has the id in each slot. Once the budget is
 // spent every instruction fails, which ends all the loops.
 pub fn Search.run(edit self, instruction: Instruction, bound: [Size]) -> Bool {
+  proved require calls_above(instruction, @caller())
+
   // A failed instruction leaves the routes, and the tactics' credit, exactly as it found them.
   claim result or identical(@current, old @current)
   claim follows(old self, self)
@@ -82,6 +98,8 @@ pub fn Search.run(edit self, instruction: Instruction, bound: [Size]) -> Bool {
 }
 
 fn Search.run_block(edit self, block: Block, bound: [Size]) -> Bool {
+  proved require all_call_above(block, @caller())
+
   // So does a failed branch or round, however far it got.
   claim result or identical(@current, old @current)
   claim follows(old self, self)
@@ -102,6 +120,7 @@ fn Search.run_block(edit self, block: Block, bound: [Size]) -> Bool {
 
 // If this fails, `run` undoes whatever it changed.
 fn Search.perform(edit self, instruction: Instruction, bound: [Size]) -> Bool {
+  proved require calls_above(instruction, @caller())
   claim follows(old self, self)
   claim is_unbeaten(@day, @best.plan.score)
   decreases (@steps_left, 3)
@@ -119,12 +138,10 @@ fn Search.perform(edit self, instruction: Instruction, bound: [Size]) -> Bool {
       while rounds != done and @run_block(block, bound) { done += 1 }
       true
     }
-    :choose(choice, branches) => {
-      @choose(choice, branches.size, (edit search, at) => search.run_block(branches[at], bound))
-    }
+    :choose(choice, branches) => @choose(choice, :branches(branches), bound)
     :choose_in(choice, selection, block) => {
       ids = @select(selection, bound)
-      @choose(choice, ids.size, (edit search, at) => search.run_block(block, bound + [ids[at]]))
+      @choose(choice, :ids(ids, block), bound)
     }
     :each_in(selection, block) => {
       for id in @select(selection, bound) {
@@ -148,19 +165,36 @@ fn Search.select(edit self, selection: Selection, bound: [Size]) -> List<Size> {
   select(selection, View { day: @day, plan: @current.plan, bound }, edit @rng)
 }
 
+// What `first` and `best` choose among: several blocks, or one block with each of several ids.
+type Options = branches([Block]) | ids([Size], read Block)
+
 // Starts each option from the same plan. Among the best, the earliest wins.
-fn Search.choose(
-  edit self,
-  choice: Choice,
-  options: Size,
-  run_option: fn(edit Search, Size) -> Bool,
-) -> Bool {
+fn Search.choose(edit self, choice: Choice, options: Options, bound: [Size]) -> Bool {
+  proved require match options {
+    :branches(branches) => every block in branches { all_call_above(block, @caller()) }
+    :ids(_, block) => all_call_above(block, @caller())
+  }
+
+  claim follows(old self, self)
+  claim is_unbeaten(@day, @best.plan.score)
+  decreases (@steps_left, 2)
+
   start = @current
   var winner: Frozen<State>? = none
-  for option in 0..options {
+  count = match options {
+    :branches(branches) => branches.size
+    :ids(ids, _) => ids.size
+  }
+
+  for option in 0..count {
     invariant follows(old self, self) and is_unbeaten(@day, @best.plan.score)
 
-    if not run_option(edit self, option) { continue }
+    succeeded = match options {
+      :branches(branches) => @run_block(branches[option], bound)
+      :ids(ids, block) => @run_block(block, bound + [ids[option]])
+    }
+
+    if not succeeded { continue }
     if choice is :first { return true }
     if winner is none or (winner is some(leader) and @score() < leader.plan.score) {
       winner = @current
@@ -174,6 +208,7 @@ fn Search.choose(
 }
 
 fn Search.call(edit self, tactic: TacticId, arguments: [Size]) -> Bool {
+  proved require tactic < @caller()
   claim follows(old self, self)
   claim is_unbeaten(@day, @best.plan.score)
   decreases (@steps_left, 2)

@@ -29,3 +29,23 @@ pub type Instruction =
   | give_up
 
 pub type Choice = first | best
+
+pub spec fn has_no_recursion(tactics: [Tactic]) -> Bool {
+  every id, tactic in tactics { all_call_above(tactic.body, id) }
+}
+
+pub spec fn all_call_above(block: [Instruction], tactic: Int) -> Bool {
+  every instruction in block { calls_above(instruction, tactic) }
+}
+
+// Says that an instruction only calls tactics that come before this one in the file.
+pub spec fn calls_above(instruction: Instruction, tactic: Int) -> Bool {
+  match instruction {
+    :call(callee, _) => callee < tactic
+    :choose(_, branches) => every branch in branches { all_call_above(branch, tactic) }
+    :attempt(block) | :repeat(_, block) | :improve(block) | :tolerate(_, block) =>
+      all_call_above(block, tactic)
+    :choose_in(_, _, block) | :each_in(_, block) => all_call_above(block, tactic)
+    :move(_) | :valid | :skip | :give_up => true
+  }
+}
