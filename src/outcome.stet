@@ -1,8 +1,9 @@
 // Runs one tactic on a day's routes, and checks what it found before anyone sees it.
+import ./credit { Gain, Made }
 import ./day { Day, Route, has_no_farm_twice }
 import ./plan { Plan }
 import ./schedule { Schedule }
-import ./search { Effort, Gain, Search }
+import ./search { Effort, Search }
 import ./strategy { Tactic, TacticId, has_no_recursion }
 
 pub type Ending = succeeded | failed | out_of_steps
@@ -16,6 +17,7 @@ pub data Outcome {
   ending: Ending,
   steps: Int,
   tactics: List<TacticResult>,
+  history: ProofOnly<List<Made>>,
 }
 
 pub data Job { tactics: List<Tactic>, main: TacticId, budget: Size, seed: Int }
@@ -47,6 +49,13 @@ pub fn find(day: Day, routes: [Route], job: Job) -> Outcome {
   claim result.start.listed() == routes
   claim result.start.is_sound(day) and result.best.is_sound(day)
 
+  // A tactic is credited with just those of its moves that lead from the start to that plan.
+  claim credit.leads_to(day, result.start, result.history, result.best)
+  claim result.tactics.size == job.tactics.size
+  claim every id, tactic in result.tactics {
+    tactic.name == job.tactics[id].name and credit.is_earned(tactic.gain, id, result.history)
+  }
+
   claim 0 <= result.steps <= job.budget
   claim terminates
 
@@ -75,5 +84,6 @@ pub fn find(day: Day, routes: [Route], job: Job) -> Outcome {
         gain: search.best.gains[id],
       }
     }),
+    history: search.best.history,
   }
 }

@@ -1,12 +1,13 @@
 // The proofs stop where a timetable is handed to the report, so these tests read the text itself.
 import random
+import ./credit { Gain }
 import ./day { Place, Route }
 import ./model
 import ./outcome { Job }
 import ./parser
 import ./sample_days { random_day, random_routes }
 import ./score { Score }
-import ./search { Effort, Gain }
+import ./search { Effort }
 
 const strategy = `tactic place(farm a) { best t in tankers { move a onto t } }`
   + `tactic shift { first a in farms, b in farms { improve { move a before b } } }`

@@ -35,6 +35,14 @@ pub fn Score.minus(self, other: Score) -> Score {
   }
 }
 
+// The same as `a.minus(b) == difference`, for claims, which mustn't overflow.
+pub spec fn is_difference(difference: Score, a: Score, b: Score) -> Bool {
+  difference.missed_farms == a.missed_farms - b.missed_farms
+    and difference.excess_litres == a.excess_litres - b.excess_litres
+    and difference.late_minutes == a.late_minutes - b.late_minutes
+    and difference.metres == a.metres - b.metres
+}
+
 // Says that a route's score agrees with the rules for a valid plan.
 pub spec fn fits_route(score: Score, day: Day, tanker: Tanker, route: [FarmId]) -> Bool {
   every id in route { id < day.farms.size }

@@ -1,5 +1,6 @@
 // Runs a strategy's instructions, undoing those that fail and remembering the best plan on the way.
 import random
+import ./credit { Gain, Made }
 import ./day { Day }
 import ./plan { Move, Plan }
 import ./score { Score }
@@ -8,11 +9,13 @@ import ./strategy {
   Block, Choice, Instruction, Tactic, TacticId, all_call_above, calls_above, has_no_recursion,
 }
 
-// What a tactic's moves did to a plan, including the moves of the tactics that it called.
-pub data Gain { moves: Int = 0, saved: Score = Score {} }
-
 // A plan, and each tactic's part in making it. Undoing a move therefore undoes its credit too.
-pub data State { plan: Plan, gains: List<Gain> }
+pub type State {
+  pub readonly plan: Plan,
+  pub readonly gains: List<Gain>,
+  pub readonly history: ProofOnly<List<Made>>,
+}
+  claim every tactic, gain in @gains { credit.is_earned(gain, tactic, @history) }
 
 // What a tactic cost, including the tactics that it called. This is never undone.
 pub data Effort { attempts: Int = 0, successes: Int = 0, steps: Int = 0 }
@@ -22,6 +25,7 @@ pub type Search {
   tactics: [Tactic],
   rng: random.Rng,  // It isn't undone, or a retry would repeat the experiment that just failed.
   running: List<TacticId> = [],
+  start: ProofOnly<Plan>,
   pub readonly current: Frozen<State>,
   pub readonly best: Frozen<State>,
   pub readonly efforts: List<Effort>,
@@ -30,6 +34,9 @@ pub type Search {
 }
   // The scores that steer the search are true ones, and neither plan has a farm twice.
   claim @current.plan.is_sound(@day) and @best.plan.is_sound(@day)
+  // The moves that the tactics are credited with are the ones that made each plan.
+  claim credit.leads_to(@day, @start, @current.history, @current.plan)
+  claim credit.leads_to(@day, @start, @best.history, @best.plan)
   // No tactic runs inside itself, so none is credited twice for a move.
   claim has_no_recursion(@tactics)
   claim every inner in 0..@running.size {
@@ -45,6 +52,7 @@ pub spec fn Search.caller(self) -> Int {
 spec fn follows(before: Search, after: Search) -> Bool {
   identical(after.day, before.day)
     and identical(after.tactics, before.tactics)
+    and identical(after.start, before.start)
     and after.running == before.running
     and after.steps_left <= before.steps_left
     and after.best.plan.score <= before.best.plan.score
@@ -60,11 +68,13 @@ pub spec fn is_unbeaten(day: Day, score: Score) -> Bool {
 pub fn Search.new(day: Day, tactics: [Tactic], take plan: Plan, budget: Size, seed: Int) -> Search {
   proved require plan.is_sound(day) and has_no_recursion(tactics)
 
-  start = Frozen.of(State { plan, gains: List.filled(tactics.size, Gain {}) })
+  start =
+    Frozen.of(State { plan, gains: List.filled(tactics.size, Gain {}), history: proof_only([]) })
   Search {
     day,
     tactics,
     rng: random.new(seed),
+    start: proof_only(start.plan),
     current: start,
     best: start,
     efforts: List.filled(tactics.size, Effort {}),
@@ -232,13 +242,16 @@ fn Search.make(edit self, move: Move) -> Bool {
   claim identical(@best, old @best) or identical(@best, @current)
 
   plan = @current.plan.after(@day, move) else return false
+  spec made = Made { move, from: @current.plan, to: plan, tactics: @running }
   saved = @score().minus(plan.score)
-  var gains = @current.gains
-  for tactic in @running {
-    gains[tactic] = Gain { moves: gains[tactic].moves + 1, saved: gains[tactic].saved.plus(saved) }
+  gains = credit.award(@current.gains, @running, saved)
+  prove every tactic, gain in gains {
+    credit.is_earned(gain, tactic, @current.history + [made])
+  } by {
+    credit.one_more_move(@current.gains[tactic], gain, tactic, @current.history, made, saved)
   }
 
-  @current = Frozen.of(State { plan, gains })
+  @current = Frozen.of(State { plan, gains, history: proof_only(@current.history + [made]) })
   if @score() < @best.plan.score { @best = @current }
   true
 }

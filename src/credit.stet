@@ -1,0 +1,82 @@
+// Which tactics earned a plan's gains.
+import ./day { Day }
+import ./plan { Move, Plan }
+import ./score { Score }
+import ./strategy { TacticId }
+
+// What a tactic's moves did to a plan, including the moves of the tactics that it called.
+pub data Gain { moves: Int = 0, saved: Score = Score {} }
+
+// A move that was made, and the tactics that were running at the time, outermost first.
+pub spec data Made { move: Move, from: Plan, to: Plan, tactics: List<TacticId> }
+
+spec fn reached(start: Plan, history: [Made]) -> Plan {
+  if history.last() is some(made) { made.to } else { start }
+}
+
+// Says that making just these moves, one after another, turns `start` into `end`.
+pub spec fn leads_to(day: Day, start: Plan, history: [Made], end: Plan) -> Bool {
+  identical(end, reached(start, history))
+    and every at, made in history { identical(made.from, reached(start, history[..at])) }
+    and every made in history { identical(made.from.after(day, made.move), some(made.to)) }
+}
+
+// Says that a tactic's gain is the total of the moves that were made while it ran.
+pub spec fn is_earned(gain: Gain, tactic: TacticId, history: [Made]) -> Bool {
+  opaque
+  own = history.filter(made => made.tactics.has(tactic))
+  gain.moves == own.size and is_total(gain.saved, own)
+}
+
+spec fn is_total(saved: Score, moves: [Made]) -> Bool {
+  saved.missed_farms == moves.sum(made => made.from.score.missed_farms - made.to.score.missed_farms)
+    and saved.excess_litres
+      == moves.sum(made => made.from.score.excess_litres - made.to.score.excess_litres)
+    and saved.late_minutes
+      == moves.sum(made => made.from.score.late_minutes - made.to.score.late_minutes)
+    and saved.metres == moves.sum(made => made.from.score.metres - made.to.score.metres)
+}
+
+// Credits one more move to each of the tactics that are running.
+pub fn award(gains: [Gain], running: [TacticId], saved: Score) -> List<Gain> {
+  proved require running.all_distinct(tactic => tactic)
+  claim result.size == gains.size
+  claim every tactic, gain in result {
+    if running.has(tactic) { has_gained(gains[tactic], gain, saved) } else { gain == gains[tactic] }
+  }
+
+  var awarded = copy gains
+  for at, tactic in running {
+    invariant awarded.size == gains.size
+    invariant every id, gain in awarded {
+      if running[..at].has(id) { has_gained(gains[id], gain, saved) } else { gain == gains[id] }
+    }
+
+    gain = awarded[tactic]
+    awarded[tactic] = Gain { moves: gain.moves + 1, saved: gain.saved.plus(saved) }
+  }
+
+  awarded
+}
+
+pub spec fn has_gained(before: Gain, after: Gain, saved: Score) -> Bool {
+  after.moves == before.moves + 1 and score.is_difference(saved, after.saved, before.saved)
+}
+
+pub proof fn one_more_move(
+  before: Gain,
+  after: Gain,
+  tactic: TacticId,
+  history: [Made],
+  made: Made,
+  saved: Score,
+) {
+  require is_earned(before, tactic, history),
+    score.is_difference(saved, made.from.score, made.to.score)
+  require if made.tactics.has(tactic) { has_gained(before, after, saved) } else { after == before }
+  claim is_earned(after, tactic, history + [made])
+
+  own = history.filter(other => other.tactics.has(tactic))
+  prove (history + [made]).filter(other => other.tactics.has(tactic))
+    == if made.tactics.has(tactic) { own + [made] } else { own }
+}
