@@ -3,6 +3,7 @@ import ./credit { Gain, Made }
 import ./day { Day, Route, has_no_farm_twice }
 import ./plan { Plan }
 import ./schedule { Schedule }
+import ./score
 import ./search { Effort, Search }
 import ./strategy { Tactic, TacticId, has_no_recursion }
 
@@ -56,6 +57,13 @@ pub fn find(day: Day, routes: [Route], job: Job) -> Outcome {
     tactic.name == job.tactics[id].name and credit.is_earned(tactic.gain, id, result.history)
   }
 
+  // So no gain is invented or lost: the tactic that was run has saved just what the plan has.
+  claim score.is_difference(
+    result.tactics[job.main].gain.saved,
+    result.start.score,
+    result.best.score,
+  )
+
   claim 0 <= result.steps <= job.budget
   claim terminates
 
@@ -64,6 +72,14 @@ pub fn find(day: Day, routes: [Route], job: Job) -> Outcome {
   has_succeeded = search.run(:call(job.main, []), [])
   best = search.best.plan
   checked = schedule.check(day, best.routes())
+  proof credit.earns_everything(
+    day,
+    start,
+    search.best.history,
+    best,
+    job.main,
+    search.best.gains[job.main],
+  )
 
   Outcome {
     start,

@@ -37,6 +37,7 @@ pub type Search {
   // The moves that the tactics are credited with are the ones that made each plan.
   claim credit.leads_to(@day, @start, @current.history, @current.plan)
   claim credit.leads_to(@day, @start, @best.history, @best.plan)
+  claim @current.gains.size == @tactics.size and @best.gains.size == @tactics.size
   // No tactic runs inside itself, so none is credited twice for a move.
   claim has_no_recursion(@tactics)
   claim every inner in 0..@running.size {
@@ -54,8 +55,16 @@ spec fn follows(before: Search, after: Search) -> Bool {
     and identical(after.tactics, before.tactics)
     and identical(after.start, before.start)
     and after.running == before.running
+    and is_credited_to(before.running, before, after)
     and after.steps_left <= before.steps_left
     and after.best.plan.score <= before.best.plan.score
+}
+
+// Says that these tactics were running for every move that's new in either plan.
+spec fn is_credited_to(running: [TacticId], before: Search, after: Search) -> Bool {
+  credit.continues(before.current.history, after.current.history, running)
+    and (identical(after.best, before.best)
+      or credit.continues(before.current.history, after.best.history, running))
 }
 
 // Says that no move so far has made a plan with a better score, even if it was undone later.
@@ -92,6 +101,7 @@ pub fn Search.run(edit self, instruction: Instruction, bound: [Size]) -> Bool {
   claim follows(old self, self)
   claim is_unbeaten(@day, @best.plan.score)
   claim if result { @steps_left < old @steps_left }
+  claim if instruction is :call(tactic, _) { is_credited_to(@running + [tactic], old self, self) }
   claim terminates
   decreases (@steps_left, 0)
 
@@ -133,6 +143,7 @@ fn Search.perform(edit self, instruction: Instruction, bound: [Size]) -> Bool {
   proved require calls_above(instruction, @caller())
   claim follows(old self, self)
   claim is_unbeaten(@day, @best.plan.score)
+  claim if instruction is :call(tactic, _) { is_credited_to(@running + [tactic], old self, self) }
   decreases (@steps_left, 3)
 
   start = @score()
@@ -198,6 +209,10 @@ fn Search.choose(edit self, choice: Choice, options: Options, bound: [Size]) -> 
 
   for option in 0..count {
     invariant follows(old self, self) and is_unbeaten(@day, @best.plan.score)
+    invariant identical(@current, start)
+    invariant if winner is some(leader) {
+      credit.continues(start.history, leader.history, @running)
+    }
 
     succeeded = match options {
       :branches(branches) => @run_block(branches[option], bound)
@@ -219,6 +234,7 @@ fn Search.choose(edit self, choice: Choice, options: Options, bound: [Size]) -> 
 
 fn Search.call(edit self, tactic: TacticId, arguments: [Size]) -> Bool {
   proved require tactic < @caller()
+  claim is_credited_to(@running + [tactic], old self, self)
   claim follows(old self, self)
   claim is_unbeaten(@day, @best.plan.score)
   decreases (@steps_left, 2)
