@@ -46,12 +46,7 @@ pub fn award(gains: [Gain], running: [TacticId], saved: Score) -> List<Gain> {
   }
 
   var awarded = copy gains
-  for at, tactic in running {
-    invariant awarded.size == gains.size
-    invariant every id, gain in awarded {
-      if running[..at].has(id) { has_gained(gains[id], gain, saved) } else { gain == gains[id] }
-    }
-
+  for tactic in running {
     gain = awarded[tactic]
     awarded[tactic] = Gain { moves: gain.moves + 1, saved: gain.saved.plus(saved) }
   }
@@ -100,9 +95,6 @@ pub proof fn earns_everything(
   require leads_to(day, start, history, end), is_earned(gain, tactic, history)
   require continues([], history, [tactic])
   claim score.is_difference(gain.saved, start.score, end.score)
-
-  prove every made in history { made.tactics[0] == tactic }
-  prove identical(history.filter(made => made.tactics.has(tactic)), history)
 
   savings_add_up(start, history, gain.saved)
 }

@@ -179,8 +179,6 @@ fn read_routes(tankers: [TankerEntry], places: Places) -> List<Route> {
 
   var listed = Set<Int>(), routes = List<Route>()
   for tanker in tankers {
-    invariant every farm: FarmId { times_listed(routes, farm) == Int(listed.has(farm)) }
-
     var route = Route()
     for name in tanker.route {
       invariant every farm: FarmId {

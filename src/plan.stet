@@ -281,10 +281,6 @@ proof fn swap_trades_counts(before: [Route], after: [Route], a: FarmId, b: FarmI
   require after.size == before.size
   require every at, route in before { after[at] == route.map(other => counterpart(other, a, b)) }
   claim times_listed(after, farm) == times_listed(before, counterpart(farm, a, b))
-
-  prove every at, route in before {
-    after[at].count_of(farm) == route.count_of(counterpart(farm, a, b))
-  }
 }
 
 fn Plan.reversed(self, a: FarmId, b: FarmId) -> List<Change>? {

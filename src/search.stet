@@ -209,10 +209,7 @@ fn Search.choose(edit self, choice: Choice, options: Options, bound: [Size]) -> 
 
   for option in 0..count {
     invariant follows(old self, self) and is_unbeaten(@day, @best.plan.score)
-    invariant identical(@current, start)
-    invariant if winner is some(leader) {
-      credit.continues(start.history, leader.history, @running)
-    }
+    invariant identical(@current, start)  // No option sees what an earlier one did.
 
     succeeded = match options {
       :branches(branches) => @run_block(branches[option], bound)
