@@ -18,7 +18,7 @@ pub data Outcome {
   ending: Ending,
   steps: Int,
   tactics: List<TacticResult>,
-  history: ProofOnly<List<Made>>,
+  history: ProofOnly<List<Made>>,  // The moves that led from `start` to `best`.
 }
 
 pub data Job { tactics: List<Tactic>, main: TacticId, budget: Size, seed: Int }

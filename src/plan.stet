@@ -1,4 +1,6 @@
 // The routes that a strategy works on, and the moves that change them.
+part proofs/plan
+
 import ./day { Day, FarmId, Place, Route, TankerId, has_no_farm_twice, times_listed }
 import ./schedule
 import ./score { Score }
@@ -44,70 +46,10 @@ spec fn Plan.adds_up(self, day: Day) -> Bool {
     and @score.metres == @runs.sum(run => run.score.metres)
 }
 
-// What every plan in a search has, valid or not. `score_agrees_with_rules` says what follows.
+// What every plan in a search has, valid or not. proofs/plan.stet says what follows from it.
 pub spec fn Plan.is_sound(self, day: Day) -> Bool {
   opaque
   @is_scored(day) and has_no_farm_twice(@listed())
-}
-
-// A score has no faults exactly if its plan is valid, and then it ranks above any that has some.
-pub proof fn score_agrees_with_rules(day: Day, plan: Plan) {
-  about plan.is_sound(day)
-
-  require plan.is_sound(day)
-
-  claim plan.score.has_faults() == not schedule.is_valid(day, plan.listed())
-  claim plan.score.missed_farms >= 0
-    and plan.score.excess_litres >= 0
-    and plan.score.late_minutes >= 0
-  claim plan.score.metres == schedule.total_metres(day, plan.listed())
-
-  prove plan.is_scored(day) and has_no_farm_twice(plan.listed())
-
-  routes = plan.listed()
-  farms = range_list(0, day.farms.size)
-  stops_by_farm(routes, day.farms.size)
-  prove plan.score.missed_farms == day.farms.size - routes.sum(route => route.size)
-  prove plan.score.missed_farms >= 0
-  prove (plan.score.missed_farms == 0)
-    == every farm in 0..day.farms.size { times_listed(routes, farm) == 1 }
-  prove plan.score.excess_litres >= 0 and plan.score.late_minutes >= 0
-  prove (plan.score.excess_litres == 0) == every run in plan.runs { run.score.excess_litres == 0 }
-  prove (plan.score.late_minutes == 0) == every run in plan.runs { run.score.late_minutes == 0 }
-}
-
-// With no farm twice, there are as many stops as farms only if every farm has one.
-proof fn stops_by_farm(routes: [Route], farm_count: Size) {
-  require every route in routes {
-    every farm in route { farm < farm_count }
-  }
-
-  claim routes.sum(route => route.size)
-    == range_list(0, farm_count).sum(farm => times_listed(routes, farm))
-
-  if routes.last() is some(last) {
-    (earlier, farms) = (routes[..routes.size - 1], range_list(0, farm_count))
-    stops_by_farm(earlier, farm_count)
-    size_by_farm(last, farm_count)
-    prove farms.sum(farm => times_listed(routes, farm))
-      == farms.sum(farm => times_listed(earlier, farm)) + farms.sum(farm => last.count_of(farm))
-  }
-}
-
-proof fn size_by_farm(route: [FarmId], farm_count: Size) {
-  require every farm in route { farm < farm_count }
-  claim route.size == range_list(0, farm_count).sum(farm => route.count_of(farm))
-
-  if route.last() is some(last) {
-    earlier = route[..route.size - 1]
-    size_by_farm(earlier, farm_count)
-    sum_differs_at(
-      range_list(0, farm_count),
-      last,
-      farm => route.count_of(farm),
-      farm => earlier.count_of(farm),
-    )
-  }
 }
 
 pub fn Plan.new(day: Day, routes: [Route]) -> Plan {
@@ -226,6 +168,7 @@ fn Plan.set_route(edit self, day: Day, tanker: TankerId, take route: Route) {
 // A tanker's new route.
 data Change { tanker: TankerId, route: Route }
 
+// The routes once these changes are made, in order.
 spec fn changed(routes: [Route], changes: [Change]) -> [Route] {
   claim result.size == routes.size
 
@@ -275,12 +218,6 @@ fn Plan.swapped(self, a: FarmId, b: FarmId) -> List<Change>? {
 
 fn counterpart(farm: FarmId, a: FarmId, b: FarmId) -> FarmId {
   if farm == a { b } else if farm == b { a } else { farm }
-}
-
-proof fn swap_trades_counts(before: [Route], after: [Route], a: FarmId, b: FarmId, farm: FarmId) {
-  require after.size == before.size
-  require every at, route in before { after[at] == route.map(other => counterpart(other, a, b)) }
-  claim times_listed(after, farm) == times_listed(before, counterpart(farm, a, b))
 }
 
 fn Plan.reversed(self, a: FarmId, b: FarmId) -> List<Change>? {

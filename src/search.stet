@@ -49,7 +49,8 @@ pub spec fn Search.caller(self) -> Int {
   if @running.last() is some(tactic) { tactic } else { @tactics.size }
 }
 
-// Steps are only ever spent, and the best plan only gives way to a better one.
+// What every instruction keeps to: the search's inputs and its running tactics stay as they were,
+// steps are only ever spent, and the best plan only gives way to a better one.
 spec fn follows(before: Search, after: Search) -> Bool {
   identical(after.day, before.day)
     and identical(after.tactics, before.tactics)

@@ -1,0 +1,68 @@
+// Lemmas about plans and their scores.
+part of plan
+
+// A score has no faults exactly if its plan is valid, and then it ranks above any that has some.
+pub proof fn score_agrees_with_rules(day: Day, plan: Plan) {
+  about plan.is_sound(day)
+
+  require plan.is_sound(day)
+
+  claim plan.score.has_faults() == not schedule.is_valid(day, plan.listed())
+  claim plan.score.missed_farms >= 0
+    and plan.score.excess_litres >= 0
+    and plan.score.late_minutes >= 0
+  claim plan.score.metres == schedule.total_metres(day, plan.listed())
+
+  prove plan.is_scored(day) and has_no_farm_twice(plan.listed())
+
+  routes = plan.listed()
+  stops_by_farm(routes, day.farms.size)
+  prove plan.score.missed_farms == day.farms.size - routes.sum(route => route.size)
+  prove plan.score.missed_farms >= 0
+  prove (plan.score.missed_farms == 0)
+    == every farm in 0..day.farms.size { times_listed(routes, farm) == 1 }
+  prove plan.score.excess_litres >= 0 and plan.score.late_minutes >= 0
+  prove (plan.score.excess_litres == 0) == every run in plan.runs { run.score.excess_litres == 0 }
+  prove (plan.score.late_minutes == 0) == every run in plan.runs { run.score.late_minutes == 0 }
+}
+
+// The stops can be counted run by run, or farm by farm. So with no farm twice, there are as many
+// stops as farms only if every farm has one.
+proof fn stops_by_farm(routes: [Route], farm_count: Size) {
+  require every route in routes {
+    every farm in route { farm < farm_count }
+  }
+
+  claim routes.sum(route => route.size)
+    == range_list(0, farm_count).sum(farm => times_listed(routes, farm))
+
+  if routes.last() is some(last) {
+    (earlier, farms) = (routes[..routes.size - 1], range_list(0, farm_count))
+    stops_by_farm(earlier, farm_count)
+    size_by_farm(last, farm_count)
+    prove farms.sum(farm => times_listed(routes, farm))
+      == farms.sum(farm => times_listed(earlier, farm)) + farms.sum(farm => last.count_of(farm))
+  }
+}
+
+proof fn size_by_farm(route: [FarmId], farm_count: Size) {
+  require every farm in route { farm < farm_count }
+  claim route.size == range_list(0, farm_count).sum(farm => route.count_of(farm))
+
+  if route.last() is some(last) {
+    earlier = route[..route.size - 1]
+    size_by_farm(earlier, farm_count)
+    sum_differs_at(
+      range_list(0, farm_count),
+      last,
+      farm => route.count_of(farm),
+      farm => earlier.count_of(farm),
+    )
+  }
+}
+
+proof fn swap_trades_counts(before: [Route], after: [Route], a: FarmId, b: FarmId, farm: FarmId) {
+  require after.size == before.size
+  require every at, route in before { after[at] == route.map(other => counterpart(other, a, b)) }
+  claim times_listed(after, farm) == times_listed(before, counterpart(farm, a, b))
+}
