@@ -41,9 +41,32 @@ test "a place needs no position if roads join it to every other, both ways" {
   expect parse(unplaced.replace("true", "false")).day.leg(:depot, :farm(1)).metres == 2000
 }
 
+test "one-way roads can differ, and a place with no position needs both" {
+  outward = `"roads": [{"from": "Dairy", "to": "Elm", "km": 3, "one_way": true},`
+  unplaced = sample.replace(`"x": 0.25, "y": 0, `, "")
+  day = parse(unplaced.replace(`"roads": [`, outward)).day
+  expect day.leg(:depot, :farm(1)).metres == 3000 and day.leg(:farm(1), :depot).metres == 2000
+  expect parse(
+    unplaced.replace(`"from": "Elm", "to": "Dairy"`, `"from": "Dairy", "to": "Elm"`)
+  ) fails BadDay { message: "Elm needs an x and a y, or a road to and from Dairy" }
+}
+
+test "positions are read in metres, with their signs" {
+  day = parse(sample.replace(`"x": 0, "y": 0`, `"x": -1.5, "y": 2.001`)).day
+  expect day.depot_point == Point { x: -1500, y: 2001 }
+  expect day.farm_points == [some(Point { x: 3000, y: -4000 }), some(Point { x: 250, y: 0 })]
+}
+
+test "a window may end when it starts, but no earlier" {
+  expect complaint("25:30", "05:00") == "accepted" and complaint("12:00", "04:30") == "accepted"
+  expect complaint("25:30", "04:59").starts_with("Ash: 04:59 is before its start")
+  expect complaint("12:00", "04:29").starts_with("Red: 04:29 is before its start")
+}
+
 test "a mistake is refused by name" {
   expect complaint(`"name": "Elm"`, `"name": "Ash"`) == "two places are named Ash"
   expect complaint(`"name": "Elm"`, `"name": "Dairy"`) == "two places are named Dairy"
+  expect complaint("Blue", " ").contains("can't be blank")
   expect complaint("Blue", "Red") == "two tankers are named Red"
   expect complaint(`["Elm", "Ash"]`, `["Elm", "Elm"]`) == "Elm is in the routes twice"
   expect complaint(`"06:00"`, `"06:00", "route": ["Ash"]`) == "Ash is in the routes twice"

@@ -108,6 +108,12 @@ test "only the first ten faults of a start are listed, but all that remain" with
     text = run_on(day, "--steps 0").stdout
     expect text.contains("  F9 isn't collected\n  and 2 more\nNo valid plan")
     expect text.contains("  F11 isn't collected\nThe strategy")
+
+    // These leave eleven faults, and then just ten.
+    eleven = day.replace(`["Elm", "Ash"]`, `["Elm", "Ash", "F11"]`)
+    expect run_on(eleven, "--steps 0").stdout.contains("  F9 isn't collected\n  and 1 more\n")
+    ten = day.replace(`["Elm", "Ash"]`, `["Elm", "Ash", "F11", "F10"]`)
+    expect run_on(ten, "--steps 0").stdout.contains("  F9 isn't collected\nNo valid plan")
   })
 }
 
@@ -129,6 +135,26 @@ test "a name can't put control characters in the report" with scenarios {
     day = two_farms.replace("Red", `R\u001b\nd`).replace("Elm", `E\u001b\nm`)
     text = run_on(day.replace("2000", "1000")).stdout
     expect text.contains("R\u{fffd}\u{fffd}d: ") and not text.contains("\u{1b}")
+    idle = run_on(two_farms.replace("Blue", `B\u001b\ne`), "--steps 0").stdout
+    expect idle.contains("B\u{fffd}\u{fffd}e: not needed")
+  })
+}
+
+// The proofs are about runs that don't panic, and don't rule out an overflow.
+test "a day with the largest numbers allowed still gets its plan" with scenarios {
+  with_tool(() => {
+    most = `"litres": 1000000000, "minutes": 1000000000, "opens": "99:59"`
+    day = `{"depot": {"name": "Dairy", "x": -100000, "y": -100000}, "speed_kmh": 1, "farms": [`
+      + `{"name": "Ash", "x": 100000, "y": 100000, `
+      + most
+      + `},`
+      + `{"name": "Elm", "x": 100000, "y": -100000, `
+      + most
+      + `}], "tankers": [`
+      + `{"name": "Red", "capacity": 1000000000, "leaves": "99:59", "route": ["Ash", "Elm"]},`
+      + `{"name": "Blue", "capacity": 1000000000, "leaves": "99:59"}]}`
+    result = run_on(day, "--steps 1000000000000000 --seed 9223372036854775807")
+    expect result.exit_code == 0 and result.stdout.contains("Best plan: 965,685.424 km, valid\n")
   })
 }
 

@@ -110,6 +110,15 @@ test "nesting is limited, in braces, in selections and through calls" {
   expect complaint(`tactic t0 { skip }` + calls).ends_with(too_deep)
 }
 
+test "a deep tactic doesn't count against those that don't call it" {
+  deep = `tactic x {` + `try {`.repeat(499) + "skip" + "}".repeat(500)
+  expect complaint(deep + `tactic y { skip } tactic z { y }`) == "accepted"
+}
+
+test "a byte-order mark is skipped" {
+  expect complaint("\u{feff}" + `tactic x { skip }`) == "accepted"
+}
+
 test "any text is parsed or refused" (text: Text) {
   _ = complaint(text)
   _ = complaint(`tactic x(farm a) { ` + text)

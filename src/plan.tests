@@ -61,6 +61,14 @@ test "every fault is listed and scored" {
     == [:missed(c), :overloaded(0, 50), :late(0, :farm(b), 5), :late(0, :depot, 1)]
 }
 
+test "a full tanker isn't a fault, but one litre more is" {
+  var day = along_a_road([10], 1)
+  day.tankers[0].capacity = 100
+  expect Plan.new(day, routes_of("a")).faults(day) == []
+  day.tankers[0].capacity = 99
+  expect Plan.new(day, routes_of("a")).faults(day) == [:overloaded(0, 1)]
+}
+
 fn random_move(edit rng: random.Rng) -> Move {
   (one, other) = (rng.below(farm_count), rng.below(farm_count))
   match rng.below(13) / 2 {

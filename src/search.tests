@@ -83,6 +83,28 @@ test "tolerate allows so many more kilometres, and no more faults" {
   expect left_by("valid") == "badc/" and left_by("drop a; valid") == failed
 }
 
+test "valid fails for each kind of fault, however small" {
+  var day = along_a_road([10], 1), routes = routes_of("a")
+  day.tankers[0].capacity = 100
+  day.tankers[0].back_by = 20
+  fault = each("none", "missed", "litre", "minute")
+  match fault {
+    "missed" => routes[0].clear()
+    "litre" => day.tankers[0].capacity = 99
+    "minute" => day.tankers[0].back_by = 19
+    else => {}
+  }
+
+  var search = Search.new(day, [], Plan.new(day, routes), 1, 1)
+  expect search.run(:valid, []) == (fault == "none")
+}
+
+test "a tactic gets its arguments in the order that they're written" {
+  put = `tactic put(farm x, farm y) { move x before y }`
+  expect ending("put(c, b)", helpers: put).routes == "cbad/"
+  expect ending("put(b, c)", helpers: put).routes == "adbc/"
+}
+
 test "the best plan is remembered, even from an experiment that failed" {
   expect ending("swap a with b; fail") is Ending { routes: "badc/", best: "abdc/", .. }
   expect ending("drop d").best == "badc/"

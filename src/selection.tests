@@ -61,6 +61,14 @@ test "tankers are chosen by what they carry" {
   expect chosen(:tankers([:sort(:litres), :top(2)])) == [1, 0]
 }
 
+test "one litre too many makes a tanker overloaded" {
+  var day = along_a_road([10, 20], 2), rng = random.new(1)
+  day.tankers[0].capacity = 100
+  day.tankers[1].capacity = 99
+  plan = Plan.new(day, routes_of("a/b"))
+  expect select(:tankers([:only(:overloaded)]), View { day, plan, bound: [] }, edit rng) == [1]
+}
+
 // Farms a, b and c are 10, 20 and 30 km down the road, and one tanker collects them in that order.
 // One drive takes a road of 100 km, which only goes that way. Slot 0 is farm b.
 fn sorted_with_one_way(order: FarmOrder, from: Place, to: Place) -> Text {
