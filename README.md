@@ -119,17 +119,34 @@ is slower than one that makes a move.
 
 ## What's proved, and what isn't
 
-**Proved**
+**Proved**, for any day and strategy that the program accepts:
 - An instruction or a block that fails leaves the routes exactly as it found them.
 - The check on the final plan accepts exactly the valid plans. A timetable that reaches the report
   collects each farm once, within every capacity and window, with time for each drive.
+- If the starting plan is valid, the report is given a valid plan that's no longer.
+- The same holds for every valid plan that a move made, even in an experiment that was undone.
+- No plan in a search has a farm twice. Its score has the right distance, and has faults exactly
+  if the check would refuse the plan.
+- A tactic's moves kept, kilometres saved and repairs are totals over the moves that were made while
+  it ran and that lead from the starting plan to the best one. The tactic that you run is credited
+  with exactly the difference between those two plans.
 - Every search ends, and the steps that it counts are within the budget.
-- Each move's plan is compared with the best so far, which never gives way to a worse one.
+- A drive takes the listed road, or else a straight line that's rounded down to a metre. A time
+  that's worked out from the speed is rounded up to a minute.
 
-**Checked on every run.** If the starting plan is valid, the printed one is valid and no longer, and
-the search's score for its best plan agrees with the proved check. If either were false, the program
-would stop without printing a plan.
+**Where the proofs stop.** They begin with the day and the tactics as they were read, and end with
+the figures that are handed to the report. They don't show that a strategy does what it says: a
+search that made no moves would satisfy them. They're also about runs that don't crash. Indexes,
+overflow and a drive with no length are checked at run time, and a failed check would stop the
+program without a plan.
 
-**Only tested.** Reading the two files, the length and time of a drive, scores, selections, and the
-report's text. What moves and combinations do, what counts as a step, and the tactics' figures are
-also compared with a plain model on random strategies.
+**Only tested**
+- What each move, combination and word of a selection does, and which of two equal plans is kept.
+- What counts as a step, and each tactic's attempts, successes and steps.
+- How many litres over or minutes late an invalid plan is. That ranks invalid plans, and is what
+  the columns for overload and lateness add up.
+- The report's text, reading the two files and the options, and that accepted input causes no crash.
+
+The first three are compared with a plain model on random days and strategies, as is every figure in
+a tactic's row but the rate. The printed timetables and faults are compared with ones that are worked
+out from the day. The rest have examples and damaged inputs, and a script plans a day of 2,000 farms.
