@@ -7,13 +7,13 @@ import ./selection { FarmGroup, FarmOrder, Refinement, Selection, TankerGroup, T
 import ./strategy { Instruction, Tactic }
 
 // Farms missed, litres too many, minutes late and metres.
-pub type Cost = (Int, Int, Int, Int)
+pub type Cost = (Int, Int, i128, Int)
 
 pub fn cost(day: Day, routes: [Route]) -> Cost {
-  var excess = 0, late = 0, metres = 0
+  var excess = 0, late: i128 = 0, metres = 0
   for at, route in routes {
     excess += max(load(day, route) - day.tankers[at].capacity, 0)
-    late += lateness(day, at, route).sum()
+    late += lateness(day, at, route).sum(minutes => i128(minutes))
     places = places_on(route)
     for next in 1..places.size { metres += day.leg(places[next - 1], places[next]).metres }
   }

@@ -2,7 +2,6 @@ import random
 import ./model { Model, Version }
 import ./parser
 import ./sample_days { random_day, random_routes }
-import ./score { Score }
 
 // Writes strategies at random. Tactic t0 takes a farm, and main may call it.
 type Author { rng: random.Rng, may_call: Bool = false }
@@ -107,12 +106,11 @@ test "a run agrees with the model, in its plan, its steps and each tactic's figu
 
     moves = best.history.filter(move => move.by.has(id))
     expect tactic.gain.moves == moves.size
-    expect tactic.gain.saved == Score {
-      missed_farms: moves.sum(move => move.before.0 - move.after.0),
-      excess_litres: moves.sum(move => move.before.1 - move.after.1),
-      late_minutes: moves.sum(move => move.before.2 - move.after.2),
-      metres: moves.sum(move => move.before.3 - move.after.3),
-    }
+    saved = tactic.gain.saved
+    expect saved.missed_farms == moves.sum(move => move.before.0 - move.after.0)
+    expect saved.excess_litres == moves.sum(move => move.before.1 - move.after.1)
+    expect saved.late_minutes == moves.sum(move => move.before.2 - move.after.2)
+    expect saved.metres == moves.sum(move => move.before.3 - move.after.3)
   }
 }
 

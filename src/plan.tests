@@ -1,4 +1,6 @@
 import random
+import ./day { Point }
+import ./model
 import ./sample_days {
   along_a_road, farm_count, random_day, random_routes, routes_of, spelled, tanker_count,
 }
@@ -94,4 +96,23 @@ test "after any moves, no farm is there twice, and the score agrees with the che
     expect schedule.check(day, plan.routes())?.metres
       == if plan.score.has_faults() { none } else { some(plan.score.metres) }
   }
+}
+
+// The farms are all alike, so that their totals pile up, and are at opposite corners in turn.
+test "a long run's score is exact, whichever of the day's numbers are the largest allowed" {
+  (farms, most, edge) = (150_000, 1_000_000_000, 100_000_000)
+  var day = along_a_road([0], 1), farm = copy day.farms[0]
+  (farm.litres, farm.pumping, farm.closes) = (each(0, most), each(0, most), each(none, some(0)))
+  (day.speed_kmh, day.tankers[0].back_by) = (each(1, 1000), 0)
+  day.farms = List.filled(farms, farm)
+  day.farm_points = List.filled_by(farms, id => {
+    corner = if id % 2 == 0 { edge } else { -edge }
+    some(Point { x: corner, y: corner })
+  })
+
+  routes: List<Route> = [List.filled_by(farms, id => FarmId(id))]
+  found = Plan.new(day, routes).score
+  (left_out, excess, late, metres) = model.cost(day, routes)
+  expect found.missed_farms == left_out and found.excess_litres == excess
+  expect found.late_minutes == late and found.metres == metres
 }
