@@ -26,7 +26,7 @@ pub type Move =
 
 pub type Fault =
   | missed(FarmId)
-  | overloaded(TankerId, litres: Int)
+  | overloaded(TankerId, litres: i128)
   | late(TankerId, Place, minutes: Int)
 
 // The same as `routes`, for claims.

@@ -94,7 +94,7 @@ test "after any moves, no farm is there twice, and the score agrees with the che
     expect plan.score == Plan.new(day, plan.routes()).score
     expect plan.score.has_faults() == not plan.faults(day).is_empty()
     expect schedule.check(day, plan.routes())?.metres
-      == if plan.score.has_faults() { none } else { some(plan.score.metres) }
+      == if plan.score.has_faults() { none } else { some(Int(plan.score.metres)) }
   }
 }
 

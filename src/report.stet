@@ -54,8 +54,8 @@ fn summary(day: Day, outcome: Outcome) -> Text {
   }
 }
 
-fn counted(count: Int, noun: Str) -> Text {
-  "{count.with_commas()} {noun}{if count == 1 { "" } else { "s" }}"
+fn counted(count: i128, noun: Str) -> Text {
+  "{count.text().with_commas()} {noun}{if count == 1 { "" } else { "s" }}"
 }
 
 // Names come from a file, so they mustn't be able to move the cursor or start a line of their own.
@@ -132,9 +132,9 @@ fn Column.cell(self, tactic: TacticResult) -> Text {
     :successes => effort.successes.with_commas()
     :steps => effort.steps.with_commas()
     :moves => tactic.gain.moves.with_commas()
-    :farms => saved.missed_farms.with_commas()
-    :litres => saved.excess_litres.with_commas()
-    :minutes => saved.late_minutes.with_commas()
+    :farms => saved.missed_farms.text().with_commas()
+    :litres => saved.excess_litres.text().with_commas()
+    :minutes => saved.late_minutes.text().with_commas()
     :saved => km_text(saved.metres)
     :rate => {
       if effort.steps == 0 { return "-" }

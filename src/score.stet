@@ -3,12 +3,14 @@ import ./day { Day, FarmId, Place, Tanker, TankerId }
 import ./schedule
 
 // Lower is better, and an earlier field outweighs all the later ones. So any valid plan beats any
-// invalid one. The difference between two scores is a Score too.
+// invalid one. The difference between two scores is a Score too, and so is a tactic's total. They
+// can outgrow an Int, as lateness grows with the square of a run's length, and a total with every
+// move.
 pub data Score {
-  missed_farms: Int = 0,
-  excess_litres: Int = 0,
-  late_minutes: Int = 0,
-  metres: Int = 0,
+  missed_farms: i128 = 0,
+  excess_litres: i128 = 0,
+  late_minutes: i128 = 0,
+  metres: i128 = 0,
 }
 
 pub Score is Ordered
@@ -60,7 +62,8 @@ pub fn of_route(day: Day, tanker_id: TankerId, route: [FarmId], on_late: fn(Plac
   claim tanker_id < day.tankers.size and fits_route(result, day, day.tankers[tanker_id], route)
 
   tanker = day.tankers[tanker_id]
-  var place = Place.depot, time: Int = tanker.leaves, litres = 0, late_minutes = 0, metres = 0
+  var place = Place.depot, time: Int = tanker.leaves, litres = 0, metres = 0
+  var late_minutes: i128 = 0
   for at, id in route {
     invariant place == schedule.last_place(route[..at])
     invariant time == schedule.finish_time(day, tanker, route[..at])

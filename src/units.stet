@@ -1,5 +1,6 @@
 // The quantities in a day's work. All are whole numbers inside the program, so that a plan can be
-// checked exactly. The ranges are far beyond any dairy's, and keep the arithmetic from overflowing.
+// checked exactly. The ranges are far beyond any dairy's, and small enough for a run's times, load
+// and length to fit an Int, up to billions of farms.
 
 pub type Litres = Int where 0 <= it <= 1_000_000_000
 pub type Metres = Int where 0 <= it <= 1_000_000_000
@@ -25,7 +26,10 @@ pub fn clock_text(minutes: Int) -> Text {
   "{(minutes / 60).zero_pad(2)}:{(minutes % 60).zero_pad(2)}"
 }
 
-pub fn km_text(metres: Int) -> Text { Km.units(metres).text().with_commas() }
+pub fn km_text(metres: i128) -> Text {
+  (sign, length) = (if metres < 0 { "-" } else { "" }, metres.abs())
+  "{sign}{length / 1000}.{Int(length % 1000).zero_pad(3)}".with_commas()
+}
 
 test "a time reads back as it was printed" (time: ClockTime) {
   expect parse_clock(clock_text(time)) == time
@@ -37,3 +41,8 @@ test "only H:MM and HH:MM are times" {
 }
 
 expect km_text(1_234_500) == "1,234.500" and km_text(-7) == "-0.007"
+expect km_text(i128(Int.min_value()) * 10) == "-92,233,720,368,547,758.080"
+
+test "a distance is printed as its exact kilometres" (metres: Int) {
+  expect km_text(metres) == Km.units(metres).text().with_commas()
+}
