@@ -59,8 +59,20 @@ pub fn Day.leg(self, from: Place, to: Place) -> Leg {
   @find_leg(from, to) else panic("a day is refused unless it has a leg between every two places")
 }
 
+pub spec fn Day.has_place(self, place: Place) -> Bool {
+  if place is :farm(farm) { farm < @farms.size }
+}
+
+// Says that `leg` can't panic, whichever of the day's places it's given.
+pub spec fn Day.has_every_leg(self) -> Bool {
+  every from: Place, to: Place {
+    if @has_place(from) and @has_place(to) { @find_leg(from, to) is not none }
+  }
+}
+
 // Goes by the road if one is listed, and otherwise in a straight line.
 pub fn Day.find_leg(self, from: Place, to: Place) -> Leg? {
+  claim if from == to { result == Leg { metres: 0, minutes: 0 } }
   claim if from != to and @roads.get((from, to)) is some(road) { result == road }
   claim if not @roads.has((from, to)) and (@point_of(from), @point_of(to)) is (some(a), some(b)) {
     result is some(leg)

@@ -51,7 +51,9 @@ DayEntry is Json
 type Places = Map<Text, Place>
 
 pub fn parse(text: Str) -> Input {
-  claim if succeeds { has_no_farm_twice(result.routes) }
+  claim if succeeds {
+    has_no_farm_twice(result.routes) and result.day.has_every_leg()
+  }
 
   entry = json.decode_strict<DayEntry>(text) catch e { fail BadDay { message: locate(e, text) } }
   places = name_places(entry)
@@ -65,7 +67,7 @@ pub fn parse(text: Str) -> Input {
     roads: read_roads(entry.roads, places, entry.speed_kmh),
   }
 
-  check_legs_are_known(day, places.values())
+  check_legs_are_known(day)
   Input { day, routes: read_routes(entry.tankers, places) }
 }
 
@@ -160,10 +162,25 @@ fn read_roads(entries: [RoadEntry], places: Places, speed_kmh: Speed) -> Map<(Pl
 }
 
 // A strategy may put any two places next to each other, so every leg needs a length.
-fn check_legs_are_known(day: Day, places: [Place]) {
-  for place in places {
+fn check_legs_are_known(day: Day) {
+  claim if succeeds { day.has_every_leg() }
+
+  places = [Place.depot] + List.filled_by(day.farms.size, id => Place.farm(id))
+  prove every place: Place {
+    if day.has_place(place) {
+      places[if place is :farm(id) { id + 1 } else { 0 }] == place
+    }
+  }
+
+  for at, place in places {
+    invariant every done in places[..at] {
+      day.point_of(done) is not none or every other in places { are_joined(day, done, other) }
+    }
+
     if day.point_of(place) is not none { continue }
-    for other in places {
+    for next, other in places {
+      invariant every done in places[..next] { are_joined(day, place, done) }
+
       if other == place or (day.roads.has((place, other)) and day.roads.has((other, place))) {
         continue
       }
@@ -172,6 +189,10 @@ fn check_legs_are_known(day: Day, places: [Place]) {
       fail BadDay { message: "{name} needs an x and a y, or a road to and from {other_name}" }
     }
   }
+}
+
+spec fn are_joined(day: Day, a: Place, b: Place) -> Bool {
+  a == b or (day.roads.has((a, b)) and day.roads.has((b, a)))
 }
 
 fn read_routes(tankers: [TankerEntry], places: Places) -> List<Route> {

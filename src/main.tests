@@ -140,6 +140,20 @@ test "a name can't put control characters in the report" with scenarios {
   })
 }
 
+test "a day can have roads alone, with no positions" with scenarios {
+  with_tool(() => {
+    day = `{"depot": {"name": "Dairy"}, "farms": [{"name": "Ash", "litres": 1}], "tankers": [`
+      + `{"name": "Red", "capacity": 1, "leaves": "5:00", "route": ["Ash"]},`
+      + `{"name": "Blue", "capacity": 1, "leaves": "5:00"}],`
+      + `"roads": [{"from": "Dairy", "to": "Ash", "km": 3}]}`
+    result = run_on(day, strategy: `tactic main { each a in farms, b in farms near a { skip } }`)
+    expect result.exit_code == 0 and result.stdout.starts_with("Starting plan: 6.000 km, valid\n")
+    expect result.stdout.contains("Blue: not needed")
+    expect run_on(day.replace(`"km": 3`, `"km": 3, "one_way": true`))
+      == refusal("day: Dairy needs an x and a y, or a road to and from Ash")
+  })
+}
+
 // The proofs are about runs that don't panic, and don't rule out an overflow.
 test "a day with the largest numbers allowed still gets its plan" with scenarios {
   with_tool(() => {
