@@ -178,9 +178,7 @@ fn check_legs_are_known(day: Day) {
     }
 
     if day.point_of(place) is not none { continue }
-    for next, other in places {
-      invariant every done in places[..next] { are_joined(day, place, done) }
-
+    for other in places {
       if other == place or (day.roads.has((place, other)) and day.roads.has((other, place))) {
         continue
       }

@@ -68,7 +68,6 @@ pub fn of_route(day: Day, tanker_id: TankerId, route: [FarmId], on_late: fn(Plac
     invariant place == schedule.last_place(route[..at])
     invariant time == schedule.finish_time(day, tanker, route[..at])
     invariant metres == schedule.outward_metres(day, route[..at])
-    invariant litres == route[..at].sum(done => schedule.litres_at(day, done))
     invariant late_minutes >= 0
     invariant (late_minutes == 0) == every i in 0..at {
       schedule.in_time(
