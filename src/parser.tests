@@ -100,6 +100,41 @@ test "a mistake is refused, with its line and column" {
   expect complaint(`tactic x(farm a) { skip } tactic y { x }`).starts_with("1:40: ")
 }
 
+// A search takes each slot's kind on trust, so a farm's id mustn't reach a list of tankers.
+fn complaint_with_names(instruction: Str) -> Text {
+  complaint(
+    `tactic put(farm x, tanker y) { skip }`
+      + "tactic main \{ each a in farms, t in tankers \{ {instruction} } }"
+  )
+}
+
+test "a farm is refused wherever a tanker is needed" {
+  instruction = each(
+    "move a onto a",
+    "put(a, a)",
+    `each x in farms on a { skip }`,
+    `each x in missed { move a onto x }`,
+  )
+  expect complaint_with_names(instruction).ends_with("is a farm, and this needs a tanker")
+}
+
+test "a tanker is refused wherever a farm is needed" {
+  instruction = each(
+    "swap t with a",
+    "reverse a to t",
+    "move t onto t",
+    "move a before t",
+    "move a after t",
+    "put(t, t)",
+    `each x in farms before t { skip }`,
+    `each x in farms after t { skip }`,
+    `each x in farms not with t { skip }`,
+    `each x in farms near t { skip }`,
+    `each x in tankers with t { skip }`,
+  )
+  expect complaint_with_names(instruction).ends_with("is a tanker, and this needs a farm")
+}
+
 test "nesting is limited, in braces, in selections and through calls" {
   too_deep = "this is nested more than 500 deep"
   expect complaint(`tactic x {` + `try {`.repeat(499) + "skip" + "}".repeat(500)) == "accepted"
