@@ -13,9 +13,24 @@ const strategy = `tactic place(farm a) { best t in tankers { move a onto t } }`
   + `tactic shift { first a in farms, b in farms { improve { move a before b } } }`
   + `tactic main { each a in missed { place(a) } repeat { shift } }`
 
+// Makes the whole day later, so that some run through the night.
+fn delayed(take day: Day, minutes: Int) -> Day {
+  for edit farm in day.farms {
+    farm.opens += minutes
+    if farm.closes is some(time) { farm.closes = time + minutes }
+  }
+
+  for edit tanker in day.tankers {
+    tanker.leaves += minutes
+    if tanker.back_by is some(time) { tanker.back_by = time + minutes }
+  }
+
+  day
+}
+
 fn random_outcome(seed: u32) -> (Day, Outcome) {
   var rng = random.new(seed)
-  day = random_day(edit rng)
+  day = delayed(random_day(edit rng), [0, 9 * 60, 23 * 60, 47 * 60][rng.below(4)])
   routes = random_routes(edit rng)
   job = Job { tactics: parser.parse(strategy), main: 2, budget: rng.below(300), seed }
   (day, outcome.find(day, routes, job))
@@ -28,7 +43,9 @@ fn paragraphs(day: Day, found: Outcome) -> List<List<Text>> {
     .map(paragraph => { paragraph.lines().map(line => line.words().list().join(" ")) })
 }
 
-fn clock(minutes: Int) -> Text { "0{minutes / 60}:{minutes % 60 / 10}{minutes % 10}" }
+fn clock(minutes: Int) -> Text {
+  "{minutes / 600}{minutes / 60 % 10}:{minutes % 60 / 10}{minutes % 10}"
+}
 
 fn km(metres: Int) -> Text { (F64(metres) / 1000.0).to_fixed(3) }
 
