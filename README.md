@@ -94,7 +94,7 @@ A **selection** starts with `farms` (those on a run, in the runs' order), `misse
 | | Farms | Tankers |
 |-|-|-|
 | Keep some, or with `not` the rest | `before a`, `after a` and `with a`, all on a's run; `on t`; `late`; `overloaded`, on such a tanker | `with a`, `late`, `overloaded`, `empty` |
-| Sort them | `near a`; `by litres`, most first; `by closing`, soonest first; `by detour`, longest first | `by litres`, fullest first |
+| Sort them | `near a`; `by litres`, most first; `by closing`, soonest first; `by detour`, longest first | `by litres`, most milk on board first |
 | Shuffle, or keep the first few | `shuffled`, `top 5` | `shuffled`, `top 5` |
 
 ## The report
@@ -112,6 +112,10 @@ Attempts, successes and steps count all that a tactic did, even if it was undone
 columns count only the moves that led to the printed plan. A row includes the tactics that it calls,
 so `main`'s is the total. Columns for repairs (farms placed, overload cut in litres, and lateness cut
 in minutes) appear only if a tactic changed those.
+
+Moves that cancel out still count, if the plan improved after them. So when one tactic makes a setback
+and another mends it, judge them by the row of the tactic that calls both. For instance, `place`
+shows a loss of 201 km in that report, because it puts back the farms that `rebuild` drops.
 
 Steps stand in for time, so that runs can be repeated. A million took about a fifth of a second with
 14 farms, 1 to 4 seconds with 2,000, and 8 with 20,000. On a large day, a step that makes a selection
