@@ -135,14 +135,14 @@ is slower than one that makes a move.
   it ran and that lead from the starting plan to the best one. The tactic that you run is credited
   with exactly the difference between those two plans.
 - Every search ends, and the steps that it counts are within the budget.
-- A drive takes the listed road, or else a straight line that's rounded down to a metre. A time
-  that's worked out from the speed is rounded up to a minute.
+- A day is accepted only if every drive between two of its places has a length.
+- A drive takes the listed road, or else a straight line that's rounded down to a metre, with its
+  time rounded up to a minute. Looking up a place's position is only tested, as is a road's time.
 
 **Where the proofs stop.** They begin with the day and the tactics as they were read, and end with
 the figures that are handed to the report. They don't show that a strategy does what it says: a
-search that made no moves would satisfy them. They're also about runs that don't crash. Indexes,
-overflow and a drive with no length are checked at run time, and a failed check would stop the
-program without a plan.
+search that made no moves would satisfy them. They're also about runs that don't crash. Indexes
+and overflow are checked at run time, and a failed check would stop the program without a plan.
 
 **Only tested**
 - What each move, combination and word of a selection does, and which of two equal plans is kept.
@@ -153,4 +153,5 @@ program without a plan.
 
 The first three are compared with a plain model on random days and strategies, as is every figure in
 a tactic's row but the rate. The printed timetables and faults are compared with ones that are worked
-out from the day. The rest have examples and damaged inputs, and a script plans a day of 2,000 farms.
+out from the day. The rest have examples and damaged inputs. One script plans a day of 2,000 farms,
+and another runs days of up to 200,000 with the longest pumping times allowed.
