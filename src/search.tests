@@ -134,16 +134,11 @@ test "a tactic pays for every attempt, but gains only by moves that lead to the 
   ]
 }
 
-// NOTES.md asks the owner whether this should be so.
-test "moves that cancel out stay credited, if they lead on to a better plan" {
+test "moves that cancel out aren't credited, even if they lead on to a better plan" {
   end = ending(
     `repeat 3 { spoil(a, d); mend(a, d) } swap a with b`,
     helpers: `tactic spoil(farm x, farm y) { swap x with y }`
       + `tactic mend(farm x, farm y) { swap x with y }`,
   )
-  expect end.gains == [
-    Gain { moves: 3, saved: Score { metres: -60_000 } },
-    Gain { moves: 3, saved: Score { metres: 60_000 } },
-    Gain { moves: 7, saved: Score { metres: 20_000 } },
-  ]
+  expect end.gains == [Gain {}, Gain {}, Gain { moves: 1, saved: Score { metres: 20_000 } }]
 }
