@@ -23,6 +23,14 @@ pub spec fn leads_to(day: Day, start: Plan, history: [Made], end: Plan) -> Bool 
     and every made in history { identical(made.from.after(day, made.move), some(made.to)) }
 }
 
+// Says that these moves never bring back the starting routes, or those that an earlier one made.
+pub spec fn has_no_circle(start: Plan, history: [Made]) -> Bool {
+  every at, made in history {
+    made.to.listed() != start.listed()
+      and every earlier in 0..at { made.to.listed() != history[earlier].to.listed() }
+  }
+}
+
 // Says that a tactic's gain is the total of the moves that were made while it ran.
 pub spec fn is_earned(gain: Gain, tactic: TacticId, history: [Made]) -> Bool {
   opaque

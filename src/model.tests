@@ -179,7 +179,23 @@ fn Scene.has_tanker(self, group: TankerGroup, tanker: Size) -> Bool {
 }
 
 // A move that was made, the tactics that were running at the time, and what it changed.
-pub data Made { by: List<Size>, before: Cost, after: Cost }
+pub data Made { by: List<Size>, before: Cost, after: Cost, routes: List<Route> }
+
+// Lists the moves one at a time, and strikes out each circle as it closes.
+pub fn credited(start: [Route], history: [Made]) -> List<Made> {
+  var listed = List<Made>()
+  for move in history {
+    if move.routes == start {
+      listed.clear()
+    } else if listed.find_where(earlier => earlier.routes == move.routes) is some(at) {
+      listed.truncate(at + 1)
+    } else {
+      listed.push(move)
+    }
+  }
+
+  listed
+}
 
 // Routes, with the moves that led to them.
 pub data Version { routes: List<Route>, history: List<Made> = [] }
@@ -221,7 +237,13 @@ pub fn Model.run(edit self, instruction: Instruction, ids: [Size], from: Version
   match instruction {
     :move(move) => {
       now.routes = try moved(from.routes, move, ids)
-      now.history.push(Made { by: @running, before: @cost(from), after: @cost(now) })
+      now.history.push(Made {
+        by: @running,
+        before: @cost(from),
+        after: @cost(now),
+        routes: now.routes,
+      })
+
       @seen.push(now)
     }
     :call(tactic, slots) => {

@@ -50,8 +50,10 @@ pub fn find(day: Day, routes: [Route], job: Job) -> Outcome {
   claim result.start.listed() == routes
   claim result.start.is_sound(day) and result.best.is_sound(day)
 
-  // A tactic is credited with just those of its moves that lead from the start to that plan.
+  // A tactic is credited with just those of its moves that lead from the start to that plan, by a
+  // way that never passes through the same routes twice.
   claim credit.leads_to(day, result.start, result.history, result.best)
+  claim credit.has_no_circle(result.start, result.history)
   claim result.tactics.size == job.tactics.size
   claim every id, tactic in result.tactics {
     tactic.name == job.tactics[id].name and credit.is_earned(tactic.gain, id, result.history)

@@ -75,8 +75,33 @@ fn random_case(seed: u32) -> (Day, List<Route>, Job) {
   )
 }
 
+// Wanders among the plans for a few farms, and so goes round many circles. It collects one more
+// farm at the end, so that the best plan usually comes after them.
+fn wandering_case(seed: u32) -> (Day, List<Route>, Job) {
+  var author = Author { rng: random.new(seed) }, day = random_day(edit author.rng)
+  last = author.rng.between(2, 5)
+  day.farms.truncate(last + 1)
+  routes = random_routes(edit author.rng).map(route => route.filter(farm => farm < last))
+  helper = "tactic t0(farm f0) \{ first f1 in farms shuffled \{ {author.block(2, 1)} } }"
+  author.may_call = true
+  tries = List.filled_by(3, _ => "try \{ {author.block(2, 1)} }").join(" ")
+  round = "first f0 in farms shuffled, f1 in farms shuffled \{ {tries} try \{ t0(f1) } }"
+  finish = `each f0 in missed { first t in tankers { move f0 onto t } }`
+  main = "tactic main \{ repeat {author.rng.between(1, 25)} \{ {round} } {finish} }"
+  (day, routes, Job { tactics: parser.parse(helper + main), main: 1, budget: 1000, seed })
+}
+
 test "a run agrees with the model, in its plan, its steps and each tactic's figures" (seed: u32) {
   (day, routes, job) = random_case(seed)
+  expect_as_modelled(day, routes, job)
+}
+
+test "so does a run that goes round in circles" (seed: u32) {
+  (day, routes, job) = wandering_case(seed)
+  expect_as_modelled(day, routes, job)
+}
+
+fn expect_as_modelled(day: Day, routes: [Route], job: Job) {
   found = find(day, routes, job)
   start = Version { routes }
   var plain = Model {
@@ -104,7 +129,7 @@ test "a run agrees with the model, in its plan, its steps and each tactic's figu
       steps: plain.charges.count(payer => payer == id),
     }
 
-    moves = best.history.filter(move => move.by.has(id))
+    moves = model.credited(routes, best.history).filter(move => move.by.has(id))
     expect tactic.gain.moves == moves.size
     saved = tactic.gain.saved
     expect saved.missed_farms == moves.sum(move => move.before.0 - move.after.0)
@@ -112,6 +137,19 @@ test "a run agrees with the model, in its plan, its steps and each tactic's figu
     expect saved.late_minutes == moves.sum(move => move.before.2 - move.after.2)
     expect saved.metres == moves.sum(move => move.before.3 - move.after.3)
   }
+}
+
+// There are 24 ways to put three farms on two tankers, and 23 moves are enough to visit them all.
+test "a strategy is never credited with more moves than there are plans" (seed: u32) {
+  tactics = parser.parse("""
+    tactic main \{
+      repeat 100 \{ first a in farms shuffled, t in tankers shuffled \{ move a onto t } }
+      first a in missed, t in tankers \{ move a onto t }
+    }
+    """)
+  day = sample_days.along_a_road([1, 2, 3, 4], 2)
+  found = find(day, sample_days.routes_of("abc/"), Job { tactics, main: 0, budget: 1000, seed })
+  expect found.schedule is not none and 1 <= found.tactics[0].gain.moves <= 23 + 1
 }
 
 test "the main tactic's figures are the whole run's" (seed: u32) {
