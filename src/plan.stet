@@ -1,15 +1,34 @@
 // The routes that a strategy works on, and the moves that change them.
 part proofs/plan
 
+import splitmix
 import ./day { Day, FarmId, Place, Route, TankerId, has_no_farm_twice, times_listed }
 import ./schedule
 import ./score { Score }
 
-type Run { route: Route, score: Score }
+type Run { route: Route, score: Score, fingerprint: u64 }
+
+fn Run.new(day: Day, tanker: TankerId, take route: Route) -> Run {
+  route_score = score.of_route(day, tanker, route, (_, _) => {})
+  var hash = splitmix.mix(u64(tanker) + 1)
+  for farm in route {
+    hash = ((hash ^ u64(farm)) *% splitmix.increment).rotate_left(29)
+  }
+
+  Run { route, score: route_score, fingerprint: splitmix.mix(hash) }
+}
+
+// Plans with the same routes have the same fingerprint, and others very seldom do. It's the total
+// of the runs' own, so a move only has to hash the runs that it changes.
+pub type Fingerprint = i128
 
 // A plan may be invalid, but no move puts a farm in it twice. Copies share the runs that haven't
 // changed, so keeping one to go back to is cheap.
-pub type Plan { runs: List<Frozen<Run>>, pub readonly score: Score }
+pub type Plan {
+  runs: List<Frozen<Run>>,
+  pub readonly score: Score,
+  pub readonly fingerprint: Fingerprint,
+}
 
 // Where a farm is in a plan.
 pub data Stop { tanker: TankerId, at: Size }
@@ -58,8 +77,9 @@ pub fn Plan.new(day: Day, routes: [Route]) -> Plan {
   claim if has_no_farm_twice(routes) { result.is_sound(day) }
 
   var plan = Plan {
-    runs: List.filled(routes.size, Frozen.of(Run { route: [], score: Score {} })),
+    runs: List.filled(routes.size, Frozen.of(Run { route: [], score: Score {}, fingerprint: 0 })),
     score: Score { missed_farms: day.farms.size },
+    fingerprint: 0,
   }
 
   for tanker, route in routes {
@@ -160,9 +180,10 @@ pub fn Plan.after(self, day: Day, move: Move) -> Plan? {
 fn Plan.set_route(edit self, day: Day, tanker: TankerId, take route: Route) {
   claim tanker < old @runs.size and @listed() == (old self).listed().with_item_at(tanker, old route)
 
-  route_score = score.of_route(day, tanker, route, (_, _) => {})
-  @score = @score.minus(@runs[tanker].score).plus(route_score)
-  @runs[tanker] = Frozen.of(Run { route, score: route_score })
+  run = Run.new(day, tanker, route)
+  @score = @score.minus(@runs[tanker].score).plus(run.score)
+  @fingerprint = @fingerprint - @runs[tanker].fingerprint + run.fingerprint
+  @runs[tanker] = Frozen.of(run)
 }
 
 // A tanker's new route.

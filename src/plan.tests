@@ -98,6 +98,17 @@ test "after any moves, no farm is there twice, and the score agrees with the che
   }
 }
 
+test "plans are equal, and share a fingerprint, just if their routes are the same" (seed: u32) {
+  var rng = random.new(seed)
+  day = random_day(edit rng)
+  var plan = Plan.new(day, random_routes(edit rng)), seen = Map<Fingerprint, List<Route>>()
+  for _ in 0..200 {
+    plan = plan.after(day, random_move(edit rng)) else continue
+    expect plan == Plan.new(day, plan.routes())
+    expect seen.get_or_insert(plan.fingerprint, plan.routes()) == plan.routes()
+  }
+}
+
 // The farms are all alike, so that their totals pile up, and are at opposite corners in turn.
 test "a long run's score is exact, whichever of the day's numbers are the largest allowed" {
   (farms, most, edge) = (150_000, 1_000_000_000, 100_000_000)
