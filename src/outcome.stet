@@ -74,14 +74,8 @@ pub fn find(day: Day, routes: [Route], job: Job) -> Outcome {
   has_succeeded = search.run(:call(job.main, []), [])
   best = search.best.plan
   checked = schedule.check(day, best.routes())
-  proof credit.earns_everything(
-    day,
-    start,
-    search.best.history,
-    best,
-    job.main,
-    search.best.gains[job.main],
-  )
+  gains = search.best.trail.gains(job.tactics.size)
+  proof credit.earns_everything(day, start, search.best.history, best, job.main, gains[job.main])
 
   Outcome {
     start,
@@ -96,11 +90,7 @@ pub fn find(day: Day, routes: [Route], job: Job) -> Outcome {
     },
     steps: job.budget - search.steps_left,
     tactics: List.filled_by(job.tactics.size, id => {
-      TacticResult {
-        name: job.tactics[id].name,
-        effort: search.efforts[id],
-        gain: search.best.gains[id],
-      }
+      TacticResult { name: job.tactics[id].name, effort: search.efforts[id], gain: gains[id] }
     }),
     history: search.best.history,
   }

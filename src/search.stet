@@ -1,6 +1,6 @@
 // Runs a strategy's instructions, undoing those that fail and remembering the best plan on the way.
 import random
-import ./credit { Gain, Made }
+import ./credit { Made }
 import ./day { Day }
 import ./plan { Move, Plan }
 import ./score { Score }
@@ -8,14 +8,15 @@ import ./selection { Selection, View, select }
 import ./strategy {
   Block, Choice, Instruction, Tactic, TacticId, all_call_above, calls_above, has_no_recursion,
 }
+import ./trail { Trail }
 
-// A plan, and each tactic's part in making it. Undoing a move therefore undoes its credit too.
+// A plan, and the moves that made it. Undoing a move therefore undoes its credit too.
 pub type State {
   pub readonly plan: Plan,
-  pub readonly gains: List<Gain>,
+  pub readonly trail: Trail,
   pub readonly history: ProofOnly<List<Made>>,
 }
-  claim every tactic, gain in @gains { credit.is_earned(gain, tactic, @history) }
+  claim identical(@trail.moves, @history)
 
 // What a tactic cost, including the tactics that it called. This is never undone.
 pub data Effort { attempts: Int = 0, successes: Int = 0, steps: Int = 0 }
@@ -24,7 +25,7 @@ pub type Search {
   day: read Day,
   tactics: [Tactic],
   rng: random.Rng,  // It isn't undone, or a retry would repeat the experiment that just failed.
-  running: List<TacticId> = [],
+  running: Frozen<List<TacticId>> = Frozen.of([]),
   start: ProofOnly<Plan>,
   pub readonly current: Frozen<State>,
   pub readonly best: Frozen<State>,
@@ -37,7 +38,6 @@ pub type Search {
   // The moves that the tactics are credited with are the ones that made each plan.
   claim credit.leads_to(@day, @start, @current.history, @current.plan)
   claim credit.leads_to(@day, @start, @best.history, @best.plan)
-  claim @current.gains.size == @tactics.size and @best.gains.size == @tactics.size
   // No tactic runs inside itself, so none is credited twice for a move.
   claim has_no_recursion(@tactics)
   claim every inner in 0..@running.size {
@@ -78,8 +78,7 @@ pub spec fn is_unbeaten(day: Day, score: Score) -> Bool {
 pub fn Search.new(day: Day, tactics: [Tactic], take plan: Plan, budget: Size, seed: Int) -> Search {
   proved require plan.is_sound(day) and has_no_recursion(tactics)
 
-  start =
-    Frozen.of(State { plan, gains: List.filled(tactics.size, Gain {}), history: proof_only([]) })
+  start = Frozen.of(State { plan, trail: Trail.new(), history: proof_only([]) })
   Search {
     day,
     tactics,
@@ -102,7 +101,10 @@ pub fn Search.run(edit self, instruction: Instruction, bound: [Size]) -> Bool {
   claim follows(old self, self)
   claim is_unbeaten(@day, @best.plan.score)
   claim if result { @steps_left < old @steps_left }
-  claim if instruction is :call(tactic, _) { is_credited_to(@running + [tactic], old self, self) }
+  claim if instruction is :call(tactic, _) {
+    is_credited_to(@running.value + [tactic], old self, self)
+  }
+
   claim terminates
   decreases (@steps_left, 0)
 
@@ -144,7 +146,10 @@ fn Search.perform(edit self, instruction: Instruction, bound: [Size]) -> Bool {
   proved require calls_above(instruction, @caller())
   claim follows(old self, self)
   claim is_unbeaten(@day, @best.plan.score)
-  claim if instruction is :call(tactic, _) { is_credited_to(@running + [tactic], old self, self) }
+  claim if instruction is :call(tactic, _) {
+    is_credited_to(@running.value + [tactic], old self, self)
+  }
+
   decreases (@steps_left, 3)
 
   start = @score()
@@ -232,16 +237,17 @@ fn Search.choose(edit self, choice: Choice, options: Options, bound: [Size]) -> 
 
 fn Search.call(edit self, tactic: TacticId, arguments: [Size]) -> Bool {
   proved require tactic < @caller()
-  claim is_credited_to(@running + [tactic], old self, self)
+  claim is_credited_to(@running.value + [tactic], old self, self)
   claim follows(old self, self)
   claim is_unbeaten(@day, @best.plan.score)
   decreases (@steps_left, 2)
 
   steps_before = @steps_left + 1  // The call's own step counts toward the tactic.
-  @running.push(tactic)
+  callers = @running
+  @running = Frozen.of(callers.value + [tactic])
   tactics = @tactics
   succeeded = @run_block(tactics[tactic].body, arguments)
-  _ = @running.pop()
+  @running = callers
 
   edit effort = @efforts[tactic]
   effort.attempts += 1
@@ -256,16 +262,9 @@ fn Search.make(edit self, move: Move) -> Bool {
   claim identical(@best, old @best) or identical(@best, @current)
 
   plan = @current.plan.after(@day, move) else return false
-  spec made = Made { move, from: @current.plan, to: plan, tactics: @running }
-  saved = @score().minus(plan.score)
-  gains = credit.award(@current.gains, @running, saved)
-  prove every tactic, gain in gains {
-    credit.is_earned(gain, tactic, @current.history + [made])
-  } by {
-    credit.one_more_move(@current.gains[tactic], gain, tactic, @current.history, made, saved)
-  }
-
-  @current = Frozen.of(State { plan, gains, history: proof_only(@current.history + [made]) })
+  spec made = Made { move, from: @current.plan, to: plan, tactics: @running.value }
+  trail = @current.trail.after(move, @current.plan, plan, @running)
+  @current = Frozen.of(State { plan, trail, history: proof_only(@current.history + [made]) })
   if @score() < @best.plan.score { @best = @current }
   true
 }

@@ -1,3 +1,4 @@
+import ./credit { Gain }
 import ./parser
 import ./sample_days { along_a_road, routes_of, spelled }
 
@@ -24,7 +25,7 @@ fn ending(instructions: Str, budget: Size = 1000, helpers: Str = "") -> Ending {
     best: spelled(search.best.plan.routes()),
     steps: budget - search.steps_left,
     efforts: search.efforts,
-    gains: search.best.gains,
+    gains: search.best.trail.gains(tactics.size),
   }
 }
 
