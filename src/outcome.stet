@@ -74,8 +74,9 @@ pub fn find(day: Day, routes: [Route], job: Job) -> Outcome {
   has_succeeded = search.run(:call(job.main, []), [])
   best = search.best.plan
   checked = schedule.check(day, best.routes())
-  gains = search.best.trail.gains(job.tactics.size)
-  proof credit.earns_everything(day, start, search.best.history, best, job.main, gains[job.main])
+  credited = search.best.trail.without_circles(day, start)
+  gains = credited.gains(job.tactics.size)
+  proof credit.earns_everything(day, start, credited.moves, best, job.main, gains[job.main])
 
   Outcome {
     start,
@@ -92,6 +93,6 @@ pub fn find(day: Day, routes: [Route], job: Job) -> Outcome {
     tactics: List.filled_by(job.tactics.size, id => {
       TacticResult { name: job.tactics[id].name, effort: search.efforts[id], gain: gains[id] }
     }),
-    history: search.best.history,
+    history: credited.moves,
   }
 }

@@ -20,7 +20,7 @@ fn Run.new(day: Day, tanker: TankerId, take route: Route) -> Run {
 
 // Plans with the same routes have the same fingerprint, and others very seldom do. It's the total
 // of the runs' own, so a move only has to hash the runs that it changes.
-pub type Fingerprint = i128
+pub type Fingerprint = u64
 
 // A plan may be invalid, but no move puts a farm in it twice. Copies share the runs that haven't
 // changed, so keeping one to go back to is cheap.
@@ -165,7 +165,7 @@ pub fn Plan.after(self, day: Day, move: Move) -> Plan? {
   }
 
   if changes.all(change => change.route == @route(change.tanker)) { return none }
-  var next = self
+  var next = copy self
   spec all = changes
   for at, change in take changes {
     invariant if @is_scored(day) { next.is_scored(day) }
@@ -182,7 +182,7 @@ fn Plan.set_route(edit self, day: Day, tanker: TankerId, take route: Route) {
 
   run = Run.new(day, tanker, route)
   @score = @score.minus(@runs[tanker].score).plus(run.score)
-  @fingerprint = @fingerprint - @runs[tanker].fingerprint + run.fingerprint
+  @fingerprint = @fingerprint -% @runs[tanker].fingerprint +% run.fingerprint
   @runs[tanker] = Frozen.of(run)
 }
 

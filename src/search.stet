@@ -263,7 +263,7 @@ fn Search.make(edit self, move: Move) -> Bool {
 
   plan = @current.plan.after(@day, move) else return false
   spec made = Made { move, from: @current.plan, to: plan, tactics: @running.value }
-  trail = @current.trail.after(move, @current.plan, plan, @running)
+  trail = @current.trail.after(@day, move, @current.plan, plan, @running)
   @current = Frozen.of(State { plan, trail, history: proof_only(@current.history + [made]) })
   if @score() < @best.plan.score { @best = @current }
   true

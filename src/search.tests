@@ -17,7 +17,8 @@ fn ending(instructions: Str, budget: Size = 1000, helpers: Str = "") -> Ending {
   day = along_a_road([10, 20, 30, 40], 2)
   tactics =
     parser.parse("{helpers} tactic main(farm a, farm b, farm c, farm d) \{ {instructions} }")
-  var search = Search.new(day, tactics, Plan.new(day, routes_of("badc/")), budget, 1)
+  start = Plan.new(day, routes_of("badc/"))
+  var search = Search.new(day, tactics, start, budget, 1)
   succeeded = search.run(:call(tactics.size - 1, [0, 1, 2, 3]), [0, 1, 2, 3])
   Ending {
     succeeded,
@@ -25,7 +26,7 @@ fn ending(instructions: Str, budget: Size = 1000, helpers: Str = "") -> Ending {
     best: spelled(search.best.plan.routes()),
     steps: budget - search.steps_left,
     efforts: search.efforts,
-    gains: search.best.trail.gains(tactics.size),
+    gains: search.best.trail.without_circles(day, start).gains(tactics.size),
   }
 }
 

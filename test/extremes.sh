@@ -19,12 +19,15 @@ write_day() {
   }' > day.json
 }
 
-# This turns Red's run around and back 20 times, and then gives it Blue's farm.
+# This turns Red's run around and back 20 times, and then gives it Blue's farm. Two farms that are
+# alike trade places after each turn, so that no turn goes round in a circle and loses its credit.
 cat > turns.milk <<'END'
 tactic spoil(farm a, farm b) { reverse a to b }
 tactic mend(farm a, farm b) { reverse a to b }
 tactic main {
-  first a in farms, b in farms by litres { repeat 20 { spoil(a, b); mend(a, b) } }
+  first a in farms, b in farms by litres, c in farms after a, d in farms after c {
+    each e in farms after d top 20 { spoil(a, b); swap e with c; mend(a, b); swap e with d }
+  }
   first t in tankers, a in farms not on t { move a onto t }
 }
 END
