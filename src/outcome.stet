@@ -21,7 +21,13 @@ pub data Outcome {
   history: ProofOnly<List<Made>>,  // The moves that led from `start` to `best`.
 }
 
-pub data Job { tactics: List<Tactic>, main: TacticId, budget: Size, seed: Int }
+pub data Job {
+  tactics: List<Tactic>,
+  main: TacticId,
+  budget: Size,
+  seed: Int,
+  trail_slack: Size = search.default_trail_slack,
+}
 
 pub fn find(day: Day, routes: [Route], job: Job) -> Outcome {
   proved require has_no_farm_twice(routes)
@@ -70,7 +76,7 @@ pub fn find(day: Day, routes: [Route], job: Job) -> Outcome {
   claim terminates
 
   start = Plan.new(day, routes)
-  var search = Search.new(day, job.tactics, start, job.budget, job.seed)
+  var search = Search.new(day, job.tactics, start, job.budget, job.seed, job.trail_slack)
   has_succeeded = search.run(:call(job.main, []), [])
   best = search.best.plan
   checked = schedule.check(day, best.routes())

@@ -26,7 +26,8 @@ pub type Search {
   tactics: [Tactic],
   rng: random.Rng,  // It isn't undone, or a retry would repeat the experiment that just failed.
   running: Frozen<List<TacticId>> = Frozen.of([]),
-  start: ProofOnly<Plan>,
+  start: Plan,
+  trail_slack: Size,
   pub readonly current: Frozen<State>,
   pub readonly best: Frozen<State>,
   pub readonly efforts: List<Effort>,
@@ -75,7 +76,17 @@ pub spec fn is_unbeaten(day: Day, score: Score) -> Bool {
   }
 }
 
-pub fn Search.new(day: Day, tactics: [Tactic], take plan: Plan, budget: Size, seed: Int) -> Search {
+// A loop can add at least this many moves to the trail before its circles are struck out.
+pub const default_trail_slack = 65_536
+
+pub fn Search.new(
+  day: Day,
+  tactics: [Tactic],
+  take plan: Plan,
+  budget: Size,
+  seed: Int,
+  trail_slack: Size = default_trail_slack,
+) -> Search {
   proved require plan.is_sound(day) and has_no_recursion(tactics)
 
   start = Frozen.of(State { plan, trail: Trail.new(), history: proof_only([]) })
@@ -83,7 +94,8 @@ pub fn Search.new(day: Day, tactics: [Tactic], take plan: Plan, budget: Size, se
     day,
     tactics,
     rng: random.new(seed),
-    start: proof_only(start.plan),
+    start: start.plan,
+    trail_slack,
     current: start,
     best: start,
     efforts: List.filled(tactics.size, Effort {}),
@@ -161,8 +173,12 @@ fn Search.perform(edit self, instruction: Instruction, bound: [Size]) -> Bool {
       true
     }
     :repeat(rounds, block) => {
-      var done = 0
-      while rounds != done and @run_block(block, bound) { done += 1 }
+      var done = 0, mark = @current.trail.size
+      while rounds != done and @run_block(block, bound) {
+        done += 1
+        mark = @trim_trail(mark)
+      }
+
       true
     }
     :choose(choice, branches) => @choose(choice, :branches(branches), bound)
@@ -171,8 +187,10 @@ fn Search.perform(edit self, instruction: Instruction, bound: [Size]) -> Bool {
       @choose(choice, :ids(ids, block), bound)
     }
     :each_in(selection, block) => {
+      var mark = @current.trail.size
       for id in @select(selection, bound) {
         if not @run_block(block, bound + [id]) { return false }
+        mark = @trim_trail(mark)
       }
 
       true
@@ -184,6 +202,16 @@ fn Search.perform(edit self, instruction: Instruction, bound: [Size]) -> Bool {
     :skip => true
     :give_up => false
   }
+}
+
+// Keeps a loop that goes round in circles from filling the memory. `mark` is the trail's size when
+// the loop began or last trimmed it, and this returns the next one. It waits until the loop itself
+// has made most of the trail, so that a short experiment never pays for a long history.
+fn Search.trim_trail(edit self, mark: Size) -> Size {
+  if @current.trail.size <= 4 * mark + @trail_slack { return mark }
+  trail = @current.trail.without_circles(@day, @start)
+  @current = Frozen.of(State { plan: copy @current.plan, trail, history: @current.history })
+  trail.size
 }
 
 fn Search.score(self) -> Score { @current.plan.score }

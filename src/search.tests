@@ -144,3 +144,13 @@ test "moves that cancel out aren't credited, even if they lead on to a better pl
   )
   expect end.gains == [Gain {}, Gain {}, Gain { moves: 1, saved: Score { metres: 20_000 } }]
 }
+
+test "a loop that goes round in circles doesn't keep them all" {
+  day = along_a_road([10, 20, 30, 40, 50, 60, 70, 80], 1)
+  rounds = each("repeat 512", "each x in farms, y in farms, z in farms")
+  tactics = parser.parse("tactic main(farm a, farm b) \{ {rounds} \{ swap a with b } }")
+  var search =
+    Search.new(day, tactics, Plan.new(day, routes_of("abcdefgh")), 1000, 1, trail_slack: 10)
+  expect search.run(:call(0, [0, 1]), [0, 1])
+  expect search.current.trail.size <= 4 * 1 + 10
+}
