@@ -1,7 +1,7 @@
 // Which tactics earned a plan's gains.
 part proofs/credit
 
-import ./day { Day }
+import ./day { Day, Route }
 import ./plan { Move, Plan }
 import ./score { Score }
 import ./strategy { TacticId }
@@ -12,13 +12,15 @@ pub data Gain { moves: Int = 0, saved: Score = Score {} }
 // A move that was made, and the tactics that were running at the time, outermost first.
 pub spec data Made { move: Move, from: Plan, to: Plan, tactics: List<TacticId> }
 
-spec fn reached(start: Plan, history: [Made]) -> Plan {
+pub spec fn reached(start: Plan, history: [Made]) -> Plan {
   if history.last() is some(made) { made.to } else { start }
 }
 
 // Says that making just these moves, one after another, turns `start` into `end`.
 pub spec fn leads_to(day: Day, start: Plan, history: [Made], end: Plan) -> Bool {
   identical(end, reached(start, history))
+    and start.is_sound(day)
+    and every made in history { made.to.is_sound(day) }
     and every at, made in history { identical(made.from, reached(start, history[..at])) }
     and every made in history { identical(made.from.after(day, made.move), some(made.to)) }
 }
@@ -28,6 +30,32 @@ pub spec fn has_no_circle(start: Plan, history: [Made]) -> Bool {
   every at, made in history {
     made.to.listed() != start.listed()
       and every earlier in 0..at { made.to.listed() != history[earlier].to.listed() }
+  }
+}
+
+// The moves that get credit. They're listed one at a time, and one that brings back earlier routes
+// strikes out all that came after those.
+pub spec fn credited(start: Plan, history: [Made]) -> [Made] {
+  made = history.last() else return []
+  listed = credited(start, history[..history.size - 1])
+  if made.to.listed() == start.listed() { return [] }
+  at = listed.find_where(earlier => earlier.to.listed() == made.to.listed())
+    else return listed + [made]
+  listed[..at + 1]
+}
+
+// The routes after the first `count` moves.
+pub spec fn routes_after(start: Plan, history: [Made], count: Int) -> [Route] {
+  if 0 < count <= history.size { history[count - 1].to.listed() } else { start.listed() }
+}
+
+// Says that `history` never comes back, after its first `count` moves, to routes that `kept` has
+// left.
+pub spec fn stays_clear(start: Plan, kept: [Made], history: [Made], count: Int) -> Bool {
+  every left in 0..kept.size {
+    every later in count..=history.size {
+      routes_after(start, history, later) != routes_after(start, kept, left)
+    }
   }
 }
 

@@ -18,7 +18,8 @@ pub data Outcome {
   ending: Ending,
   steps: Int,
   tactics: List<TacticResult>,
-  history: ProofOnly<List<Made>>,  // The moves that led from `start` to `best`.
+  history: ProofOnly<List<Made>>,   // The moves that led from `start` to `best`.
+  credited: ProofOnly<List<Made>>,  // Those that are left once the circles are struck out.
 }
 
 pub data Job {
@@ -56,14 +57,18 @@ pub fn find(day: Day, routes: [Route], job: Job) -> Outcome {
   claim result.start.listed() == routes
   claim result.start.is_sound(day) and result.best.is_sound(day)
 
-  // A tactic is credited with just those of its moves that lead from the start to that plan, by a
-  // way that never passes through the same routes twice.
+  // A tactic is credited with just those of its moves that lead from the start to that plan, and
+  // aren't struck out as part of a circle.
   claim credit.leads_to(day, result.start, result.history, result.best)
-  claim credit.has_no_circle(result.start, result.history)
+  claim result.credited == credit.credited(result.start, result.history)
   claim result.tactics.size == job.tactics.size
   claim every id, tactic in result.tactics {
-    tactic.name == job.tactics[id].name and credit.is_earned(tactic.gain, id, result.history)
+    tactic.name == job.tactics[id].name and credit.is_earned(tactic.gain, id, result.credited)
   }
+
+  // Those moves alone make the plan, and never pass through the same routes twice.
+  claim credit.leads_to(day, result.start, result.credited, result.best)
+  claim credit.has_no_circle(result.start, result.credited)
 
   // So no gain is invented or lost: the tactic that was run has saved just what the plan has.
   claim score.is_difference(
@@ -82,6 +87,9 @@ pub fn find(day: Day, routes: [Route], job: Job) -> Outcome {
   checked = schedule.check(day, best.routes())
   credited = search.best.trail.without_circles(day, start)
   gains = credited.gains(job.tactics.size)
+  proof credit.credited_leads_there(day, start, search.best.history, best)
+  proof credit.credited_has_no_circle(start, search.best.history)
+  proof credit.credited_were_made(start, search.best.history, [job.main])
   proof credit.earns_everything(day, start, credited.moves, best, job.main, gains[job.main])
 
   Outcome {
@@ -99,6 +107,7 @@ pub fn find(day: Day, routes: [Route], job: Job) -> Outcome {
     tactics: List.filled_by(job.tactics.size, id => {
       TacticResult { name: job.tactics[id].name, effort: search.efforts[id], gain: gains[id] }
     }),
-    history: credited.moves,
+    history: search.best.history,
+    credited: credited.moves,
   }
 }

@@ -9,6 +9,9 @@ import ./score { Score }
 type Run { route: Route, score: Score, fingerprint: u64 }
 
 fn Run.new(day: Day, tanker: TankerId, take route: Route) -> Run {
+  claim result.route == old route and tanker < day.tankers.size
+  claim score.fits_route(result.score, day, day.tankers[tanker], result.route)
+
   route_score = score.of_route(day, tanker, route, (_, _) => {})
   var hash = splitmix.mix(u64(tanker) + 1)
   for farm in route {
@@ -65,10 +68,23 @@ spec fn Plan.adds_up(self, day: Day) -> Bool {
     and @score.metres == @runs.sum(run => run.score.metres)
 }
 
+// Says that the scores are right, and that all else in the plan follows from its routes,
+// whichever moves made them.
+spec fn Plan.is_determined(self, day: Day) -> Bool {
+  opaque
+  @is_scored(day)
+    and every at, run in @runs { run.value == Run.new(day, at, run.route) }
+    and @has_total_fingerprint()
+}
+
+spec fn Plan.has_total_fingerprint(self) -> Bool {
+  @fingerprint == @runs.sum(run => run.fingerprint) % (1 << 64)
+}
+
 // What every plan in a search has, valid or not. proofs/plan.stet says what follows from it.
 pub spec fn Plan.is_sound(self, day: Day) -> Bool {
   opaque
-  @is_scored(day) and has_no_farm_twice(@listed())
+  @is_determined(day) and has_no_farm_twice(@listed())
 }
 
 pub fn Plan.new(day: Day, routes: [Route]) -> Plan {
@@ -89,7 +105,8 @@ pub fn Plan.new(day: Day, routes: [Route]) -> Plan {
       score.fits_route(plan.runs[done].score, day, day.tankers[done], routes[done])
     }
 
-    invariant plan.adds_up(day)
+    invariant every done in 0..tanker { plan.runs[done].value == Run.new(day, done, routes[done]) }
+    invariant plan.adds_up(day) and plan.has_total_fingerprint()
 
     plan.set_route(day, tanker, route)
   }
@@ -154,6 +171,21 @@ pub fn Plan.faults(self, day: Day) -> List<Fault> {
 pub fn Plan.after(self, day: Day, move: Move) -> Plan? {
   claim if result is some(next) and @is_sound(day) { next.is_sound(day) }
 
+  changes = try @changes_for(move)
+  @with_changes(day, changes)
+}
+
+// Repeats a move that was made from this plan before, without copying the plan.
+pub fn Plan.after_again(take self, day: Day, move: Move) -> Plan {
+  claim (old self).after(day, move) == result
+
+  changes = @changes_for(move) else panic("this move was made from this plan before")
+  @with_changes(day, changes)
+}
+
+fn Plan.changes_for(self, move: Move) -> List<Change>? {
+  claim @repeats_no_farm(result)
+
   changes = try match move {
     :swap(a, b) => @swapped(a, b)
     :reverse(a, b) => @reversed(a, b)
@@ -165,20 +197,27 @@ pub fn Plan.after(self, day: Day, move: Move) -> Plan? {
   }
 
   if changes.all(change => change.route == @route(change.tanker)) { return none }
-  var next = copy self
-  spec all = changes
-  for at, change in take changes {
-    invariant if @is_scored(day) { next.is_scored(day) }
-    invariant next.listed() == changed(@listed(), all[..at])
+  changes
+}
 
-    next.set_route(day, change.tanker, change.route)
+fn Plan.with_changes(take self, day: Day, take changes: List<Change>) -> Plan {
+  claim if (old self).is_determined(day) { result.is_determined(day) }
+  claim result.listed() == changed((old self).listed(), old changes)
+
+  for at, change in take changes {
+    invariant if (old self).is_determined(day) { @is_determined(day) }
+    invariant @listed() == changed((old self).listed(), (old changes)[..at])
+
+    @set_route(day, change.tanker, change.route)
   }
 
-  next
+  self
 }
 
 fn Plan.set_route(edit self, day: Day, tanker: TankerId, take route: Route) {
   claim tanker < old @runs.size and @listed() == (old self).listed().with_item_at(tanker, old route)
+  claim if (old self).adds_up(day) { @adds_up(day) }
+  claim if (old self).has_total_fingerprint() { @has_total_fingerprint() }
 
   run = Run.new(day, tanker, route)
   @score = @score.minus(@runs[tanker].score).plus(run.score)

@@ -16,7 +16,15 @@ pub type State {
   pub readonly trail: Trail,
   pub readonly history: ProofOnly<List<Made>>,
 }
-  claim identical(@trail.moves, @history)
+
+// Says that the history and the trail both make the plan. The trail may have lost some circles
+// already, but that's no change to the moves that get credit.
+pub spec fn State.is_traced(self, day: Day, start: Plan) -> Bool {
+  opaque
+  credit.leads_to(day, start, @history, @plan)
+    and credit.leads_to(day, start, @trail.moves, @plan)
+    and credit.credited(start, @trail.moves) == credit.credited(start, @history)
+}
 
 // What a tactic cost, including the tactics that it called. This is never undone.
 pub data Effort { attempts: Int = 0, successes: Int = 0, steps: Int = 0 }
@@ -37,8 +45,7 @@ pub type Search {
   // The scores that steer the search are true ones, and neither plan has a farm twice.
   claim @current.plan.is_sound(@day) and @best.plan.is_sound(@day)
   // The moves that the tactics are credited with are the ones that made each plan.
-  claim credit.leads_to(@day, @start, @current.history, @current.plan)
-  claim credit.leads_to(@day, @start, @best.history, @best.plan)
+  claim @current.is_traced(@day, @start) and @best.is_traced(@day, @start)
   // No tactic runs inside itself, so none is credited twice for a move.
   claim has_no_recursion(@tactics)
   claim every inner in 0..@running.size {
@@ -208,8 +215,15 @@ fn Search.perform(edit self, instruction: Instruction, bound: [Size]) -> Bool {
 // the loop began or last trimmed it, and this returns the next one. It waits until the loop itself
 // has made most of the trail, so that a short experiment never pays for a long history.
 fn Search.trim_trail(edit self, mark: Size) -> Size {
+  claim identical(self, Search { ..old self, current: @current })
+  claim identical(@current.plan, old @current.plan)
+    and identical(@current.history, old @current.history)
+
   if @current.trail.size <= 4 * mark + @trail_slack { return mark }
   trail = @current.trail.without_circles(@day, @start)
+  proof credit.credited_leads_there(@day, @start, @current.trail.moves, @current.plan)
+  proof credit.credited_has_no_circle(@start, @current.trail.moves)
+  proof credit.nothing_to_strike(@start, trail.moves)
   @current = Frozen.of(State { plan: copy @current.plan, trail, history: @current.history })
   trail.size
 }

@@ -60,3 +60,99 @@ proof fn savings_add_up(start: Plan, history: [Made], saved: Score) {
       == start.score.metres - reached(start, history[..n]).score.metres
   }
 }
+
+pub proof fn credited_has_no_circle(start: Plan, history: [Made]) {
+  claim has_no_circle(start, credited(start, history))
+  claim reached(start, credited(start, history)).listed() == reached(start, history).listed()
+
+  if history.size > 0 { credited_has_no_circle(start, history[..history.size - 1]) }
+}
+
+// Striking out circles leaves moves that still lead to the same plan.
+pub proof fn credited_leads_there(day: Day, start: Plan, history: [Made], end: Plan) {
+  require leads_to(day, start, history, end)
+  claim leads_to(day, start, credited(start, history), end)
+
+  if history.last() is some(made) {
+    credited_leads_there(day, start, history[..history.size - 1], made.from)
+    credited_has_no_circle(start, history)
+    plan.routes_decide_all(day, reached(start, credited(start, history)), end)
+  }
+}
+
+pub proof fn credited_were_made(start: Plan, history: [Made], running: [TacticId]) {
+  require every made in history { running.is_prefix_of(made.tactics) }
+  claim every made in credited(start, history) { running.is_prefix_of(made.tactics) }
+
+  if history.size > 0 {
+    credited_were_made(start, history[..history.size - 1], running)
+  }
+}
+
+pub proof fn nothing_to_strike(start: Plan, history: [Made]) {
+  require has_no_circle(start, history)
+  claim credited(start, history) == history
+
+  if history.size > 0 { nothing_to_strike(start, history[..history.size - 1]) }
+}
+
+// While a history stays clear of the routes that `kept` has left, nothing in `kept` is struck out.
+proof fn stays_listed(start: Plan, kept: [Made], history: [Made], from: Int, to: Int) {
+  require 0 <= from <= to <= history.size
+  require credited(start, history[..from]) == kept, stays_clear(start, kept, history, from)
+  claim kept.is_prefix_of(credited(start, history[..to]))
+  decreases to
+
+  if from < to {
+    stays_listed(start, kept, history, from, to - 1)
+    prove history[..to][..to - 1] == history[..to - 1]
+    made = history[to - 1]
+    prove routes_after(start, history, to) == made.to.listed()
+    prove if kept.size > 0 { routes_after(start, kept, 0) != made.to.listed() }
+    prove every at in 0..kept.size - 1 {
+      routes_after(start, kept, at + 1) != made.to.listed()
+        and kept[at].to.listed() != made.to.listed()
+    }
+  }
+}
+
+// So when it comes back to where `kept` ends, just `kept` is left.
+pub proof fn skips_a_circle(start: Plan, kept: [Made], history: [Made], from: Int, to: Int) {
+  require 0 <= from <= to <= history.size
+  require credited(start, history[..from]) == kept, stays_clear(start, kept, history, from)
+  require routes_after(start, history, to) == routes_after(start, history, from)
+  claim credited(start, history[..to]) == kept
+
+  stays_listed(start, kept, history, from, to)
+  credited_has_no_circle(start, history[..from])
+  credited_has_no_circle(start, history[..to])
+  longer = credited(start, history[..to])
+  prove reached(start, longer).listed() == reached(start, kept).listed()
+  prove longer.size == kept.size
+}
+
+// The move after a history's last visit to some routes is kept for good.
+pub proof fn keeps_a_move(start: Plan, kept: [Made], history: [Made], at: Int) {
+  require 0 <= at < history.size
+  require credited(start, history[..at]) == kept, stays_clear(start, kept, history, at)
+  require every later in at + 1..=history.size {
+    routes_after(start, history, later) != routes_after(start, history, at)
+  }
+
+  claim credited(start, history[..at + 1]) == kept + [history[at]]
+  claim stays_clear(start, kept + [history[at]], history, at + 1)
+
+  credited_has_no_circle(start, history[..at])
+  prove routes_after(start, kept, kept.size) == routes_after(start, history, at)
+  prove history[..at + 1][..at] == history[..at]
+  prove every left in 0..=kept.size {
+    routes_after(start, kept, left) != routes_after(start, history, at + 1)
+      and routes_after(start, kept + [history[at]], left) == routes_after(start, kept, left)
+  }
+
+  prove routes_after(start, kept, 0) != history[at].to.listed()
+  prove every index, made in kept {
+    routes_after(start, kept, index + 1) == made.to.listed()
+      and made.to.listed() != history[at].to.listed()
+  }
+}
