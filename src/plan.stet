@@ -99,7 +99,6 @@ pub fn Plan.new(day: Day, routes: [Route]) -> Plan {
   }
 
   for tanker, route in routes {
-    invariant plan.runs.size == routes.size
     invariant every done in 0..tanker { plan.runs[done].route == routes[done] }
     invariant every done in 0..tanker {
       score.fits_route(plan.runs[done].score, day, day.tankers[done], routes[done])
@@ -204,9 +203,8 @@ fn Plan.with_changes(take self, day: Day, take changes: List<Change>) -> Plan {
   claim if (old self).is_determined(day) { result.is_determined(day) }
   claim result.listed() == changed((old self).listed(), old changes)
 
-  for at, change in take changes {
+  for change in take changes {
     invariant if (old self).is_determined(day) { @is_determined(day) }
-    invariant @listed() == changed((old self).listed(), (old changes)[..at])
 
     @set_route(day, change.tanker, change.route)
   }

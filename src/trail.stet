@@ -100,12 +100,10 @@ pub fn Trail.gains(self, tactic_count: Size) -> List<Gain> {
 
   var gains = List.filled(tactic_count, Gain {})
   for at, entry in @entries() {
-    invariant gains.size == tactic_count
     invariant every tactic, gain in gains { credit.is_earned(gain, tactic, @moves[..at]) }
 
     spec before = gains
     gains = credit.award(gains, entry.tactics.value, entry.saved)
-    prove @moves[..at + 1] == @moves[..at] + [entry.made]
     prove every tactic, gain in gains { credit.is_earned(gain, tactic, @moves[..at + 1]) } by {
       credit.one_more_move(before[tactic], gain, tactic, @moves[..at], entry.made, entry.saved)
     }
@@ -123,8 +121,10 @@ pub fn Trail.without_circles(self, day: Day, start: Plan) -> Trail {
   var replay = Replay.new(day, start, @entries()), kept = Trail.new(), at = 0
   loop {
     invariant replay.moves == @moves and replay.start == start and replay.known.count <= at <= @size
+
+    // These moves are what the rule leaves so far, and no later one can strike them out.
     invariant kept.moves == credit.credited(start, @moves[..at])
-    invariant credit.stays_clear(start, kept.moves, @moves, at)
+      and credit.stays_clear(start, kept.moves, @moves, at)
     decreases @size - at
 
     last = replay.last_visit(at)
@@ -175,13 +175,7 @@ fn Replay.new(day: Day, start: Plan, take entries: List<Frozen<Entry>>) -> Repla
 
   fingerprints = [start.fingerprint] + entries.map(entry => entry.fingerprint)
   var last_seen = Map<Fingerprint, Size>()
-  for count, fingerprint in fingerprints {
-    invariant every done in 0..count {
-      last_seen.get(fingerprints[done]) is some(last) and done <= last < count
-    }
-
-    last_seen[fingerprint] = count
-  }
+  for count, fingerprint in fingerprints { last_seen[fingerprint] = count }
 
   Replay {
     day,
@@ -220,11 +214,6 @@ fn Replay.last_visit(edit self, count: Size) -> Size {
   }
 
   for later in reverse count + 1..@last_seen[fingerprint] + 1 {
-    invariant identical(self, old self)
-    invariant every tried in later..=@entries.size {
-      credit.routes_after(@start, @moves, tried) != credit.routes_after(@start, @moves, count)
-    }
-
     if @fingerprints[later] != fingerprint { continue }
     before = @advanced(@known, count)
     after = @advanced(before, later)

@@ -75,7 +75,6 @@ pub proof fn credited_leads_there(day: Day, start: Plan, history: [Made], end: P
 
   if history.last() is some(made) {
     credited_leads_there(day, start, history[..history.size - 1], made.from)
-    credited_has_no_circle(start, history)
     plan.routes_decide_all(day, reached(start, credited(start, history)), end)
   }
 }
@@ -105,9 +104,7 @@ proof fn stays_listed(start: Plan, kept: [Made], history: [Made], from: Int, to:
 
   if from < to {
     stays_listed(start, kept, history, from, to - 1)
-    prove history[..to][..to - 1] == history[..to - 1]
     made = history[to - 1]
-    prove routes_after(start, history, to) == made.to.listed()
     prove if kept.size > 0 { routes_after(start, kept, 0) != made.to.listed() }
     prove every at in 0..kept.size - 1 {
       routes_after(start, kept, at + 1) != made.to.listed()
@@ -124,11 +121,9 @@ pub proof fn skips_a_circle(start: Plan, kept: [Made], history: [Made], from: In
   claim credited(start, history[..to]) == kept
 
   stays_listed(start, kept, history, from, to)
-  credited_has_no_circle(start, history[..from])
+
+  // Any more moves after `kept` would be a circle.
   credited_has_no_circle(start, history[..to])
-  longer = credited(start, history[..to])
-  prove reached(start, longer).listed() == reached(start, kept).listed()
-  prove longer.size == kept.size
 }
 
 // The move after a history's last visit to some routes is kept for good.
@@ -142,17 +137,5 @@ pub proof fn keeps_a_move(start: Plan, kept: [Made], history: [Made], at: Int) {
   claim credited(start, history[..at + 1]) == kept + [history[at]]
   claim stays_clear(start, kept + [history[at]], history, at + 1)
 
-  credited_has_no_circle(start, history[..at])
-  prove routes_after(start, kept, kept.size) == routes_after(start, history, at)
-  prove history[..at + 1][..at] == history[..at]
-  prove every left in 0..=kept.size {
-    routes_after(start, kept, left) != routes_after(start, history, at + 1)
-      and routes_after(start, kept + [history[at]], left) == routes_after(start, kept, left)
-  }
-
   prove routes_after(start, kept, 0) != history[at].to.listed()
-  prove every index, made in kept {
-    routes_after(start, kept, index + 1) == made.to.listed()
-      and made.to.listed() != history[at].to.listed()
-  }
 }

@@ -31,11 +31,6 @@ pub proof fn routes_decide_all(day: Day, one: Plan, other: Plan) {
   require one.is_sound(day) and other.is_sound(day)
   require one.listed() == other.listed()
   claim identical(one, other)
-
-  prove one.is_determined(day) and other.is_determined(day)
-  prove one.is_scored(day) and other.is_scored(day)
-  prove every at, run in one.runs { run.route == other.runs[at].route }
-  prove identical(one.runs, other.runs)
 }
 
 // The stops can be counted run by run, or farm by farm. So with no farm twice, there are as many
