@@ -18,6 +18,7 @@ pub spec fn reached(start: Plan, history: [Made]) -> Plan {
 
 // Says that making just these moves, one after another, turns `start` into `end`.
 pub spec fn leads_to(day: Day, start: Plan, history: [Made], end: Plan) -> Bool {
+  opaque
   identical(end, reached(start, history))
     and start.is_sound(day)
     and every made in history { made.to.is_sound(day) }

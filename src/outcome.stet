@@ -87,7 +87,7 @@ pub fn find(day: Day, routes: [Route], job: Job) -> Outcome {
   checked = schedule.check(day, best.routes())
   credited = search.best.trail.without_circles(day, start)
   gains = credited.gains(job.tactics.size)
-  proof credit.credited_leads_there(day, start, search.best.history, best)
+  proof credit.credited_leads_there(day, start, search.best.history, credited.moves, best)
   proof credit.credited_has_no_circle(start, search.best.history)
   proof credit.credited_were_made(start, search.best.history, [job.main])
   proof credit.earns_everything(day, start, credited.moves, best, job.main, gains[job.main])

@@ -6,19 +6,31 @@ import ./day { Day, FarmId, Place, Route, TankerId, has_no_farm_twice, times_lis
 import ./schedule
 import ./score { Score }
 
-type Run { route: Route, score: Score, fingerprint: u64 }
+// `farm_bits` lets a search for a farm pass over most short runs without reading them.
+type Run { route: Route, score: Score, fingerprint: u64, farm_bits: u64 }
+  claim has_bits_for(@farm_bits, @route)
+
+spec fn has_bits_for(bits: u64, route: [FarmId]) -> Bool {
+  opaque
+  every farm in route { (bits & bit_for(farm)) != 0 }
+}
+
+fn bit_for(farm: FarmId) -> u64 { u64(1) << (farm % 64) }
 
 fn Run.new(day: Day, tanker: TankerId, take route: Route) -> Run {
   claim result.route == old route and tanker < day.tankers.size
   claim score.fits_route(result.score, day, day.tankers[tanker], result.route)
 
   route_score = score.of_route(day, tanker, route, (_, _) => {})
-  var hash = splitmix.mix(u64(tanker) + 1)
-  for farm in route {
+  var hash = splitmix.mix(u64(tanker) + 1), farm_bits: u64 = 0
+  for at, farm in route {
+    invariant has_bits_for(farm_bits, route[..at])
+
+    farm_bits |= bit_for(farm)
     hash = ((hash ^ u64(farm)) *% splitmix.increment).rotate_left(29)
   }
 
-  Run { route, score: route_score, fingerprint: splitmix.mix(hash) }
+  Run { route, score: route_score, fingerprint: splitmix.mix(hash), farm_bits }
 }
 
 // Plans with the same routes have the same fingerprint, and others very seldom do. It's the total
@@ -93,7 +105,12 @@ pub fn Plan.new(day: Day, routes: [Route]) -> Plan {
   claim if has_no_farm_twice(routes) { result.is_sound(day) }
 
   var plan = Plan {
-    runs: List.filled(routes.size, Frozen.of(Run { route: [], score: Score {}, fingerprint: 0 })),
+    runs: List.filled(routes.size, Frozen.of(Run {
+      route: [],
+      score: Score {},
+      fingerprint: 0,
+      farm_bits: 0,
+    })),
     score: Score { missed_farms: day.farms.size },
     fingerprint: 0,
   }
@@ -128,6 +145,7 @@ pub fn Plan.find(self, farm: FarmId) -> Stop? {
   }
 
   for tanker, run in @runs {
+    if (run.farm_bits & bit_for(farm)) == 0 { continue }
     if run.route.find(farm) is some(at) { return Stop { tanker, at } }
   }
 

@@ -23,7 +23,7 @@ pub spec fn State.is_traced(self, day: Day, start: Plan) -> Bool {
   opaque
   credit.leads_to(day, start, @history, @plan)
     and credit.leads_to(day, start, @trail.moves, @plan)
-    and credit.credited(start, @trail.moves) == credit.credited(start, @history)
+    and identical(credit.credited(start, @trail.moves), credit.credited(start, @history))
 }
 
 // What a tactic cost, including the tactics that it called. This is never undone.
@@ -221,7 +221,7 @@ fn Search.trim_trail(edit self, mark: Size) -> Size {
 
   if @current.trail.size <= 4 * mark + @trail_slack { return mark }
   trail = @current.trail.without_circles(@day, @start)
-  proof credit.credited_leads_there(@day, @start, @current.trail.moves, @current.plan)
+  proof credit.credited_leads_there(@day, @start, @current.trail.moves, trail.moves, @current.plan)
   proof credit.credited_has_no_circle(@start, @current.trail.moves)
   proof credit.nothing_to_strike(@start, trail.moves)
   @current = Frozen.of(State { plan: copy @current.plan, trail, history: @current.history })
@@ -258,6 +258,7 @@ fn Search.choose(edit self, choice: Choice, options: Options, bound: [Size]) -> 
   for option in 0..count {
     invariant follows(old self, self) and is_unbeaten(@day, @best.plan.score)
     invariant identical(@current, start)  // No option sees what an earlier one did.
+    invariant if winner is some(leader) { leader.is_traced(@day, @start) }
 
     succeeded = match options {
       :branches(branches) => @run_block(branches[option], bound)
@@ -306,7 +307,11 @@ fn Search.make(edit self, move: Move) -> Bool {
   plan = @current.plan.after(@day, move) else return false
   spec made = Made { move, from: @current.plan, to: plan, tactics: @running.value }
   trail = @current.trail.after(@day, move, @current.plan, plan, @running)
-  @current = Frozen.of(State { plan, trail, history: proof_only(@current.history + [made]) })
+  proof credit.leads_further(@day, @start, @current.history, made, @current.history + [made])
+  proof credit.leads_further(@day, @start, @current.trail.moves, made, trail.moves)
+  next = State { plan, trail, history: proof_only(@current.history + [made]) }
+  prove next.is_traced(@day, @start)
+  @current = Frozen.of(next)
   if @score() < @best.plan.score { @best = @current }
   true
 }

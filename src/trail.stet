@@ -53,7 +53,7 @@ pub fn Trail.after(
   tactics: Frozen<List<TacticId>>,
 ) -> Trail {
   proved require tactics.all_distinct(tactic => tactic)
-  claim result.moves == @moves + [Made { move, from, to, tactics: tactics.value }]
+  claim identical(result.moves, @moves + [Made { move, from, to, tactics: tactics.value }])
 
   entry = Entry {
     move,
@@ -116,7 +116,7 @@ pub fn Trail.gains(self, tactic_count: Size) -> List<Gain> {
 // kept, it skips to the last time that the trail had those routes.
 pub fn Trail.without_circles(self, day: Day, start: Plan) -> Trail {
   proved require credit.leads_to(day, start, @moves, credit.reached(start, @moves))
-  claim result.moves == credit.credited(start, @moves)
+  claim identical(result.moves, credit.credited(start, @moves))
 
   var replay = Replay.new(day, start, @entries()), kept = Trail.new(), at = 0
   loop {

@@ -61,6 +61,12 @@ proof fn savings_add_up(start: Plan, history: [Made], saved: Score) {
   }
 }
 
+pub proof fn leads_further(day: Day, start: Plan, history: [Made], made: Made, longer: [Made]) {
+  require leads_to(day, start, history, made.from), identical(longer, history + [made])
+  require identical(made.from.after(day, made.move), some(made.to)), made.to.is_sound(day)
+  claim leads_to(day, start, longer, made.to)
+}
+
 pub proof fn credited_has_no_circle(start: Plan, history: [Made]) {
   claim has_no_circle(start, credited(start, history))
   claim reached(start, credited(start, history)).listed() == reached(start, history).listed()
@@ -69,13 +75,16 @@ pub proof fn credited_has_no_circle(start: Plan, history: [Made]) {
 }
 
 // Striking out circles leaves moves that still lead to the same plan.
-pub proof fn credited_leads_there(day: Day, start: Plan, history: [Made], end: Plan) {
-  require leads_to(day, start, history, end)
-  claim leads_to(day, start, credited(start, history), end)
+pub proof fn credited_leads_there(day: Day, start: Plan, history: [Made], kept: [Made], end: Plan) {
+  require leads_to(day, start, history, end), identical(kept, credited(start, history))
+  claim leads_to(day, start, kept, end)
 
   if history.last() is some(made) {
-    credited_leads_there(day, start, history[..history.size - 1], made.from)
-    plan.routes_decide_all(day, reached(start, credited(start, history)), end)
+    earlier = history[..history.size - 1]
+    credited_leads_there(day, start, earlier, credited(start, earlier), made.from)
+    credited_has_no_circle(start, history)
+    prove every other in kept { other.to.is_sound(day) }
+    plan.routes_decide_all(day, reached(start, kept), end)
   }
 }
 
@@ -90,7 +99,7 @@ pub proof fn credited_were_made(start: Plan, history: [Made], running: [TacticId
 
 pub proof fn nothing_to_strike(start: Plan, history: [Made]) {
   require has_no_circle(start, history)
-  claim credited(start, history) == history
+  claim identical(credited(start, history), history)
 
   if history.size > 0 { nothing_to_strike(start, history[..history.size - 1]) }
 }
