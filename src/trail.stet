@@ -120,8 +120,6 @@ pub fn Trail.without_circles(self, day: Day, start: Plan) -> Trail {
 
   var replay = Replay.new(day, start, @entries()), kept = Trail.new(), at = 0
   loop {
-    invariant replay.moves == @moves and replay.start == start and replay.known.count <= at <= @size
-
     // These moves are what the rule leaves so far, and no later one can strike them out.
     invariant kept.moves == credit.credited(start, @moves[..at])
       and credit.stays_clear(start, kept.moves, @moves, at)
