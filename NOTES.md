@@ -1,19 +1,7 @@
 # Notes
 
 ## Open questions about the spec
-- **Should a tactic be credited for winning back another tactic's setback?** Here it is, each time.
-  If one tactic adds 2 km and another takes that straight out, 1,000 times over, and the plan improves
-  later, they show -2,000 km and 2,000 km saved, though none of those moves changed the printed plan.
-  The alternative is to forget the moves between two visits to the same routes. That needs a record of
-  every plan on the way, and would still credit a setback that's only partly reversed.
-- **Must a collection end inside its window, or only begin there?** The spec doesn't say. Here it
-  has to begin and end inside it, since such a plan is right under either reading. But if only the
-  beginning matters, a good starting plan may be called late, and give way to a longer plan or none.
-- **What makes one valid plan better than another?** Here it's the total distance alone. Hours
-  worked and the number of tankers used don't count.
-- **May the starting plan be invalid?** The spec speaks of "a valid starting plan", so here it may
-  overload a tanker, miss a window or leave farms out, and a strategy may repair it. One that lists
-  a farm twice is refused, since only the dispatcher knows which stop was meant.
+None.
 
 ## Rules that must always hold
 1. A failed strategy leaves the routes exactly as it found them.
@@ -21,13 +9,22 @@
 3. If my starting plan is valid, I get a plan back, and it's no longer than mine.
 4. I get the best valid plan that the run came across, even in an experiment that was undone.
 5. Every run ends, and never takes more steps than its budget.
-6. A tactic is credited only for moves that led to the plan that I get, and never for a failed or
-   discarded experiment.
+6. A tactic is credited only with gains that are in the plan that I get. The credited moves, made in
+   order from the starting plan, give exactly the reported plan, and never pass through the same
+   routes twice.
+7. The tactic that I run is credited with exactly the difference between those two plans.
+8. The same files and options give the same plan, attempts, successes and steps. Working out the
+   credit never changes those.
 
 ## Other rules
 - A strategy that fails, or runs out of steps, still prints the best valid plan, and exits with 0.
+- A starting plan that lists a farm twice is refused.
 - Among equally good plans the earliest is printed, so a tie leaves the starting plan alone.
 - With no valid plan, the report lists the faults of the best invalid one, and the gains refer to it.
+- A circle may be of any length, span several tactics, and pass through invalid plans. Routes that
+  were seen only in a circle that's been struck out are new when they come again.
+- A failed or discarded experiment earns nothing and strikes nothing out, even if it went back to
+  earlier routes, unless the reported plan was found inside it.
 - The report lists the first ten faults of the starting plan, and counts the rest.
 - Calling a tactic costs a step, `main` included. `--steps 0` just checks the starting plan.
 - `first a in X, b in Y` is one `first` inside another, so it costs a step more for each `a` tried.

@@ -105,21 +105,31 @@ command above:
     tactic          attempts  successes    steps  moves kept  farms placed  km saved  km/1000 steps
     trade                 45          7    1,074           7             0    54.712         50.942
     swap_and_turn         38          0      433           0             0     0.000          0.000
-    rebuild            1,000      1,000  186,000         112             0     2.778          0.015
-    main                   1          1  191,333         130             0   138.786          0.725
+    rebuild            1,000      1,000  186,000          42             0     2.778          0.015
+    main                   1          1  191,333          60             0   138.786          0.725
 
 Attempts, successes and steps count all that a tactic did, even if it was undone later. The other
-columns count only the moves that led to the printed plan. A row includes the tactics that it calls,
-so `main`'s is the total. Columns for repairs (farms placed, overload cut in litres, and lateness cut
-in minutes) appear only if a tactic changed those.
+columns count only the moves that are kept, and a tactic that ran but has none is listed under "Tried,
+but added nothing to the plan". A row includes the tactics that it calls, so `main`'s is the total.
+Columns for repairs (farms placed, overload cut in litres, and lateness cut in minutes) appear only if
+a tactic's kept moves changed those.
 
-Moves that cancel out still count, if the plan improved after them. So when one tactic makes a setback
-and another mends it, judge them by the row of the tactic that calls both. For instance, `place`
-shows a loss of 201 km in that report, because it puts back the farms that `rebuild` drops.
+**Going round in circles earns nothing.** The moves that led to the printed plan are listed in order.
+When one brings back the starting routes, or those made by a move that's still listed, every move
+since then is struck out, itself included. The rest are kept. Routes are the same if every tanker has
+the same farms in the same order, so a run that's driven backwards or by another tanker is different.
+
+That has a limit. A setback that's mended without coming back to the same routes is a loss to one
+tactic and a gain to the other, so judge them by the row of the tactic that calls both. For instance,
+`place` shows a loss of 99 km in that report, because it puts back the farms that `rebuild` drops.
 
 Steps stand in for time, so that runs can be repeated. A million took about a fifth of a second with
-14 farms, 1 to 4 seconds with 2,000, and 8 with 20,000. On a large day, a step that makes a selection
+14 farms, 1 to 4 seconds with 2,000, and 9 with 20,000. On a large day, a step that makes a selection
 is slower than one that makes a move.
+
+A million moves that are kept take about 300 MB and up to half a second more. Circles are let go
+during a long loop, so they don't pile up. Confirming one means making some moves again, so a strategy
+that does nothing but alternate short circles with kept moves takes about twice as long.
 
 ## What's proved, and what isn't
 
@@ -132,8 +142,11 @@ is slower than one that makes a move.
 - No plan in a search has a farm twice. Its score has the right distance, and has faults exactly
   if the check would refuse the plan.
 - A tactic's moves kept, kilometres saved and repairs are totals over the moves that were made while
-  it ran and that lead from the starting plan to the best one. The tactic that you run is credited
-  with exactly the difference between those two plans.
+  it ran, that lead from the starting plan to the best one, and that are left once the circles are
+  struck out as above.
+- The kept moves, made in order from the starting plan, give exactly the best one, and never pass
+  through the same routes twice. The tactic that you run is credited with exactly the difference
+  between those two plans.
 - Every search ends, and the steps that it counts are within the budget.
 - A day is accepted only if every drive between two of its places has a length.
 - A drive takes the listed road, or else a straight line that's rounded down to a metre, with its
@@ -154,4 +167,5 @@ and overflow are checked at run time, and a failed check would stop the program 
 The first three are compared with a plain model on random days and strategies, as is every figure in
 a tactic's row but the rate. The printed timetables and faults are compared with ones that are worked
 out from the day. The rest have examples and damaged inputs. One script plans a day of 2,000 farms,
-and another runs days of up to 200,000 with the longest pumping times allowed.
+another keeps nearly a million moves on such a day, and a third runs days of up to 200,000 with the
+longest pumping times allowed. Time and memory are only measured by hand.
