@@ -4,14 +4,16 @@
 None.
 
 ## Rules that must always hold
-1. A failed strategy leaves the routes exactly as it found them.
-2. Every plan that's printed collects each farm once, overfills no tanker and keeps every window.
+1. A failed strategy leaves the routes exactly as it found them, with every unloading.
+2. Every plan that's printed collects each farm once and keeps every window. No run in it carries
+   more than its tanker holds, no tanker makes more runs than it may, and none leaves again before it
+   has come back and unloaded.
 3. If my starting plan is valid, I get a plan back, and it's no longer than mine.
 4. I get the best valid plan that the run came across, even in an experiment that was undone.
 5. Every run ends, and never takes more steps than its budget.
 6. A tactic is credited only with gains that are in the plan that I get. The credited moves, made in
    order from the starting plan, give exactly the reported plan, and never pass through the same
-   routes twice.
+   routes twice. Routes are the same only if they also unload at the same points.
 7. The tactic that I run is credited with exactly the difference between those two plans.
 8. The same files and options give the same plan, attempts, successes and steps. Working out the
    credit never changes those.
@@ -19,6 +21,15 @@ None.
 ## Other rules
 - A strategy that fails, or runs out of steps, still prints the best valid plan, and exits with 0.
 - A starting plan that lists a farm twice is refused.
+- A tanker leaves as soon as it has unloaded, and does any waiting at the next farm. Any number of
+  tankers can unload at once.
+- A move's limit on runs is judged once its empty runs have gone. So a tanker that's at its limit can
+  still move one of its own runs to the end.
+- `move a onto t` goes by t's last run as it is before the move, so it fails if a is alone on that run.
+- An overload names its run only if the tanker makes several in that plan, whatever `runs` allows.
+- A missed farm isn't `leading`, so `missed not leading` keeps them all.
+- `split before x` and `join before x` are moves, unless all three words could begin instructions, as
+  they can if there are tactics without parameters named `split` and `before`, and x names a tactic.
 - Among equally good plans the earliest is printed, so a tie leaves the starting plan alone.
 - With no valid plan, the report lists the faults of the best invalid one, and the gains refer to it.
 - A circle may be of any length, span several tactics, and pass through invalid plans. Routes that
