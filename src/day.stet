@@ -18,7 +18,16 @@ pub spec fn has_no_farm_twice(routes: [Route]) -> Bool {
 
 pub data Farm { name: Text, litres: Litres, opens: ClockTime, closes: ClockTime?, pumping: Minutes }
 
-pub data Tanker { name: Text, capacity: Litres, leaves: ClockTime, back_by: ClockTime? }
+pub type RunLimit = Int where 1 <= it <= 20
+
+pub data Tanker {
+  name: Text,
+  capacity: Litres,
+  leaves: ClockTime,
+  back_by: ClockTime?,
+  max_runs: RunLimit = 1,
+  unloading: Minutes = 0,
+}
 
 pub type Place = depot | farm(FarmId)
 

@@ -2,7 +2,7 @@
 import json { Json }
 import scan
 import ./day {
-  Coordinate, Day, Farm, FarmId, Leg, Place, Point, Route, Speed, Tanker, driving_minutes,
+  Coordinate, Day, Farm, FarmId, Leg, Place, Point, Route, RunLimit, Speed, Tanker, driving_minutes,
   has_no_farm_twice, times_listed,
 }
 import ./units { ClockTime, Km, Litres, Minutes, parse_clock }
@@ -33,6 +33,8 @@ data TankerEntry {
   capacity: Litres,
   leaves: Text,
   back_by: Text?,
+  runs: RunLimit = 1,
+  unload_minutes: Minutes = 0,
   route: List<Text> = [],
 }
 
@@ -132,7 +134,14 @@ fn read_tankers(entries: [TankerEntry]) -> List<Tanker> {
     names.add(entry.name)
     leaves = read_clock(entry.name, entry.leaves)
     back_by = read_deadline(entry.name, leaves, entry.back_by)
-    Tanker { name: entry.name, capacity: entry.capacity, leaves, back_by }
+    Tanker {
+      name: entry.name,
+      capacity: entry.capacity,
+      leaves,
+      back_by,
+      max_runs: entry.runs,
+      unloading: entry.unload_minutes,
+    }
   })
 }
 

@@ -18,6 +18,23 @@ test "farms, tankers and routes are read, with their defaults" {
   expect routes == [[1, 0], []]
 }
 
+test "a tanker makes one run and unloads in no time, unless it says otherwise" {
+  given = sample.replace(`"06:00"`, `"06:00", "runs": 20, "unload_minutes": 1000000000`)
+  expect parse(given).day.tankers.map(tanker => (tanker.max_runs, tanker.unloading))
+    == [(1, 0), (20, 1_000_000_000)]
+}
+
+test "a number of runs or a time to unload that's out of range is refused" {
+  (field, value) = each(
+    ("runs", "0"),
+    ("runs", "21"),
+    ("runs", "1.5"),
+    ("unload_minutes", "-1"),
+    ("unload_minutes", "1000000001"),
+  )
+  expect complaint(`"06:00"`, `"06:00", ` + "\"{field}\": {value}").contains("tankers[1].{field}")
+}
+
 test "a leg goes by its road, or else in a straight line" {
   day = parse(sample).day
   expect day.leg(:depot, :farm(0)) == Leg { metres: 5000, minutes: 5 }
