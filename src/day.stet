@@ -5,8 +5,15 @@ import ./units { ClockTime, Litres, Metres, Minutes }
 pub type FarmId = Size
 pub type TankerId = Size
 
+// The farms that are collected between leaving the depot and coming back, in order.
+pub type Run = List<FarmId>
+
 // The farms that one tanker collects, in order. It starts and ends at the depot.
 pub type Route = List<FarmId>
+
+pub fn runs_of(route: [FarmId]) -> List<Run> {
+  if route.is_empty() { [] } else { [copy route] }
+}
 
 pub spec fn times_listed(routes: [Route], farm: FarmId) -> Int {
   routes.sum(route => route.count_of(farm))
@@ -27,6 +34,11 @@ pub data Tanker {
   back_by: ClockTime?,
   max_runs: RunLimit = 1,
   unloading: Minutes = 0,
+}
+
+// Says that the tanker may make this many runs, and that none is without farms.
+pub spec fn Tanker.allows(self, runs: [Run]) -> Bool {
+  runs.size <= @max_runs and every run in runs { run.size > 0 }
 }
 
 pub type Place = depot | farm(FarmId)

@@ -3,7 +3,7 @@ import unicode
 import ./day { Day, Tanker }
 import ./outcome { Outcome, TacticResult }
 import ./plan { Fault }
-import ./schedule { Schedule, Trip }
+import ./schedule { Schedule, Shift }
 import ./units { clock_text, km_text }
 
 pub fn render(day: Day, outcome: Outcome) -> Text {
@@ -11,7 +11,7 @@ pub fn render(day: Day, outcome: Outcome) -> Text {
 
   var sections: List<Text> = [summary(day, outcome)]
   if outcome.schedule is some(found) {
-    for at, trip in found.trips { sections.push(timetable(day, day.tankers[at], trip)) }
+    for at, shift in found.shifts { sections.push(timetable(day, day.tankers[at], shift)) }
   }
 
   sections.push(tactics_table(outcome.tactics))
@@ -77,29 +77,31 @@ fn describe(day: Day, fault: Fault) -> Text {
   }
 }
 
-fn timetable(day: Day, tanker: Tanker, trip: Trip) -> Text {
-  if trip.visits.is_empty() { return "{shown(tanker.name)}: not needed\n" }
-  var rows: List<List<Text>> = [
-    ["", "stop", "arrive", "pump", "leave", "window", "litres"],
-    ["", day.depot_name, "", "", clock_text(tanker.leaves)],
-  ]
+fn timetable(day: Day, tanker: Tanker, shift: Shift) -> Text {
+  if shift.trips.is_empty() { return "{shown(tanker.name)}: not needed\n" }
+  var rows: List<List<Text>> = [["", "stop", "arrive", "pump", "leave", "window", "litres"]]
+  var back = ""  // The first run doesn't follow an arrival.
+  for trip in shift.trips {
+    rows.push(["", day.depot_name, back, "", clock_text(trip.leaves)])
+    for visit in trip.visits {
+      farm = day.farms[visit.farm]
+      rows.push([
+        "",
+        farm.name,
+        clock_text(visit.arrives),
+        clock_text(visit.begins),
+        clock_text(visit.ends),
+        window_text(farm.opens, farm.closes),
+        farm.litres.with_commas(),
+      ])
+    }
 
-  for visit in trip.visits {
-    farm = day.farms[visit.farm]
-    rows.push([
-      "",
-      farm.name,
-      clock_text(visit.arrives),
-      clock_text(visit.begins),
-      clock_text(visit.ends),
-      window_text(farm.opens, farm.closes),
-      farm.litres.with_commas(),
-    ])
+    back = clock_text(trip.back)
   }
 
-  rows.push(["", day.depot_name, clock_text(trip.back)])
-  load = "{trip.litres.with_commas()} of {counted(tanker.capacity, "litre")}"
-  "{shown(tanker.name)}: {km_text(trip.metres)} km, {load}\n"
+  rows.push(["", day.depot_name, back])
+  loads = shift.trips.map(trip => trip.litres.with_commas()).join(" + ")
+  "{shown(tanker.name)}: {km_text(shift.metres)} km, {loads} of {counted(tanker.capacity, "litre")}\n"
     + unicode.format_table(rows, [:left, :left, :left, :left, :left, :left, :right])
 }
 

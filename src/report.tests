@@ -6,6 +6,7 @@ import ./model
 import ./outcome { Job }
 import ./parser
 import ./sample_days { random_day, random_routes }
+import ./schedule { Trip, Visit }
 import ./score { Score }
 import ./search { Effort }
 
@@ -146,6 +147,28 @@ test "the random reports have several timetables, or none" {
   expect outcomes.count(found => {
     found.schedule is not none and found.best.routes().all(route => not route.is_empty())
   }) >= 5
+}
+
+test "several runs have a load each, and a row for each unloading" {
+  day = sample_days.along_a_road([10, 20], 1)
+  (a, b) = (
+    Visit { farm: 0, arrives: 10, begins: 10, ends: 10 },
+    Visit { farm: 1, arrives: 70, begins: 70, ends: 70 },
+  )
+  trips: List<Trip> = [
+    Trip { leaves: 0, visits: [a], back: 20, litres: 1000, metres: 20_000 },
+    Trip { leaves: 50, visits: [b], back: 90, litres: 100, metres: 40_000 },
+  ]
+  expect timetable(day, day.tankers[0], Shift { trips, metres: 60_000 }) == """
+    T1: 60.000 km, 1,000 + 100 of 1,000 litres
+      stop   arrive  pump   leave  window    litres
+      Dairy                 00:00
+      a      00:10   00:10  00:10  any time     100
+      Dairy  00:20          00:50
+      b      01:10   01:10  01:10  any time     100
+      Dairy  01:30
+
+    """
 }
 
 test "each of a tactic's figures is under its own heading" {

@@ -1,15 +1,18 @@
 // What makes a plan valid, and the check that every plan passes before it's printed. It shares
 // nothing with the scores that steer a search, so a slip in those can't get a bad plan printed.
-import ./day { Day, FarmId, Leg, Place, Route, Tanker }
+import ./day { Day, FarmId, Leg, Place, Route, Run, Tanker, runs_of }
 
 // Pumping runs from `begins` to `ends`.
 pub data Visit { farm: FarmId, arrives: Int, begins: Int, ends: Int }
 
-// One tanker's timetable. A tanker with no visits stays at the depot.
-pub data Trip { visits: List<Visit>, back: Int, litres: Int, metres: Int }
+// One run's timetable.
+pub data Trip { leaves: Int, visits: List<Visit>, back: Int, litres: Int, metres: Int }
 
-// Has a trip for each tanker.
-pub data Schedule { trips: List<Trip>, metres: Int }
+// One tanker's timetable. A tanker with no trips stays at the depot.
+pub data Shift { trips: List<Trip>, metres: Int }
+
+// Has a shift for each tanker.
+pub data Schedule { shifts: List<Shift>, metres: Int }
 
 // ---- The rules, for routes
 
@@ -18,8 +21,8 @@ spec fn leg_of(day: Day, from: Place, to: Place) -> Leg {
   day.find_leg(from, to) else Leg { metres: 0, minutes: 0 }
 }
 
-pub spec fn last_place(route: [FarmId]) -> Place {
-  if route.size == 0 { :depot } else { :farm(route[route.size - 1]) }
+pub spec fn last_place(run: [FarmId]) -> Place {
+  if run.size == 0 { :depot } else { :farm(run[run.size - 1]) }
 }
 
 pub spec fn in_time(time: Int, deadline: Int?) -> Bool {
@@ -27,37 +30,64 @@ pub spec fn in_time(time: Int, deadline: Int?) -> Bool {
 }
 
 // The earliest that a tanker can have collected these farms, waiting for each one to open.
-pub spec fn finish_time(day: Day, tanker: Tanker, route: [FarmId]) -> Int {
-  id = route.last() else return tanker.leaves
+pub spec fn finish_time(day: Day, leaves: Int, run: [FarmId]) -> Int {
+  id = run.last() else return leaves
   farm = day.farms.get(id) else return 0
-  earlier = route[..route.size - 1]
-  arrives = finish_time(day, tanker, earlier) + leg_of(day, last_place(earlier), :farm(id)).minutes
+  earlier = run[..run.size - 1]
+  arrives = finish_time(day, leaves, earlier) + leg_of(day, last_place(earlier), :farm(id)).minutes
   max(arrives, farm.opens) + farm.pumping
 }
 
-pub spec fn outward_metres(day: Day, route: [FarmId]) -> Int {
-  id = route.last() else return 0
-  earlier = route[..route.size - 1]
+pub spec fn return_time(day: Day, leaves: Int, run: [FarmId]) -> Int {
+  finish_time(day, leaves, run) + leg_of(day, last_place(run), :depot).minutes
+}
+
+// When a tanker can leave the depot, once it has made these runs and unloaded after each.
+pub spec fn ready_time(day: Day, tanker: Tanker, runs: [Run]) -> Int {
+  run = runs.last() else return tanker.leaves
+  return_time(day, ready_time(day, tanker, runs[..runs.size - 1]), run) + tanker.unloading
+}
+
+// When a tanker's day is over, which is before its last unloading.
+pub spec fn end_time(day: Day, tanker: Tanker, runs: [Run]) -> Int {
+  run = runs.last() else return tanker.leaves
+  return_time(day, ready_time(day, tanker, runs[..runs.size - 1]), run)
+}
+
+pub spec fn outward_metres(day: Day, run: [FarmId]) -> Int {
+  id = run.last() else return 0
+  earlier = run[..run.size - 1]
   outward_metres(day, earlier) + leg_of(day, last_place(earlier), :farm(id)).metres
 }
 
-pub spec fn route_metres(day: Day, route: [FarmId]) -> Int {
-  outward_metres(day, route) + leg_of(day, last_place(route), :depot).metres
+pub spec fn run_metres(day: Day, run: [FarmId]) -> Int {
+  outward_metres(day, run) + leg_of(day, last_place(run), :depot).metres
 }
 
+pub spec fn route_metres(day: Day, runs: [Run]) -> Int { runs.sum(run => run_metres(day, run)) }
+
 pub spec fn total_metres(day: Day, routes: [Route]) -> Int {
-  routes.sum(route => route_metres(day, route))
+  routes.sum(route => route_metres(day, runs_of(route)))
 }
 
 pub spec fn litres_at(day: Day, id: FarmId) -> Int { day.farms.get(id)?.litres else 0 }
 
-pub spec fn is_valid_route(day: Day, tanker: Tanker, route: [FarmId]) -> Bool {
-  back = finish_time(day, tanker, route) + leg_of(day, last_place(route), :depot).minutes
-  every at, id in route {
-    id < day.farms.size and in_time(finish_time(day, tanker, route[..at + 1]), day.farms[id].closes)
+pub spec fn keeps_windows(day: Day, leaves: Int, run: [FarmId]) -> Bool {
+  every at, id in run {
+    id < day.farms.size and in_time(finish_time(day, leaves, run[..at + 1]), day.farms[id].closes)
   }
-    and route.sum(id => litres_at(day, id)) <= tanker.capacity
-    and in_time(back, tanker.back_by)
+}
+
+pub spec fn is_valid_run(day: Day, tanker: Tanker, leaves: Int, run: [FarmId]) -> Bool {
+  keeps_windows(day, leaves, run) and run.sum(id => litres_at(day, id)) <= tanker.capacity
+}
+
+pub spec fn is_valid_route(day: Day, tanker: Tanker, runs: [Run]) -> Bool {
+  tanker.allows(runs)
+    and every at, run in runs {
+      is_valid_run(day, tanker, ready_time(day, tanker, runs[..at]), run)
+    }
+    and in_time(end_time(day, tanker, runs), tanker.back_by)
 }
 
 spec fn has_each_farm_once(day: Day, routes: [Route]) -> Bool {
@@ -67,7 +97,7 @@ spec fn has_each_farm_once(day: Day, routes: [Route]) -> Bool {
 pub spec fn is_valid(day: Day, routes: [Route]) -> Bool {
   routes.size == day.tankers.size
     and has_each_farm_once(day, routes)
-    and every at, route in routes { is_valid_route(day, day.tankers[at], route) }
+    and every at, route in routes { is_valid_route(day, day.tankers[at], runs_of(route)) }
 }
 
 // ---- The harm that mustn't happen, for the timetable that a driver is handed
@@ -82,10 +112,10 @@ spec fn is_safe_visit(day: Day, from: Place, leaves: Int, visit: Visit) -> Bool 
     and in_time(visit.ends, farm.closes)
 }
 
-spec fn are_safe_visits(day: Day, tanker: Tanker, visits: [Visit]) -> Bool {
+spec fn are_safe_visits(day: Day, leaves: Int, visits: [Visit]) -> Bool {
   every at, visit in visits {
     if at == 0 {
-      is_safe_visit(day, :depot, tanker.leaves, visit)
+      is_safe_visit(day, :depot, leaves, visit)
     } else {
       is_safe_visit(day, :farm(visits[at - 1].farm), visits[at - 1].ends, visit)
     }
@@ -93,28 +123,43 @@ spec fn are_safe_visits(day: Day, tanker: Tanker, visits: [Visit]) -> Bool {
 }
 
 spec fn is_safe_trip(day: Day, tanker: Tanker, trip: Trip) -> Bool {
-  are_safe_visits(day, tanker, trip.visits)
+  are_safe_visits(day, trip.leaves, trip.visits)
     and trip.litres == farms_of(trip).sum(id => litres_at(day, id))
     and trip.litres <= tanker.capacity
-    and in_time(trip.back, tanker.back_by)
-    and if trip.visits.last() is some(last) {
-      trip.back >= last.ends + leg_of(day, :farm(last.farm), :depot).minutes
-    }
+    and trip.visits.last() is some(last)
+    and trip.back >= last.ends + leg_of(day, :farm(last.farm), :depot).minutes
 }
 
-spec fn farms_of(trip: Trip) -> [FarmId] { trip.visits.map(visit => visit.farm) }
+// The tanker never leaves before its day begins, or before it has come back and unloaded.
+spec fn are_in_turn(tanker: Tanker, trips: [Trip]) -> Bool {
+  every at, trip in trips {
+    trip.leaves >= if at == 0 { Int(tanker.leaves) } else { trips[at - 1].back + tanker.unloading }
+  }
+}
+
+spec fn is_safe_shift(day: Day, tanker: Tanker, shift: Shift) -> Bool {
+  shift.trips.size <= tanker.max_runs
+    and every trip in shift.trips { is_safe_trip(day, tanker, trip) }
+    and are_in_turn(tanker, shift.trips)
+    and shift.metres == route_metres(day, route_of(shift))
+    and if shift.trips.last() is some(last) { in_time(last.back, tanker.back_by) }
+}
+
+spec fn farms_of(trip: Trip) -> Run { trip.visits.map(visit => visit.farm) }
+
+spec fn route_of(shift: Shift) -> [Run] { shift.trips.map(trip => farms_of(trip)) }
 
 pub spec fn routes_of(schedule: Schedule) -> [[FarmId]] {
-  schedule.trips.map(trip => farms_of(trip))
+  schedule.shifts.map(shift => route_of(shift).flat_map(run => run))
 }
 
 pub spec fn is_safe(day: Day, schedule: Schedule) -> Bool {
-  schedule.trips.size == day.tankers.size
-    and every at, trip in schedule.trips { is_safe_trip(day, day.tankers[at], trip) }
+  schedule.shifts.size == day.tankers.size
+    and every at, shift in schedule.shifts { is_safe_shift(day, day.tankers[at], shift) }
     and every id in 0..day.farms.size {
-      schedule.trips.sum(trip => farms_of(trip).count_of(id)) == 1
+      schedule.shifts.sum(shift => route_of(shift).sum(run => run.count_of(id))) == 1
     }
-    and schedule.metres == schedule.trips.sum(trip => route_metres(day, farms_of(trip)))
+    and schedule.metres == schedule.shifts.sum(shift => route_metres(day, route_of(shift)))
 }
 
 // ---- The check
@@ -129,35 +174,64 @@ pub fn check(day: Day, routes: [Route]) -> Schedule? {
   claim if result is some(schedule) { routes_of(schedule) == routes }
 
   if routes.size != day.tankers.size { return none }
-  var trips = List<Trip>(), metres = 0
+  var shifts = List<Shift>(), metres = 0
   for at, route in routes {
-    invariant trips.map(trip => farms_of(trip)) == routes[..at]
+    invariant shifts.map(shift => route_of(shift).flat_map(run => run)) == routes[..at]
 
-    trip = try check_route(day, day.tankers[at], route)
+    shift = try check_route(day, day.tankers[at], runs_of(route))
+    metres += shift.metres
+    shifts.push(shift)
+  }
+
+  if count_visits(day.farms.size, routes).any(count => count != 1) { return none }
+  Schedule { shifts, metres }
+}
+
+fn check_route(day: Day, tanker: Tanker, runs: [Run]) -> Shift? {
+  claim (result is not none) == is_valid_route(day, tanker, runs)
+  claim if result is some(shift) {
+    is_safe_shift(day, tanker, shift) and route_of(shift) == runs
+  }
+
+  if runs.size > tanker.max_runs { return none }
+  var trips = List<Trip>(), ready: Int = tanker.leaves, back: Int = tanker.leaves, metres = 0
+  for at, run in runs {
+    invariant ready == ready_time(day, tanker, runs[..at])
+    invariant back == end_time(day, tanker, runs[..at])
+    invariant trips.map(trip => farms_of(trip)) == runs[..at]
+    invariant if at > 0 { trips[at - 1].back == back }
+    invariant are_in_turn(tanker, trips)
+
+    trip = try check_run(day, tanker, ready, run)
+    back = trip.back
+    ready = back + tanker.unloading
     metres += trip.metres
     trips.push(trip)
   }
 
-  if count_visits(day.farms.size, routes).any(count => count != 1) { return none }
-  Schedule { trips, metres }
+  if tanker.back_by is some(back_by) and back > back_by { return none }
+  Shift { trips, metres }
 }
 
-fn check_route(day: Day, tanker: Tanker, route: [FarmId]) -> Trip? {
-  claim (result is not none) == is_valid_route(day, tanker, route)
+fn check_run(day: Day, tanker: Tanker, leaves: Int, run: [FarmId]) -> Trip? {
+  claim (result is not none) == (run.size > 0 and is_valid_run(day, tanker, leaves, run))
   claim if result is some(trip) {
     is_safe_trip(day, tanker, trip)
-      and farms_of(trip) == route
-      and trip.metres == route_metres(day, route)
+      and farms_of(trip) == run
+      and trip.leaves == leaves
+      and trip.back == return_time(day, leaves, run)
+      and trip.metres == run_metres(day, run)
   }
 
-  var visits = List<Visit>(), place = Place.depot, time: Int = tanker.leaves, litres = 0, metres = 0
-  for at, id in route {
-    invariant place == last_place(route[..at])
-    invariant time == finish_time(day, tanker, route[..at])
-    invariant metres == outward_metres(day, route[..at])
-    invariant visits.map(visit => visit.farm) == route[..at]
+  if run.is_empty() { return none }
+  var visits = List<Visit>(), place = Place.depot, time = leaves, litres = 0, metres = 0
+  for at, id in run {
+    invariant place == last_place(run[..at])
+    invariant time == finish_time(day, leaves, run[..at])
+    invariant metres == outward_metres(day, run[..at])
+    invariant visits.map(visit => visit.farm) == run[..at]
     invariant if at > 0 { visits[at - 1].ends == time }
-    invariant are_safe_visits(day, tanker, visits)  // Each new visit starts from that last end.
+    invariant are_safe_visits(day, leaves, visits)  // Each new visit starts from that last end.
 
     farm = try day.farms.get(id)
     leg = day.leg(place, :farm(id))
@@ -172,10 +246,8 @@ fn check_route(day: Day, tanker: Tanker, route: [FarmId]) -> Trip? {
   }
 
   home = day.leg(place, :depot)
-  back = time + home.minutes
   if litres > tanker.capacity { return none }
-  if tanker.back_by is some(back_by) and back > back_by { return none }
-  Trip { visits, back, litres, metres: metres + home.metres }
+  Trip { leaves, visits, back: time + home.minutes, litres, metres: metres + home.metres }
 }
 
 fn count_visits(farm_count: Size, routes: [Route]) -> List<Int> {

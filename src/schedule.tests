@@ -15,8 +15,9 @@ test "a plan that just fits gets its timetable, with a wait for the farm to open
     Visit { farm: 0, arrives: 70, begins: 75, ends: 80 },
     Visit { farm: 1, arrives: 90, begins: 90, ends: 97 },
   ]
-  trip = Trip { visits, back: 117, litres: 1000, metres: 40_000 }
-  expect check(tight_day(), [[0, 1]]) == Schedule { trips: [trip], metres: 40_000 }
+  trip = Trip { leaves: 60, visits, back: 117, litres: 1000, metres: 40_000 }
+  shift = Shift { trips: [trip], metres: 40_000 }
+  expect check(tight_day(), [[0, 1]]) == Schedule { shifts: [shift], metres: 40_000 }
 }
 
 test "one litre or one minute too many makes it invalid" {
@@ -31,6 +32,41 @@ test "one litre or one minute too many makes it invalid" {
   expect check(day, [[0, 1]]) is none
 }
 
+// Collecting a, unloading and then collecting b leaves no slack anywhere.
+fn tight_day_of_two_runs() -> Day {
+  var day = tight_day()
+  day.farms[1].closes = 147
+  edit tanker = day.tankers[0]
+  (tanker.capacity, tanker.back_by, tanker.max_runs, tanker.unloading) = (600, 167, 2, 30)
+  day
+}
+
+test "a second run leaves once the first is unloaded, and the last unloading isn't counted" {
+  day = tight_day_of_two_runs()
+  shift = check_route(day, day.tankers[0], [[0], [1]]) else panic("it just fits")
+  expect shift.trips.map(trip => (trip.leaves, trip.back, trip.litres))
+    == [(60, 90, 400), (120, 167, 600)]
+  expect shift.metres == 60_000
+}
+
+test "with two runs, one litre, minute or run too many makes it invalid" {
+  var day = tight_day_of_two_runs()
+  match each(0..5) {
+    0 => day.tankers[0].capacity = 599
+    1 => day.tankers[0].back_by = 166
+    2 => day.farms[1].closes = 146
+    3 => day.tankers[0].unloading = 31
+    else => day.tankers[0].max_runs = 1
+  }
+
+  expect check_route(day, day.tankers[0], [[0], [1]]) is none
+}
+
+test "a run without farms makes it invalid" {
+  day = tight_day_of_two_runs()
+  expect check_route(day, day.tankers[0], [[0], []]) is none
+}
+
 test "a farm that's left out, collected twice or unknown makes it invalid" {
   day = along_a_road([10, 20], 2)
   expect check(day, [[1], [0]])?.metres == 60_000
@@ -40,4 +76,4 @@ test "a farm that's left out, collected twice or unknown makes it invalid" {
   expect check(day, [[0, 1]]) is none
 }
 
-expect check(along_a_road([], 0), []) == Schedule { trips: [], metres: 0 }
+expect check(along_a_road([], 0), []) == Schedule { shifts: [], metres: 0 }

@@ -1,5 +1,5 @@
 // How good a plan is. A strategy may pass through invalid plans, so this also ranks those.
-import ./day { Day, FarmId, Place, Tanker, TankerId }
+import ./day { Day, FarmId, Place, Tanker, TankerId, runs_of }
 import ./schedule
 
 // Lower is better, and an earlier field outweighs all the later ones. So any valid plan beats any
@@ -52,8 +52,8 @@ pub spec fn fits_route(score: Score, day: Day, tanker: Tanker, route: [FarmId]) 
     and score.excess_litres >= 0
     and score.late_minutes >= 0
     and (score.excess_litres == 0 and score.late_minutes == 0)
-      == schedule.is_valid_route(day, tanker, route)
-    and score.metres == schedule.route_metres(day, route)
+      == schedule.is_valid_route(day, tanker, runs_of(route))
+    and score.metres == schedule.run_metres(day, route)
 }
 
 // What a route adds to the score of a plan that has no routes, and so misses every farm.
@@ -66,12 +66,12 @@ pub fn of_route(day: Day, tanker_id: TankerId, route: [FarmId], on_late: fn(Plac
   var late_minutes: i128 = 0
   for at, id in route {
     invariant place == schedule.last_place(route[..at])
-    invariant time == schedule.finish_time(day, tanker, route[..at])
+    invariant time == schedule.finish_time(day, tanker.leaves, route[..at])
     invariant metres == schedule.outward_metres(day, route[..at])
     invariant late_minutes >= 0
     invariant (late_minutes == 0) == every i in 0..at {
       schedule.in_time(
-        schedule.finish_time(day, tanker, route[..i + 1]),
+        schedule.finish_time(day, tanker.leaves, route[..i + 1]),
         day.farms[route[i]].closes,
       )
     }
