@@ -2,7 +2,8 @@
 part proofs/plan
 
 import splitmix
-import ./day { Day, FarmId, Place, Route, TankerId, has_no_farm_twice, times_listed }
+import ./day { Day, FarmId, Place, Route, TankerId, has_no_farm_twice, runs_of, times_listed }
+import ./measured_run { MeasuredRun }
 import ./schedule
 import ./score { Score }
 
@@ -17,11 +18,15 @@ spec fn has_bits_for(bits: u64, route: [FarmId]) -> Bool {
 
 fn bit_for(farm: FarmId) -> u64 { u64(1) << (farm % 64) }
 
+fn measured(day: Day, route: [FarmId]) -> List<Frozen<MeasuredRun>> {
+  runs_of(route).map(run => Frozen.of(MeasuredRun.new(day, run)))
+}
+
 fn Run.new(day: Day, tanker: TankerId, take route: Route) -> Run {
   claim result.route == old route and tanker < day.tankers.size
-  claim score.fits_route(result.score, day, day.tankers[tanker], result.route)
+  claim score.fits_route(result.score, day, day.tankers[tanker], runs_of(result.route))
 
-  route_score = score.of_route(day, tanker, route, (_, _) => {})
+  route_score = score.of_route(day, tanker, measured(day, route), (_, _) => {})
   var hash = splitmix.mix(u64(tanker) + 1), farm_bits: u64 = 0
   for at, farm in route {
     invariant has_bits_for(farm_bits, route[..at])
@@ -69,7 +74,9 @@ pub spec fn Plan.listed(self) -> [Route] { @runs.map(run => run.route) }
 // Says that each run's score is right, and that the plan's is their total.
 spec fn Plan.is_scored(self, day: Day) -> Bool {
   @runs.size == day.tankers.size
-    and every at, run in @runs { score.fits_route(run.score, day, day.tankers[at], run.route) }
+    and every at, run in @runs {
+      score.fits_route(run.score, day, day.tankers[at], runs_of(run.route))
+    }
     and @adds_up(day)
 }
 
@@ -118,7 +125,7 @@ pub fn Plan.new(day: Day, routes: [Route]) -> Plan {
   for tanker, route in routes {
     invariant every done in 0..tanker { plan.runs[done].route == routes[done] }
     invariant every done in 0..tanker {
-      score.fits_route(plan.runs[done].score, day, day.tankers[done], routes[done])
+      score.fits_route(plan.runs[done].score, day, day.tankers[done], runs_of(routes[done]))
     }
 
     invariant every done in 0..tanker { plan.runs[done].value == Run.new(day, done, routes[done]) }
@@ -175,7 +182,7 @@ pub fn Plan.faults(self, day: Day) -> List<Fault> {
   for tanker, run in @runs {
     if run.score.excess_litres > 0 { faults.push(:overloaded(tanker, run.score.excess_litres)) }
     if run.score.late_minutes > 0 {
-      _ = score.of_route(day, tanker, run.route, (place, minutes) => {
+      _ = score.of_route(day, tanker, measured(day, run.route), (place, minutes) => {
         faults.push(:late(tanker, place, minutes))
       })
     }

@@ -1,5 +1,6 @@
 // How good a plan is. A strategy may pass through invalid plans, so this also ranks those.
-import ./day { Day, FarmId, Place, Tanker, TankerId, runs_of }
+import ./day { Day, Place, Run, Tanker, TankerId }
+import ./measured_run { MeasuredRun }
 import ./schedule
 
 // Lower is better, and an earlier field outweighs all the later ones. So any valid plan beats any
@@ -46,61 +47,62 @@ pub spec fn is_difference(difference: Score, a: Score, b: Score) -> Bool {
 }
 
 // Says that a route's score agrees with the rules for a valid plan.
-pub spec fn fits_route(score: Score, day: Day, tanker: Tanker, route: [FarmId]) -> Bool {
-  every id in route { id < day.farms.size }
-    and score.missed_farms == -route.size
+pub spec fn fits_route(score: Score, day: Day, tanker: Tanker, runs: [Run]) -> Bool {
+  every run in runs {
+    every id in run { id < day.farms.size }
+  }
+    and score.missed_farms == -runs.sum(run => run.size)
     and score.excess_litres >= 0
     and score.late_minutes >= 0
-    and (score.excess_litres == 0 and score.late_minutes == 0)
-      == schedule.is_valid_route(day, tanker, runs_of(route))
-    and score.metres == schedule.run_metres(day, route)
+    and (tanker.allows(runs) and score.excess_litres == 0 and score.late_minutes == 0)
+      == schedule.is_valid_route(day, tanker, runs)
+    and score.metres == schedule.route_metres(day, runs)
+}
+
+pub spec fn farms_in(runs: [Frozen<MeasuredRun>]) -> [Run] { runs.map(run => run.farms) }
+
+pub fn excess_litres(tanker: Tanker, run: MeasuredRun) -> Int {
+  max(run.litres - tanker.capacity, 0)
 }
 
 // What a route adds to the score of a plan that has no routes, and so misses every farm.
 // `on_late` hears of each place where the tanker is late, and by how many minutes.
-pub fn of_route(day: Day, tanker_id: TankerId, route: [FarmId], on_late: fn(Place, Int)) -> Score {
-  claim tanker_id < day.tankers.size and fits_route(result, day, day.tankers[tanker_id], route)
+pub fn of_route(
+  day: Day,
+  tanker_id: TankerId,
+  runs: [Frozen<MeasuredRun>],
+  on_late: fn(Place, Int),
+) -> Score {
+  claim tanker_id < day.tankers.size
+  claim if every run in runs { run.is_right(day) } {
+    fits_route(result, day, day.tankers[tanker_id], farms_in(runs))
+  }
 
   tanker = day.tankers[tanker_id]
-  var place = Place.depot, time: Int = tanker.leaves, litres = 0, metres = 0
+  var ready: Int = tanker.leaves, back: Int = tanker.leaves, farms = 0, excess = 0, metres = 0
   var late_minutes: i128 = 0
-  for at, id in route {
-    invariant place == schedule.last_place(route[..at])
-    invariant time == schedule.finish_time(day, tanker.leaves, route[..at])
-    invariant metres == schedule.outward_metres(day, route[..at])
-    invariant late_minutes >= 0
-    invariant (late_minutes == 0) == every i in 0..at {
-      schedule.in_time(
-        schedule.finish_time(day, tanker.leaves, route[..i + 1]),
-        day.farms[route[i]].closes,
-      )
+  for run in runs {
+    for deadline in run.deadlines {
+      minutes = deadline.minutes_late(ready)
+      if minutes > 0 {
+        late_minutes += minutes
+        on_late(:farm(deadline.farm), minutes)
+      }
     }
 
-    farm = day.farms[id]
-    leg = day.leg(place, :farm(id))
-    place = :farm(id)
-    time = max(time + leg.minutes, farm.opens) + farm.pumping
-    litres += farm.litres
-    metres += leg.metres
-    if farm.closes is some(closes) and time > closes {
-      late_minutes += time - closes
-      on_late(place, time - closes)
-    }
+    back = run.back(ready)
+    ready = back + tanker.unloading
+    farms += run.farms.size
+    excess += excess_litres(tanker, run)
+    metres += run.metres
   }
 
-  home = day.leg(place, :depot)
-  time += home.minutes
-  if tanker.back_by is some(back_by) and time > back_by {
-    late_minutes += time - back_by
-    on_late(:depot, time - back_by)
+  if tanker.back_by is some(back_by) and back > back_by {
+    late_minutes += back - back_by
+    on_late(:depot, back - back_by)
   }
 
-  Score {
-    missed_farms: -route.size,
-    excess_litres: max(litres - tanker.capacity, 0),
-    late_minutes,
-    metres: metres + home.metres,
-  }
+  Score { missed_farms: -farms, excess_litres: excess, late_minutes, metres }
 }
 
 expect Score { metres: 1_000_000 } < Score { late_minutes: 1 }

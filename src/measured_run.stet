@@ -1,0 +1,60 @@
+// A run's figures, in a form that doesn't depend on its tanker or on when it leaves. A move delays
+// all of a tanker's later runs, and this lets it time them without working out their drives again.
+import ./day { Day, FarmId, Place, Run }
+import ./schedule
+
+// A farm that closes. If the run leaves after `leave_by`, it's that much late there. It's never
+// less than `least_late`, which comes of waiting for a farm to open.
+pub data Deadline { farm: FarmId, leave_by: Int, least_late: Int }
+
+pub fn Deadline.minutes_late(self, leaves: Int) -> Int { max(leaves - @leave_by, @least_late) }
+
+pub type MeasuredRun {
+  pub readonly farms: Run,
+  pub readonly litres: Int,
+  pub readonly metres: Int,
+  pub readonly deadlines: List<Deadline>,  // In the order of the farms.
+  busy_minutes: Int,                       // All the driving and pumping, but no waiting.
+  earliest_back: Int,
+}
+
+pub fn MeasuredRun.back(self, leaves: Int) -> Int { max(leaves + @busy_minutes, @earliest_back) }
+
+// Says that the figures agree with the rules for a valid plan, whenever the run leaves.
+pub spec fn MeasuredRun.is_right(self, day: Day) -> Bool {
+  opaque
+  every id in @farms { id < day.farms.size }
+    and @litres == @farms.sum(id => schedule.litres_at(day, id))
+    and @metres == schedule.run_metres(day, @farms)
+}
+
+pub fn MeasuredRun.new(day: Day, take farms: Run) -> MeasuredRun {
+  claim result.farms == old farms and result.is_right(day)
+
+  // `earliest` is the time for a run that leaves at midnight, before which none can.
+  var place = Place.depot, busy_minutes = 0, earliest = 0, litres = 0, metres = 0
+  var deadlines = List<Deadline>()
+  for id in farms {
+    farm = day.farms[id]
+    leg = day.leg(place, :farm(id))
+    place = :farm(id)
+    busy_minutes += leg.minutes + farm.pumping
+    earliest = max(earliest + leg.minutes, farm.opens) + farm.pumping
+    litres += farm.litres
+    metres += leg.metres
+    if farm.closes is some(closes) {
+      (leave_by, least_late) = (closes - busy_minutes, max(earliest - closes, 0))
+      deadlines.push(Deadline { farm: id, leave_by, least_late })
+    }
+  }
+
+  home = day.leg(place, :depot)
+  MeasuredRun {
+    farms,
+    litres,
+    metres: metres + home.metres,
+    deadlines,
+    busy_minutes: busy_minutes + home.minutes,
+    earliest_back: earliest + home.minutes,
+  }
+}
