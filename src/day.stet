@@ -8,15 +8,13 @@ pub type TankerId = Size
 // The farms that are collected between leaving the depot and coming back, in order.
 pub type Run = List<FarmId>
 
-// The farms that one tanker collects, in order. It starts and ends at the depot.
-pub type Route = List<FarmId>
+// One tanker's runs, in order. It unloads between them.
+pub type Route = List<Run>
 
-pub fn runs_of(route: [FarmId]) -> List<Run> {
-  if route.is_empty() { [] } else { [copy route] }
-}
+pub spec fn times_on(route: [Run], farm: FarmId) -> Int { route.sum(run => run.count_of(farm)) }
 
 pub spec fn times_listed(routes: [Route], farm: FarmId) -> Int {
-  routes.sum(route => route.count_of(farm))
+  routes.sum(route => times_on(route, farm))
 }
 
 pub spec fn has_no_farm_twice(routes: [Route]) -> Bool {
@@ -37,8 +35,8 @@ pub data Tanker {
 }
 
 // Says that the tanker may make this many runs, and that none is without farms.
-pub spec fn Tanker.allows(self, runs: [Run]) -> Bool {
-  runs.size <= @max_runs and every run in runs { run.size > 0 }
+pub spec fn Tanker.allows(self, route: [Run]) -> Bool {
+  route.size <= @max_runs and every run in route { run.size > 0 }
 }
 
 pub type Place = depot | farm(FarmId)
@@ -60,6 +58,13 @@ pub data Day {
   farm_points: List<Point?>,
   speed_kmh: Speed,
   roads: Map<(Place, Place), Leg>,
+}
+
+// What every plan has, valid or not: a route for each tanker that it may make, and no farm twice.
+pub spec fn Day.allows(self, routes: [Route]) -> Bool {
+  routes.size == @tankers.size
+    and every at, route in routes { @tankers[at].allows(route) }
+    and has_no_farm_twice(routes)
 }
 
 pub fn Day.name_of(self, place: Place) -> Str {

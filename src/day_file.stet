@@ -2,8 +2,8 @@
 import json { Json }
 import scan
 import ./day {
-  Coordinate, Day, Farm, FarmId, Leg, Place, Point, Route, RunLimit, Speed, Tanker, driving_minutes,
-  has_no_farm_twice, times_listed,
+  Coordinate, Day, Farm, FarmId, Leg, Place, Point, Route, Run, RunLimit, Speed, Tanker,
+  driving_minutes, has_no_farm_twice, times_listed,
 }
 import ./units { ClockTime, Km, Litres, Minutes, parse_clock }
 
@@ -54,7 +54,7 @@ type Places = Map<Text, Place>
 
 pub fn parse(text: Str) -> Input {
   claim if succeeds {
-    has_no_farm_twice(result.routes) and result.day.has_every_leg()
+    result.day.allows(result.routes) and result.day.has_every_leg()
   }
 
   entry = json.decode_strict<DayEntry>(text) catch e { fail BadDay { message: locate(e, text) } }
@@ -207,7 +207,7 @@ fn read_routes(tankers: [TankerEntry], places: Places) -> List<Route> {
 
   var listed = Set<Int>(), routes = List<Route>()
   for tanker in tankers {
-    var route = Route()
+    var route = Run()
     for name in tanker.route {
       invariant every farm: FarmId {
         times_listed(routes, farm) + route.count_of(farm) == Int(listed.has(farm))
@@ -220,7 +220,7 @@ fn read_routes(tankers: [TankerEntry], places: Places) -> List<Route> {
       route.push(farm)
     }
 
-    routes.push(route)
+    routes.push(if route.is_empty() { [] } else { [route] })
   }
 
   routes

@@ -15,7 +15,7 @@ test "farms, tankers and routes are read, with their defaults" {
     Tanker { name: "Red", capacity: 2000, leaves: 270, back_by: 720 },
     Tanker { name: "Blue", capacity: 1000, leaves: 360, back_by: none },
   ]
-  expect routes == [[1, 0], []]
+  expect routes == [[[1, 0]], []]
 }
 
 test "a tanker makes one run and unloads in no time, unless it says otherwise" {

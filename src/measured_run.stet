@@ -1,5 +1,6 @@
 // A run's figures, in a form that doesn't depend on its tanker or on when it leaves. A move delays
 // all of a tanker's later runs, and this lets it time them without working out their drives again.
+import splitmix
 import ./day { Day, FarmId, Place, Run }
 import ./schedule
 
@@ -16,6 +17,22 @@ pub type MeasuredRun {
   pub readonly deadlines: List<Deadline>,  // In the order of the farms.
   busy_minutes: Int,                       // All the driving and pumping, but no waiting.
   earliest_back: Int,
+  pub readonly fingerprint: u64,
+  pub readonly farm_bits: u64,
+}
+  claim has_bits_for(@farm_bits, @farms)
+
+// A set of bits lets a search for a farm pass over most short runs without reading them.
+pub spec fn has_bits_for(bits: u64, farms: [FarmId]) -> Bool {
+  opaque
+  every farm in farms { (bits & bit_for(farm)) != 0 }
+}
+
+pub fn bit_for(farm: FarmId) -> u64 { u64(1) << (farm % 64) }
+
+// Adds one more value to the hash of a list.
+pub fn hash_with(hash: u64, value: u64) -> u64 {
+  ((hash ^ value) *% splitmix.increment).rotate_left(29)
 }
 
 pub fn MeasuredRun.back(self, leaves: Int) -> Int { max(leaves + @busy_minutes, @earliest_back) }
@@ -33,8 +50,12 @@ pub fn MeasuredRun.new(day: Day, take farms: Run) -> MeasuredRun {
 
   // `earliest` is the time for a run that leaves at midnight, before which none can.
   var place = Place.depot, busy_minutes = 0, earliest = 0, litres = 0, metres = 0
-  var deadlines = List<Deadline>()
-  for id in farms {
+  var deadlines = List<Deadline>(), hash = splitmix.increment, farm_bits: u64 = 0
+  for at, id in farms {
+    invariant has_bits_for(farm_bits, farms[..at])
+
+    farm_bits |= bit_for(id)
+    hash = hash_with(hash, u64(id))
     farm = day.farms[id]
     leg = day.leg(place, :farm(id))
     place = :farm(id)
@@ -56,5 +77,7 @@ pub fn MeasuredRun.new(day: Day, take farms: Run) -> MeasuredRun {
     deadlines,
     busy_minutes: busy_minutes + home.minutes,
     earliest_back: earliest + home.minutes,
+    fingerprint: splitmix.mix(hash),
+    farm_bits,
   }
 }

@@ -22,5 +22,5 @@ test "a run is as late at each farm as the model's, whenever it leaves" (seed: u
     run.deadlines.first_where(deadline => deadline.farm == farm)?.minutes_late(leaves) else 0
   })
 
-  expect lateness + [run.back(leaves)] == model.lateness(day, 0, farms)
+  expect lateness + [run.back(leaves)] == model.lateness(day, 0, [farms])[1..]
 }

@@ -1,7 +1,7 @@
 // A slow and plain version of the language, for comparing with the real one. It never undoes
 // anything: an instruction takes routes and returns new ones, or none if it fails.
 import random
-import ./day { Day, Place, Route }
+import ./day { Day, Place, Route, Run }
 import ./plan { Move }
 import ./selection { FarmGroup, FarmOrder, Refinement, Selection, TankerGroup, TankerOrder }
 import ./strategy { Instruction, Tactic }
@@ -12,31 +12,37 @@ pub type Cost = (Int, Int, i128, Int)
 pub fn cost(day: Day, routes: [Route]) -> Cost {
   var excess = 0, late: i128 = 0, metres = 0
   for at, route in routes {
-    excess += max(load(day, route) - day.tankers[at].capacity, 0)
+    for run in route { excess += max(load(day, run) - day.tankers[at].capacity, 0) }
     late += lateness(day, at, route).sum(minutes => i128(minutes))
     places = places_on(route)
     for next in 1..places.size { metres += day.leg(places[next - 1], places[next]).metres }
   }
 
-  (day.farms.size - routes.sum(route => route.size), excess, late, metres)
+  (day.farms.size - routes.sum(route => farms_on(route).size), excess, late, metres)
 }
 
-fn places_on(route: [Size]) -> List<Place> {
-  [Place.depot] + route.map(farm => Place.farm(farm)) + [Place.depot]
+pub fn farms_on(route: [Run]) -> List<Size> { route.flat_map(run => copy run) }
+
+// The depot is first, and after each run.
+pub fn places_on(route: [Run]) -> List<Place> {
+  [Place.depot] + route.flat_map(run => run.map(farm => Place.farm(farm)) + [Place.depot])
 }
 
-pub fn load(day: Day, route: [Size]) -> Int { route.sum(farm => Int(day.farms[farm].litres)) }
+pub fn load(day: Day, run: [Size]) -> Int { run.sum(farm => Int(day.farms[farm].litres)) }
 
-// The minutes by which a tanker is late at each farm, and then at the depot.
-pub fn lateness(day: Day, tanker: Size, route: [Size]) -> List<Int> {
+// The minutes by which a tanker is late at each place that it goes to.
+pub fn lateness(day: Day, tanker: Size, route: [Run]) -> List<Int> {
   places = places_on(route)
-  var time = Int(day.tankers[tanker].leaves), minutes = List<Int>()
+  var time = Int(day.tankers[tanker].leaves), minutes: List<Int> = [0]
   for next in 1..places.size {
     time += day.leg(places[next - 1], places[next]).minutes
     var deadline = day.tankers[tanker].back_by
     if places[next] is :farm(farm) {
       time = max(time, day.farms[farm].opens) + day.farms[farm].pumping
       deadline = day.farms[farm].closes
+    } else if next < places.size - 1 {
+      time += day.tankers[tanker].unloading
+      deadline = none
     }
 
     minutes.push(if deadline is some(latest) { max(time - latest, 0) } else { 0 })
@@ -45,53 +51,67 @@ pub fn lateness(day: Day, tanker: Size, route: [Size]) -> List<Int> {
   minutes
 }
 
-fn moved(routes: [Route], move: Move, ids: [Size]) -> List<Route>? {
+pub fn moved(day: Day, routes: [Route], move: Move, ids: [Size]) -> List<Route>? {
   var next = copy routes
   match move {
-    :drop(a) | :put_before(a, _) | :put_after(a, _) | :put_onto(a, _) => {
-      for edit route in next { route.retain(farm => farm != ids[a]) }
-    }
+    :drop(a) | :put_before(a, _) | :put_after(a, _) | :put_onto(a, _) =>
+      next = without(next, ids[a])
     else => {}
   }
 
   match move {
     :drop(_) => {}
-    :put_onto(a, tanker) => next[ids[tanker]].push(ids[a])
+    :put_onto(a, tanker) => {
+      last = next[ids[tanker]].pop() else Run()
+      next[ids[tanker]].push(last + [ids[a]])
+    }
     :put_before(a, b) | :put_after(a, b) => {
-      (tanker, at) = try locate(next, ids[b])
-      next[tanker].insert(if move is :put_after(_, _) { at + 1 } else { at }, ids[a])
+      (t, r, at) = try locate(next, ids[b])
+      next[t][r].insert(if move is :put_after(_, _) { at + 1 } else { at }, ids[a])
     }
     :swap(a, b) => {
-      if locate(routes, ids[a]) is some((tanker, at)) { next[tanker][at] = ids[b] }
-      if locate(routes, ids[b]) is some((tanker, at)) { next[tanker][at] = ids[a] }
+      if locate(routes, ids[a]) is some((t, r, at)) { next[t][r][at] = ids[b] }
+      if locate(routes, ids[b]) is some((t, r, at)) { next[t][r][at] = ids[a] }
     }
     :reverse(a, b) => {
-      ((tanker, i), (other, j)) = (try locate(routes, ids[a]), try locate(routes, ids[b]))
-      if tanker != other { return none }
-      for at in min(i, j)..=max(i, j) { next[tanker][at] = routes[tanker][i + j - at] }
+      ((t, r, i), (u, s, j)) = (try locate(routes, ids[a]), try locate(routes, ids[b]))
+      if (t, r) != (u, s) { return none }
+      for at in min(i, j)..=max(i, j) { next[t][r][at] = routes[t][r][i + j - at] }
     }
     :cross(a, b) => {
-      ((tanker, i), (other, j)) = (try locate(routes, ids[a]), try locate(routes, ids[b]))
-      if tanker == other { return none }
-      (tail, other_tail) = (next[tanker].split_off(i), next[other].split_off(j))
-      next[tanker].append(other_tail)
-      next[other].append(tail)
+      ((t, r, i), (u, s, j)) = (try locate(routes, ids[a]), try locate(routes, ids[b]))
+      if (t, r) == (u, s) { return none }
+      (tail, other_tail) = (next[t][r].split_off(i), next[u][s].split_off(j))
+      next[t][r].append(other_tail)
+      next[u][s].append(tail)
     }
+  }
+
+  for tanker, edit route in next {
+    route.retain(run => not run.is_empty())
+    if route.size > day.tankers[tanker].max_runs { return none }
   }
 
   if next == routes { none } else { next }
 }
 
-fn locate(routes: [Route], farm: Size) -> (Size, Size)? {
-  tanker = try routes.find_where(route => route.has(farm))
-  (tanker, try routes[tanker].find(farm))
+// This may leave a run without farms.
+fn without(routes: [Route], farm: Size) -> List<Route> {
+  routes.map(route => route.map(run => run.filter(other => other != farm)))
+}
+
+// Returns a farm's tanker, its run and its position there.
+fn locate(routes: [Route], farm: Size) -> (Size, Size, Size)? {
+  tanker = try routes.find_where(route => farms_on(route).has(farm))
+  run = try routes[tanker].find_where(farms => farms.has(farm))
+  (tanker, run, try routes[tanker][run].find(farm))
 }
 
 // What a selection looks at.
 pub data Scene { day: Day, routes: List<Route>, ids: List<Size> }
 
 pub fn Scene.select(self, selection: Selection, edit rng: random.Rng) -> List<Size> {
-  collected = @routes.flat_map(route => copy route)
+  collected = @routes.flat_map(route => farms_on(route))
   missed = List.filled_by(@day.farms.size, id => Size(id)).filter(id => not collected.has(id))
   match selection {
     :collected_farms(words) => @farms(collected, words, edit rng)
@@ -125,15 +145,16 @@ fn Scene.farms(
 // Returns none for the farm that the group names, which is in neither it nor its opposite.
 fn Scene.has_farm(self, group: FarmGroup, farm: Size) -> Bool? {
   if group is :ahead_of(a) | :behind(a) | :sharing(a) and @ids[a] == farm { return none }
-  (tanker, at) = locate(@routes, farm) else return false
-  (ahead, behind) = (@routes[tanker][..at], @routes[tanker][at + 1..])
+  (tanker, run_at, at) = locate(@routes, farm) else return false
+  (route, run) = (@routes[tanker], @routes[tanker][run_at])
+  (ahead, behind) = (run[..at], run[at + 1..])
   match group {
     :ahead_of(a) => behind.has(@ids[a])
     :behind(a) => ahead.has(@ids[a])
-    :sharing(a) => @routes[tanker].has(@ids[a])
+    :sharing(a) => run.has(@ids[a])
     :on(t) => tanker == @ids[t]
-    :late => lateness(@day, tanker, @routes[tanker])[at] > 0
-    :overloaded => @has_tanker(:overloaded, tanker)
+    :late => lateness(@day, tanker, route)[try places_on(route).find(:farm(farm))] > 0
+    :overloaded => load(@day, run) > @day.tankers[tanker].capacity
   }
 }
 
@@ -142,10 +163,7 @@ fn Scene.rank(self, order: FarmOrder, farm: Size) -> Int {
     :near(a) => @day.leg(:farm(@ids[a]), :farm(farm)).metres
     :litres => -@day.farms[farm].litres
     :closing => if @day.farms[farm].closes is some(time) { Int(time) } else { 1_000_000 }
-    :detour => {
-      without = @routes.map(route => route.filter(other => other != farm))
-      cost(@day, without).3 - cost(@day, @routes).3
-    }
+    :detour => cost(@day, without(@routes, farm)).3 - cost(@day, @routes).3
   }
 }
 
@@ -159,7 +177,7 @@ fn Scene.tankers(
     match word {
       :only(group) => tankers.retain(tanker => @has_tanker(group, tanker))
       :omit(group) => tankers.retain(tanker => not @has_tanker(group, tanker))
-      :sort(:litres) => tankers.sort_by(tanker => -load(@day, @routes[tanker]))
+      :sort(:litres) => tankers.sort_by(tanker => -load(@day, farms_on(@routes[tanker])))
       :shuffled => rng.shuffle(edit tankers)
       :top(count) => tankers.truncate(count)
     }
@@ -171,9 +189,9 @@ fn Scene.tankers(
 fn Scene.has_tanker(self, group: TankerGroup, tanker: Size) -> Bool {
   route = @routes[tanker]
   match group {
-    :carrying(a) => route.has(@ids[a])
+    :carrying(a) => farms_on(route).has(@ids[a])
     :late => lateness(@day, tanker, route).sum() > 0
-    :overloaded => load(@day, route) > @day.tankers[tanker].capacity
+    :overloaded => route.any(run => load(@day, run) > @day.tankers[tanker].capacity)
     :empty => route.is_empty()
   }
 }
@@ -236,7 +254,7 @@ pub fn Model.run(edit self, instruction: Instruction, ids: [Size], from: Version
   var now = from, results = List<Version>()
   match instruction {
     :move(move) => {
-      now.routes = try moved(from.routes, move, ids)
+      now.routes = try moved(@day, from.routes, move, ids)
       now.history.push(Made {
         by: @running,
         before: @cost(from),

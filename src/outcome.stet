@@ -1,6 +1,6 @@
 // Runs one tactic on a day's routes, and checks what it found before anyone sees it.
 import ./credit { Gain, Made }
-import ./day { Day, Route, has_no_farm_twice }
+import ./day { Day, Route }
 import ./plan { Plan }
 import ./schedule { Schedule }
 import ./score
@@ -31,7 +31,7 @@ pub data Job {
 }
 
 pub fn find(day: Day, routes: [Route], job: Job) -> Outcome {
-  proved require has_no_farm_twice(routes)
+  proved require day.allows(routes)
   proved require has_no_recursion(job.tactics) and job.main < job.tactics.size
 
   // Nobody is handed a timetable that loses a farm, spills milk or misses a window.

@@ -62,7 +62,7 @@ fn Author.words(edit self, groups: [Text], orders: [Text]) -> Text {
 fn random_case(seed: u32) -> (Day, List<Route>, Job) {
   var author = Author { rng: random.new(seed) }
   day = random_day(edit author.rng)
-  routes = random_routes(edit author.rng)
+  routes = random_routes(day, edit author.rng)
   helper = "tactic t0(farm f0) \{ {author.block(1, 2)} }"
   author.may_call = true
   other = author.pick(["farms", "farms", "farms", "missed"])
@@ -81,7 +81,7 @@ fn wandering_case(seed: u32) -> (Day, List<Route>, Job) {
   var author = Author { rng: random.new(seed) }, day = random_day(edit author.rng)
   last = author.rng.between(2, 5)
   day.farms.truncate(last + 1)
-  routes = random_routes(edit author.rng).map(route => route.filter(farm => farm < last))
+  routes = random_routes(Day { ..day, farms: day.farms[..last] }, edit author.rng)
   helper = "tactic t0(farm f0) \{ first f1 in farms shuffled \{ {author.block(2, 1)} } }"
   author.may_call = true
   tries = List.filled_by(3, _ => "try \{ {author.block(2, 1)} }").join(" ")

@@ -2,56 +2,51 @@
 part proofs/plan
 
 import splitmix
-import ./day { Day, FarmId, Place, Route, TankerId, has_no_farm_twice, runs_of, times_listed }
-import ./measured_run { MeasuredRun }
+import ./day { Day, FarmId, Place, Route, Run, TankerId, has_no_farm_twice, times_listed, times_on }
+import ./measured_run { MeasuredRun, bit_for, has_bits_for, hash_with }
 import ./schedule
-import ./score { Score }
+import ./score { Score, farms_in }
 
-// `farm_bits` lets a search for a farm pass over most short runs without reading them.
-type Run { route: Route, score: Score, fingerprint: u64, farm_bits: u64 }
-  claim has_bits_for(@farm_bits, @route)
+type ScoredRoute { runs: List<Frozen<MeasuredRun>>, score: Score, fingerprint: u64, farm_bits: u64 }
+  claim every run in @runs { has_bits_for(@farm_bits, run.farms) }
 
-spec fn has_bits_for(bits: u64, route: [FarmId]) -> Bool {
-  opaque
-  every farm in route { (bits & bit_for(farm)) != 0 }
-}
-
-fn bit_for(farm: FarmId) -> u64 { u64(1) << (farm % 64) }
-
-fn measured(day: Day, route: [FarmId]) -> List<Frozen<MeasuredRun>> {
-  runs_of(route).map(run => Frozen.of(MeasuredRun.new(day, run)))
-}
-
-fn Run.new(day: Day, tanker: TankerId, take route: Route) -> Run {
-  claim result.route == old route and tanker < day.tankers.size
-  claim score.fits_route(result.score, day, day.tankers[tanker], runs_of(result.route))
-
-  route_score = score.of_route(day, tanker, measured(day, route), (_, _) => {})
-  var hash = splitmix.mix(u64(tanker) + 1), farm_bits: u64 = 0
-  for at, farm in route {
-    invariant has_bits_for(farm_bits, route[..at])
-
-    farm_bits |= bit_for(farm)
-    hash = ((hash ^ u64(farm)) *% splitmix.increment).rotate_left(29)
+fn ScoredRoute.new(
+  day: Day,
+  tanker: TankerId,
+  take runs: List<Frozen<MeasuredRun>>,
+) -> ScoredRoute {
+  claim result.runs == old runs and tanker < day.tankers.size
+  claim if every run in result.runs { run.is_right(day) } {
+    score.fits_route(result.score, day, day.tankers[tanker], farms_in(result.runs))
   }
 
-  Run { route, score: route_score, fingerprint: splitmix.mix(hash), farm_bits }
+  route_score = score.of_route(day, tanker, runs, (_, _) => {})
+  var hash = splitmix.mix(u64(tanker) + 1), farm_bits: u64 = 0
+  for run in runs {
+    farm_bits |= run.farm_bits
+    hash = hash_with(hash, run.fingerprint)
+  }
+
+  ScoredRoute { runs, score: route_score, fingerprint: splitmix.mix(hash), farm_bits }
 }
 
 // Plans with the same routes have the same fingerprint, and others very seldom do. It's the total
-// of the runs' own, so a move only has to hash the runs that it changes.
+// of the routes' own, so a move only has to hash those that it changes.
 pub type Fingerprint = u64
 
-// A plan may be invalid, but no move puts a farm in it twice. Copies share the runs that haven't
-// changed, so keeping one to go back to is cheap.
+// A plan may be invalid, but no move puts a farm in it twice or gives a tanker too many runs.
+// Copies share the routes and runs that haven't changed, so keeping one to go back to is cheap.
 pub type Plan {
-  runs: List<Frozen<Run>>,
+  scored: List<Frozen<ScoredRoute>>,
   pub readonly score: Score,
   pub readonly fingerprint: Fingerprint,
 }
 
-// Where a farm is in a plan.
-pub data Stop { tanker: TankerId, at: Size }
+// Where a farm is in a plan. `run` is a position in the tanker's route, and `at` is one in that
+// run.
+pub data Stop { tanker: TankerId, run: Size, at: Size }
+
+fn Stop.is_on_run_of(self, other: Stop) -> Bool { @tanker == other.tanker and @run == other.run }
 
 // A move names farms and tankers by their ids. README.md says what each one does.
 pub type Move =
@@ -65,26 +60,26 @@ pub type Move =
 
 pub type Fault =
   | missed(FarmId)
-  | overloaded(TankerId, litres: i128)
+  | overloaded(TankerId, run: Size?, litres: Int)  // It has no run if the tanker makes just one.
   | late(TankerId, Place, minutes: Int)
 
 // The same as `routes`, for claims.
-pub spec fn Plan.listed(self) -> [Route] { @runs.map(run => run.route) }
+pub spec fn Plan.listed(self) -> [Route] { @scored.map(route => farms_in(route.runs)) }
 
-// Says that each run's score is right, and that the plan's is their total.
+// Says that each route's score is right, and that the plan's is their total.
 spec fn Plan.is_scored(self, day: Day) -> Bool {
-  @runs.size == day.tankers.size
-    and every at, run in @runs {
-      score.fits_route(run.score, day, day.tankers[at], runs_of(run.route))
+  @scored.size == day.tankers.size
+    and every at, route in @scored {
+      score.fits_route(route.score, day, day.tankers[at], farms_in(route.runs))
     }
     and @adds_up(day)
 }
 
 spec fn Plan.adds_up(self, day: Day) -> Bool {
-  @score.missed_farms == day.farms.size + @runs.sum(run => run.score.missed_farms)
-    and @score.excess_litres == @runs.sum(run => run.score.excess_litres)
-    and @score.late_minutes == @runs.sum(run => run.score.late_minutes)
-    and @score.metres == @runs.sum(run => run.score.metres)
+  @score.missed_farms == day.farms.size + @scored.sum(route => route.score.missed_farms)
+    and @score.excess_litres == @scored.sum(route => route.score.excess_litres)
+    and @score.late_minutes == @scored.sum(route => route.score.late_minutes)
+    and @score.metres == @scored.sum(route => route.score.metres)
 }
 
 // Says that the scores are right, and that all else in the plan follows from its routes,
@@ -92,28 +87,36 @@ spec fn Plan.adds_up(self, day: Day) -> Bool {
 spec fn Plan.is_determined(self, day: Day) -> Bool {
   opaque
   @is_scored(day)
-    and every at, run in @runs { run.value == Run.new(day, at, run.route) }
+    and every at, route in @scored {
+      are_measured(day, route.runs) and route.value == ScoredRoute.new(day, at, route.runs)
+    }
     and @has_total_fingerprint()
 }
 
+spec fn are_measured(day: Day, runs: [Frozen<MeasuredRun>]) -> Bool {
+  every run in runs {
+    run.is_right(day) and run.value == MeasuredRun.new(day, run.farms)
+  }
+}
+
 spec fn Plan.has_total_fingerprint(self) -> Bool {
-  @fingerprint == @runs.sum(run => run.fingerprint) % (1 << 64)
+  @fingerprint == @scored.sum(route => route.fingerprint) % (1 << 64)
 }
 
 // What every plan in a search has, valid or not. proofs/plan.stet says what follows from it.
 pub spec fn Plan.is_sound(self, day: Day) -> Bool {
   opaque
-  @is_determined(day) and has_no_farm_twice(@listed())
+  @is_determined(day) and day.allows(@listed())
 }
 
 pub fn Plan.new(day: Day, routes: [Route]) -> Plan {
   require routes.size == day.tankers.size
   claim result.listed() == routes
-  claim if has_no_farm_twice(routes) { result.is_sound(day) }
+  claim if day.allows(routes) { result.is_sound(day) }
 
   var plan = Plan {
-    runs: List.filled(routes.size, Frozen.of(Run {
-      route: [],
+    scored: List.filled(routes.size, Frozen.of(ScoredRoute {
+      runs: [],
       score: Score {},
       fingerprint: 0,
       farm_bits: 0,
@@ -123,37 +126,48 @@ pub fn Plan.new(day: Day, routes: [Route]) -> Plan {
   }
 
   for tanker, route in routes {
-    invariant every done in 0..tanker { plan.runs[done].route == routes[done] }
+    invariant every done in 0..tanker { farms_in(plan.scored[done].runs) == routes[done] }
     invariant every done in 0..tanker {
-      score.fits_route(plan.runs[done].score, day, day.tankers[done], runs_of(routes[done]))
+      score.fits_route(plan.scored[done].score, day, day.tankers[done], routes[done])
     }
 
-    invariant every done in 0..tanker { plan.runs[done].value == Run.new(day, done, routes[done]) }
+    invariant every done in 0..tanker {
+      are_measured(day, plan.scored[done].runs)
+        and plan.scored[done].value == ScoredRoute.new(day, done, plan.scored[done].runs)
+    }
+
     invariant plan.adds_up(day) and plan.has_total_fingerprint()
 
-    plan.set_route(day, tanker, route)
+    plan.set_route(day, tanker, route.map(run => Frozen.of(MeasuredRun.new(day, run))))
   }
 
   plan
 }
 
-pub fn Plan.route(self, tanker: TankerId) -> [FarmId] { @runs[tanker].route }
+pub fn Plan.runs(self, tanker: TankerId) -> [Frozen<MeasuredRun>] { @scored[tanker].runs }
 
-pub fn Plan.score_of(self, tanker: TankerId) -> Score { @runs[tanker].score }
+pub fn Plan.run_of(self, stop: Stop) -> [FarmId] { @runs(stop.tanker)[stop.run].farms }
 
-pub fn Plan.routes(self) -> List<Route> { @runs.map(run => run.route) }
+pub fn Plan.score_of(self, tanker: TankerId) -> Score { @scored[tanker].score }
+
+pub fn Plan.routes(self) -> List<Route> { @scored.map(route => route.runs.map(run => run.farms)) }
 
 // Returns none for a missed farm.
 pub fn Plan.find(self, farm: FarmId) -> Stop? {
   claim if result is some(stop) {
-    stop.tanker < @runs.size and @runs[stop.tanker].route.get(stop.at) == farm
+    stop.tanker < @scored.size
+      and stop.run < @runs(stop.tanker).size
+      and @run_of(stop).get(stop.at) == farm
   } else {
     times_listed(@listed(), farm) == 0
   }
 
-  for tanker, run in @runs {
-    if (run.farm_bits & bit_for(farm)) == 0 { continue }
-    if run.route.find(farm) is some(at) { return Stop { tanker, at } }
+  for tanker, route in @scored {
+    if (route.farm_bits & bit_for(farm)) == 0 { continue }
+    for run, measured in route.runs {
+      if (measured.farm_bits & bit_for(farm)) == 0 { continue }
+      if measured.farms.find(farm) is some(at) { return Stop { tanker, run, at } }
+    }
   }
 
   none
@@ -162,7 +176,10 @@ pub fn Plan.find(self, farm: FarmId) -> Stop? {
 // Tanker by tanker, in the order that they're collected.
 pub fn Plan.collected_farms(self) -> List<FarmId> {
   var farms = List<FarmId>()
-  for run in @runs { farms.extend(run.route) }
+  for route in @scored {
+    for run in route.runs { farms.extend(run.farms) }
+  }
+
   farms
 }
 
@@ -179,10 +196,16 @@ pub fn Plan.missed_farms(self, day: Day) -> List<FarmId> {
 // Lists all that makes the plan invalid.
 pub fn Plan.faults(self, day: Day) -> List<Fault> {
   var faults = @missed_farms(day).map(farm => Fault.missed(farm))
-  for tanker, run in @runs {
-    if run.score.excess_litres > 0 { faults.push(:overloaded(tanker, run.score.excess_litres)) }
-    if run.score.late_minutes > 0 {
-      _ = score.of_route(day, tanker, measured(day, run.route), (place, minutes) => {
+  for tanker, route in @scored {
+    for at, run in route.runs {
+      litres = score.excess_litres(day.tankers[tanker], run)
+      if litres > 0 {
+        faults.push(:overloaded(tanker, if route.runs.size > 1 { at } else { none }, litres))
+      }
+    }
+
+    if route.score.late_minutes > 0 {
+      _ = score.of_route(day, tanker, route.runs, (place, minutes) => {
         faults.push(:late(tanker, place, minutes))
       })
     }
@@ -216,12 +239,16 @@ fn Plan.changes_for(self, move: Move) -> List<Change>? {
     :cross(a, b) => @crossed(a, b)
     :put_before(a, b) => @moved(a, try @find(b))
     :put_after(a, b) => @moved(a, try @find(b).map(stop => Stop { ..stop, at: stop.at + 1 }))
-    :put_onto(a, tanker) => @moved(a, Stop { tanker, at: @route(tanker).size })
-    :drop(a) => @dropped(a)
+    :put_onto(a, tanker) => @moved_onto(a, tanker)
+    :drop(a) => [@taken_from(try @find(a), a)]
   }
 
-  if changes.all(change => change.route == @route(change.tanker)) { return none }
+  if changes.all(change => @has_already(change)) { return none }
   changes
+}
+
+fn Plan.has_already(self, change: Change) -> Bool {
+  not change.is_new and change.farms == @runs(change.tanker)[change.run].farms
 }
 
 fn Plan.with_changes(take self, day: Day, take changes: List<Change>) -> Plan {
@@ -231,25 +258,39 @@ fn Plan.with_changes(take self, day: Day, take changes: List<Change>) -> Plan {
   for change in take changes {
     invariant if (old self).is_determined(day) { @is_determined(day) }
 
-    @set_route(day, change.tanker, change.route)
+    var runs = copy @runs(change.tanker)
+    if change.is_new {
+      runs.insert(change.run, Frozen.of(MeasuredRun.new(day, change.farms)))
+    } else if change.farms.is_empty() {
+      runs.remove(change.run)
+    } else {
+      runs[change.run] = Frozen.of(MeasuredRun.new(day, change.farms))
+    }
+
+    @set_route(day, change.tanker, runs)
   }
 
   self
 }
 
-fn Plan.set_route(edit self, day: Day, tanker: TankerId, take route: Route) {
-  claim tanker < old @runs.size and @listed() == (old self).listed().with_item_at(tanker, old route)
+fn Plan.set_route(edit self, day: Day, tanker: TankerId, take runs: List<Frozen<MeasuredRun>>) {
+  claim tanker < old @scored.size
+    and @listed() == (old self).listed().with_item_at(tanker, farms_in(old runs))
   claim if (old self).adds_up(day) { @adds_up(day) }
   claim if (old self).has_total_fingerprint() { @has_total_fingerprint() }
 
-  run = Run.new(day, tanker, route)
-  @score = @score.minus(@runs[tanker].score).plus(run.score)
-  @fingerprint = @fingerprint -% @runs[tanker].fingerprint +% run.fingerprint
-  @runs[tanker] = Frozen.of(run)
+  route = ScoredRoute.new(day, tanker, runs)
+  @score = @score.minus(@scored[tanker].score).plus(route.score)
+  @fingerprint = @fingerprint -% @scored[tanker].fingerprint +% route.fingerprint
+  @scored[tanker] = Frozen.of(route)
 }
 
-// A tanker's new route.
-data Change { tanker: TankerId, route: Route }
+// The farms for one of a tanker's runs, or for a new run that goes in at that position. A run
+// that's left without farms disappears, and the later ones move up, so a move lists that change
+// last.
+data Change { tanker: TankerId, run: Size, farms: Run, is_new: Bool = false }
+
+fn Stop.given(self, take farms: Run) -> Change { Change { tanker: @tanker, run: @run, farms } }
 
 // The routes once these changes are made, in order.
 spec fn changed(routes: [Route], changes: [Change]) -> [Route] {
@@ -257,7 +298,20 @@ spec fn changed(routes: [Route], changes: [Change]) -> [Route] {
 
   last = changes.last() else return routes
   earlier = changed(routes, changes[..changes.size - 1])
-  if last.tanker < earlier.size { earlier.with_item_at(last.tanker, last.route) } else { earlier }
+  route = earlier.get(last.tanker) else return earlier
+  earlier.with_item_at(last.tanker, changed_route(route, last))
+}
+
+spec fn changed_route(route: [Run], change: Change) -> [Run] {
+  if change.is_new and change.run <= route.size {
+    route[..change.run] + [change.farms] + route[change.run..]
+  } else if change.run >= route.size {
+    route
+  } else if change.farms.size == 0 {
+    route.without(change.run)
+  } else {
+    route.with_item_at(change.run, change.farms)
+  }
 }
 
 spec fn Plan.repeats_no_farm(self, changes: List<Change>?) -> Bool {
@@ -269,59 +323,44 @@ spec fn Plan.repeats_no_farm(self, changes: List<Change>?) -> Bool {
 fn Plan.swapped(self, a: FarmId, b: FarmId) -> List<Change>? {
   claim @repeats_no_farm(result)
 
-  var tankers = List<TankerId>()
-  for farm in [a, b] {
-    if @find(farm) is some(stop) { tankers.push_unique(stop.tanker) }
-  }
-
-  changes = tankers.map(tanker => {
-    Change { tanker, route: @route(tanker).map(farm => counterpart(farm, a, b)) }
-  })
-
-  // Swapping the two farms in every run would give the same routes, as the others have neither.
-  spec after = changed(@listed(), changes)
-  prove if has_no_farm_twice(@listed()) {
-    every tanker, route in @listed() {
-      tankers.has(tanker) or (route.count_of(a) == 0 and route.count_of(b) == 0)
+  match (@find(a), @find(b)) {
+    (some(one), some(other)) if one.is_on_run_of(other) => {
+      var farms = copy @run_of(one)
+      farms.swap(one.at, other.at)
+      [one.given(farms)]
     }
+    (some(one), some(other)) => [@replaced(one, b), @replaced(other, a)]
+    (some(one), none) => [@replaced(one, b)]
+    (none, some(other)) => [@replaced(other, a)]
+    (none, none) => none
   }
-
-  prove if has_no_farm_twice(@listed()) {
-    every tanker, route in @listed() { after[tanker] == route.map(farm => counterpart(farm, a, b)) }
-  }
-
-  prove every farm: FarmId {
-    if has_no_farm_twice(@listed()) { times_listed(after, farm) <= 1 }
-  } by {
-    swap_trades_counts(@listed(), after, a, b, farm)
-  }
-
-  changes
 }
 
-fn counterpart(farm: FarmId, a: FarmId, b: FarmId) -> FarmId {
-  if farm == a { b } else if farm == b { a } else { farm }
+fn Plan.replaced(self, stop: Stop, farm: FarmId) -> Change {
+  var farms = copy @run_of(stop)
+  farms[stop.at] = farm
+  stop.given(farms)
 }
 
 fn Plan.reversed(self, a: FarmId, b: FarmId) -> List<Change>? {
   claim @repeats_no_farm(result)
 
   (one, other) = (try @find(a), try @find(b))
-  if one.tanker != other.tanker { return none }
-  var route = copy @route(one.tanker)
-  route[min(one.at, other.at)..max(one.at, other.at) + 1].reverse()
-  [Change { tanker: one.tanker, route }]
+  if not one.is_on_run_of(other) { return none }
+  var farms = copy @run_of(one)
+  farms[min(one.at, other.at)..max(one.at, other.at) + 1].reverse()
+  [one.given(farms)]
 }
 
 fn Plan.crossed(self, a: FarmId, b: FarmId) -> List<Change>? {
   claim @repeats_no_farm(result)
 
   (one, other) = (try @find(a), try @find(b))
-  if one.tanker == other.tanker { return none }
-  (first, second) = (@route(one.tanker), @route(other.tanker))
+  if one.is_on_run_of(other) { return none }
+  (first, second) = (@run_of(one), @run_of(other))
   [
-    Change { tanker: one.tanker, route: first[..one.at] + second[other.at..] },
-    Change { tanker: other.tanker, route: second[..other.at] + first[one.at..] },
+    one.given(first[..one.at] + second[other.at..]),
+    other.given(second[..other.at] + first[one.at..]),
   ]
 }
 
@@ -329,24 +368,29 @@ fn Plan.crossed(self, a: FarmId, b: FarmId) -> List<Change>? {
 fn Plan.moved(self, farm: FarmId, to: Stop) -> List<Change>? {
   claim @repeats_no_farm(result)
 
-  route = @route(to.tanker)
-  arrival = Change {
-    tanker: to.tanker,
-    route: without(route[..to.at], farm) + [farm] + without(route[to.at..], farm),
-  }
-
-  if @find(farm) is some(from) and from.tanker != to.tanker {
-    return [arrival, Change { tanker: from.tanker, route: without(@route(from.tanker), farm) }]
+  run = @run_of(to)
+  arrival = to.given(without(run[..to.at], farm) + [farm] + without(run[to.at..], farm))
+  if @find(farm) is some(from) and not from.is_on_run_of(to) {
+    return [arrival, @taken_from(from, farm)]
   }
 
   [arrival]
 }
 
-fn Plan.dropped(self, farm: FarmId) -> List<Change>? {
+fn Plan.moved_onto(self, farm: FarmId, tanker: TankerId) -> List<Change>? {
   claim @repeats_no_farm(result)
 
-  tanker = (try @find(farm)).tanker
-  [Change { tanker, route: without(@route(tanker), farm) }]
+  runs = @runs(tanker)
+  if runs.last() is some(last) {
+    return @moved(farm, Stop { tanker, run: runs.size - 1, at: last.farms.size })
+  }
+
+  arrival = Change { tanker, run: 0, farms: [farm], is_new: true }
+  if @find(farm) is some(from) { [arrival, @taken_from(from, farm)] } else { [arrival] }
 }
 
-fn without(route: [FarmId], farm: FarmId) -> Route { route.filter(other => other != farm) }
+fn Plan.taken_from(self, stop: Stop, farm: FarmId) -> Change {
+  stop.given(without(@run_of(stop), farm))
+}
+
+fn without(run: [FarmId], farm: FarmId) -> Run { run.filter(other => other != farm) }

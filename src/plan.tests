@@ -52,6 +52,47 @@ test "drop takes a farm off its run" {
   expect outcome(:drop(e)) == "abcd/f/" and outcome(:drop(missed)) == "refused"
 }
 
+// The first tanker may make three runs, and the others two.
+fn with_runs(routes: Str, move: Move) -> Text {
+  var day = along_a_road([1, 2, 3, 4, 5, 6, 7], 3)
+  for at, edit tanker in day.tankers {
+    tanker.max_runs = if at == 0 { 3 } else { 2 }
+  }
+
+  next = Plan.new(day, routes_of(routes)).after(day, move) else return "refused"
+  spelled(next.routes())
+}
+
+test "swap, reverse and cross go by runs" {
+  expect with_runs("ab+cd+e/f/", :swap(a, d)) == "db+ca+e/f/"
+  expect with_runs("ab+cd+e/f/", :reverse(c, d)) == "ab+dc+e/f/"
+  expect with_runs("ab+cd+e/f/", :reverse(b, c)) == "refused"
+  expect with_runs("ab+cd+e/f/", :cross(b, c)) == "acd+b+e/f/"
+  expect with_runs("ab+cd+e/f/", :cross(b, f)) == "af+cd+e/b/"
+  expect with_runs("ab+cd+e/f/", :cross(c, d)) == "refused"
+}
+
+test "a farm joins its neighbour's run, or a tanker's last, and an empty run disappears" {
+  expect with_runs("ab+c+de/f/", :put_after(d, b)) == "abd+c+e/f/"
+  expect with_runs("ab+c+de/f/", :put_before(c, d)) == "ab+cde/f/"
+  expect with_runs("ab+c+de/f/", :put_onto(c, 0)) == "ab+dec/f/"
+  expect with_runs("ab+c+de/f/", :put_onto(f, 2)) == "ab+c+de//f"
+  expect with_runs("ab+c+de/f/", :drop(c)) == "ab+de/f/"
+  expect with_runs("ab+c/f/", :put_onto(c, 0)) == "refused"
+}
+
+test "each run's overload is listed, in order and before the lateness" {
+  var day = along_a_road([10, 20, 30, 40, 50], 1)
+  edit tanker = day.tankers[0]
+  (tanker.capacity, tanker.back_by, tanker.max_runs, tanker.unloading) = (150, 209, 3, 5)
+  day.farms[e].litres = 101
+  day.farms[c].closes = 73
+  plan = Plan.new(day, routes_of("ab+c+de"))
+  expect plan.score == Score { excess_litres: 101, late_minutes: 3, metres: 200_000 }
+  expect plan.faults(day)
+    == [:overloaded(0, 0, 50), :overloaded(0, 2, 51), :late(0, :farm(c), 2), :late(0, :depot, 1)]
+}
+
 test "every fault is listed and scored" {
   var day = along_a_road([10, 20, 30], 1)
   day.tankers[0].capacity = 150
@@ -60,7 +101,7 @@ test "every fault is listed and scored" {
   plan = Plan.new(day, routes_of("ab"))
   expect plan.score == Score { missed_farms: 1, excess_litres: 50, late_minutes: 6, metres: 40_000 }
   expect plan.faults(day)
-    == [:missed(c), :overloaded(0, 50), :late(0, :farm(b), 5), :late(0, :depot, 1)]
+    == [:missed(c), :overloaded(0, none, 50), :late(0, :farm(b), 5), :late(0, :depot, 1)]
 }
 
 test "a full tanker isn't a fault, but one litre more is" {
@@ -68,7 +109,7 @@ test "a full tanker isn't a fault, but one litre more is" {
   day.tankers[0].capacity = 100
   expect Plan.new(day, routes_of("a")).faults(day) == []
   day.tankers[0].capacity = 99
-  expect Plan.new(day, routes_of("a")).faults(day) == [:overloaded(0, 1)]
+  expect Plan.new(day, routes_of("a")).faults(day) == [:overloaded(0, none, 1)]
 }
 
 fn random_move(edit rng: random.Rng) -> Move {
@@ -87,7 +128,7 @@ fn random_move(edit rng: random.Rng) -> Move {
 test "after any moves, no farm is there twice, and the score agrees with the check" (seed: u32) {
   var rng = random.new(seed)
   day = random_day(edit rng)
-  var plan = Plan.new(day, random_routes(edit rng))
+  var plan = Plan.new(day, random_routes(day, edit rng))
   for _ in 0..50 {
     plan = plan.after(day, random_move(edit rng)) else continue
     expect (plan.collected_farms() + plan.missed_farms(day)).sorted() == [a, b, c, d, e, f]
@@ -98,10 +139,25 @@ test "after any moves, no farm is there twice, and the score agrees with the che
   }
 }
 
+test "every move gives the routes and the score that the model does" (seed: u32) {
+  var rng = random.new(seed)
+  day = random_day(edit rng)
+  var plan = Plan.new(day, random_routes(day, edit rng))
+  for _ in 0..100 {
+    move = random_move(edit rng)
+    next = plan.after(day, move)
+    expect next?.routes() == model.moved(day, plan.routes(), move, [a, b, c, d, e, f])
+    plan = next else continue
+    (left_out, excess, late, metres) = model.cost(day, plan.routes())
+    expect plan.score
+      == Score { missed_farms: left_out, excess_litres: excess, late_minutes: late, metres }
+  }
+}
+
 test "plans are equal, and share a fingerprint, just if their routes are the same" (seed: u32) {
   var rng = random.new(seed)
   day = random_day(edit rng)
-  var plan = Plan.new(day, random_routes(edit rng)), seen = Map<Fingerprint, List<Route>>()
+  var plan = Plan.new(day, random_routes(day, edit rng)), seen = Map<Fingerprint, List<Route>>()
   for _ in 0..200 {
     plan = plan.after(day, random_move(edit rng)) else continue
     expect plan == Plan.new(day, plan.routes())
@@ -121,7 +177,7 @@ test "a long run's score is exact, whichever of the day's numbers are the larges
     some(Point { x: corner, y: corner })
   })
 
-  routes: List<Route> = [List.filled_by(farms, id => FarmId(id))]
+  routes: List<Route> = [[List.filled_by(farms, id => FarmId(id))]]
   found = Plan.new(day, routes).score
   (left_out, excess, late, metres) = model.cost(day, routes)
   expect found.missed_farms == left_out and found.excess_litres == excess

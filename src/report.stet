@@ -68,8 +68,9 @@ fn fault_lines(day: Day, faults: [Fault]) -> Text {
 fn describe(day: Day, fault: Fault) -> Text {
   match fault {
     :missed(farm) => "{day.farms[farm].name} isn't collected"
-    :overloaded(tanker, litres) => {
-      "{day.tankers[tanker].name} is {counted(litres, "litre")} over capacity"
+    :overloaded(tanker, run, litres) => {
+      which = if run is some(at) { " on run {at + 1}" } else { "" }
+      "{day.tankers[tanker].name} is {counted(litres, "litre")} over capacity{which}"
     }
     :late(tanker, place, minutes) => {
       "{day.tankers[tanker].name} is {counted(minutes, "minute")} late at {day.name_of(place)}"

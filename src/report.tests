@@ -1,7 +1,7 @@
 // The proofs stop where a timetable is handed to the report, so these tests read the text itself.
 import random
 import ./credit { Gain }
-import ./day { Place, Route }
+import ./day { Route }
 import ./model
 import ./outcome { Job }
 import ./parser
@@ -32,7 +32,7 @@ fn delayed(take day: Day, minutes: Int) -> Day {
 fn random_outcome(seed: u32) -> (Day, Outcome) {
   var rng = random.new(seed)
   day = delayed(random_day(edit rng), [0, 9 * 60, 23 * 60, 47 * 60][rng.below(4)])
-  routes = random_routes(edit rng)
+  routes = random_routes(day, edit rng)
   job = Job { tactics: parser.parse(strategy), main: 2, budget: rng.below(300), seed }
   (day, outcome.find(day, routes, job))
 }
@@ -53,11 +53,21 @@ fn km(metres: Int) -> Text { (F64(metres) / 1000.0).to_fixed(3) }
 // Works out what the driver should be told from the day alone.
 fn plain_timetable(day: Day, tanker: Tanker, route: Route) -> List<Text> {
   if route.is_empty() { return ["{tanker.name}: not needed"] }
-  var place = Place.depot, time = Int(tanker.leaves), metres = 0, litres = 0
+  var time = Int(tanker.leaves), metres = 0
   var rows: List<Text> = ["stop arrive pump leave window litres", "Dairy {clock(time)}"]
-  for id in route {
-    (farm, leg) = (day.farms[id], day.leg(place, :farm(id)))
+  places = model.places_on(route)
+  for next in 1..places.size {
+    leg = day.leg(places[next - 1], places[next])
     arrives = time + leg.minutes
+    metres += leg.metres
+    :farm(id) = places[next] else {
+      time = arrives + tanker.unloading
+      leaves = if next < places.size - 1 { " {clock(time)}" } else { "" }
+      rows.push("Dairy {clock(arrives)}{leaves}")
+      continue
+    }
+
+    farm = day.farms[id]
     begins = max(arrives, farm.opens)
     time = begins + farm.pumping
     window = match (farm.opens, farm.closes) {
@@ -67,13 +77,13 @@ fn plain_timetable(day: Day, tanker: Tanker, route: Route) -> List<Text> {
     }
 
     rows.push("{farm.name} {clock(arrives)} {clock(begins)} {clock(time)} {window} {farm.litres}")
-    (place, metres, litres) = (:farm(id), metres + leg.metres, litres + farm.litres)
   }
 
-  home = day.leg(place, :depot)
-  load = "{litres.with_commas()} of {tanker.capacity.with_commas()} litres"
-  rows.insert(0, "{tanker.name}: {km(metres + home.metres)} km, {load}")
-  rows.push("Dairy {clock(time + home.minutes)}")
+  loads = route.map(run => model.load(day, run).with_commas()).join(" + ")
+  rows.insert(
+    0,
+    "{tanker.name}: {km(metres)} km, {loads} of {tanker.capacity.with_commas()} litres",
+  )
   rows
 }
 
@@ -96,18 +106,23 @@ test "each tanker is printed with its own timetable, if the plan is valid" (seed
 fn plain_faults(day: Day, routes: [Route]) -> List<Text> {
   var faults = List<Text>()
   for id, farm in day.farms {
-    if not routes.any(route => route.has(id)) { faults.push("{farm.name} isn't collected") }
+    if not routes.any(route => model.farms_on(route).has(id)) {
+      faults.push("{farm.name} isn't collected")
+    }
   }
 
   for at, route in routes {
     tanker = day.tankers[at]
-    excess = model.load(day, route) - tanker.capacity
-    if excess > 0 {
-      faults.push("{tanker.name} is {excess.with_commas()} litres over capacity")
+    for earlier, run in route {
+      excess = model.load(day, run) - tanker.capacity
+      which = if route.size == 1 { "" } else { " on run {earlier + 1}" }
+      if excess > 0 {
+        faults.push("{tanker.name} is {excess.with_commas()} litres over capacity{which}")
+      }
     }
 
     for stop, minutes in model.lateness(day, at, route) {
-      place = if stop < route.size { day.farms[route[stop]].name } else { day.depot_name }
+      place = day.name_of(model.places_on(route)[stop])
       if minutes > 0 {
         faults.push("{tanker.name} is {minutes.with_noun("minute", "minutes")} late at {place}")
       }
@@ -146,6 +161,10 @@ test "the random reports have several timetables, or none" {
   expect outcomes.count(found => found.schedule is none) >= 5
   expect outcomes.count(found => {
     found.schedule is not none and found.best.routes().all(route => not route.is_empty())
+  }) >= 5
+
+  expect outcomes.count(found => {
+    found.schedule is not none and found.best.routes().any(route => route.size > 1)
   }) >= 5
 }
 

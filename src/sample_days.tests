@@ -1,6 +1,6 @@
 // Days for the other modules' tests.
 import random
-import ./day { Day, Farm, Leg, Point, Route, Tanker }
+import ./day { Day, Farm, Leg, Point, Route, Run, Tanker }
 
 // The depot is at 0 on a straight road, and farms a, b, c and so on are at these kilometres. Each
 // has 100 litres and is always open. Tankers hold 1,000 litres, and drive a kilometre a minute.
@@ -25,6 +25,7 @@ pub const farm_count = 6
 pub const tanker_count = 3
 
 // A day on which some plans are valid, and many are overloaded or late. Some roads are one-way.
+// On most days, some tankers may make several runs.
 pub fn random_day(edit rng: random.Rng) -> Day {
   var day = along_a_road([0; farm_count], tanker_count)
   for id, edit farm in day.farms {
@@ -35,10 +36,13 @@ pub fn random_day(edit rng: random.Rng) -> Day {
     day.farm_points[id] = Point { x: rng.between(-9, 9) * 1000, y: rng.between(-9, 9) * 1000 }
   }
 
+  most_runs = rng.between(1, 4)
   for edit tanker in day.tankers {
     tanker.capacity = rng.between(5, 12) * 100
     tanker.leaves = rng.between(0, 20)
     tanker.back_by = if rng.chance(0.5) { rng.between(80, 140) } else { none }
+    tanker.max_runs = rng.between(1, most_runs)
+    tanker.unloading = rng.between(0, 12)
   }
 
   for from in 0..farm_count {
@@ -53,22 +57,29 @@ pub fn random_day(edit rng: random.Rng) -> Day {
 }
 
 // These may leave farms out.
-pub fn random_routes(edit rng: random.Rng) -> List<Route> {
-  var routes = List.filled(tanker_count, Route())
-  for farm in 0..farm_count {
+pub fn random_routes(day: Day, edit rng: random.Rng) -> List<Route> {
+  var routes = day.tankers.map(tanker => List.filled(tanker.max_runs, Run()))
+  for farm in 0..day.farms.size {
     if rng.chance(0.1) { continue }
     edit route = routes[rng.below(tanker_count)]
-    route.insert(rng.below(route.size + 1), farm)
+    edit run = route[rng.below(route.size)]
+    run.insert(rng.below(run.size + 1), farm)
   }
 
-  routes
+  routes.map(route => route.filter(run => not run.is_empty()))
 }
 
-// Reads routes that are written as "abc/de/", for three tankers of which the last is empty.
+// Reads routes that are written as "ab+c/de/", for three tankers. The first unloads between b and
+// c, and the last is empty.
 pub fn routes_of(text: Str) -> List<Route> {
-  text.split('/').map(names => names.bytes.map(name => Size(Int(name) - 97)))
+  text.split('/').map(route => {
+    runs = route.split('+').filter(names => not names.is_empty())
+    runs.map(names => names.bytes.map(name => Size(Int(name) - 97)))
+  })
 }
 
 pub fn spelled(routes: [Route]) -> Text {
-  routes.map(route => route.map(farm => "{Char(u8(97 + farm))}").join("")).join("/")
+  routes.map(route => route.map(run => names_of(run)).join("+")).join("/")
 }
+
+pub fn names_of(farms: [Size]) -> Text { farms.map(farm => "{Char(u8(97 + farm))}").join("") }

@@ -1,6 +1,6 @@
 // What makes a plan valid, and the check that every plan passes before it's printed. It shares
 // nothing with the scores that steer a search, so a slip in those can't get a bad plan printed.
-import ./day { Day, FarmId, Leg, Place, Route, Run, Tanker, runs_of }
+import ./day { Day, FarmId, Leg, Place, Route, Run, Tanker, times_listed, times_on }
 
 // Pumping runs from `begins` to `ends`.
 pub data Visit { farm: FarmId, arrives: Int, begins: Int, ends: Int }
@@ -67,7 +67,7 @@ pub spec fn run_metres(day: Day, run: [FarmId]) -> Int {
 pub spec fn route_metres(day: Day, runs: [Run]) -> Int { runs.sum(run => run_metres(day, run)) }
 
 pub spec fn total_metres(day: Day, routes: [Route]) -> Int {
-  routes.sum(route => route_metres(day, runs_of(route)))
+  routes.sum(route => route_metres(day, route))
 }
 
 pub spec fn litres_at(day: Day, id: FarmId) -> Int { day.farms.get(id)?.litres else 0 }
@@ -91,13 +91,13 @@ pub spec fn is_valid_route(day: Day, tanker: Tanker, runs: [Run]) -> Bool {
 }
 
 spec fn has_each_farm_once(day: Day, routes: [Route]) -> Bool {
-  every id in 0..day.farms.size { routes.sum(route => route.count_of(id)) == 1 }
+  every id in 0..day.farms.size { times_listed(routes, id) == 1 }
 }
 
 pub spec fn is_valid(day: Day, routes: [Route]) -> Bool {
   routes.size == day.tankers.size
     and has_each_farm_once(day, routes)
-    and every at, route in routes { is_valid_route(day, day.tankers[at], runs_of(route)) }
+    and every at, route in routes { is_valid_route(day, day.tankers[at], route) }
 }
 
 // ---- The harm that mustn't happen, for the timetable that a driver is handed
@@ -149,15 +149,15 @@ spec fn farms_of(trip: Trip) -> Run { trip.visits.map(visit => visit.farm) }
 
 spec fn route_of(shift: Shift) -> [Run] { shift.trips.map(trip => farms_of(trip)) }
 
-pub spec fn routes_of(schedule: Schedule) -> [[FarmId]] {
-  schedule.shifts.map(shift => route_of(shift).flat_map(run => run))
+pub spec fn routes_of(schedule: Schedule) -> [Route] {
+  schedule.shifts.map(shift => route_of(shift))
 }
 
 pub spec fn is_safe(day: Day, schedule: Schedule) -> Bool {
   schedule.shifts.size == day.tankers.size
     and every at, shift in schedule.shifts { is_safe_shift(day, day.tankers[at], shift) }
     and every id in 0..day.farms.size {
-      schedule.shifts.sum(shift => route_of(shift).sum(run => run.count_of(id))) == 1
+      schedule.shifts.sum(shift => times_on(route_of(shift), id)) == 1
     }
     and schedule.metres == schedule.shifts.sum(shift => route_metres(day, route_of(shift)))
 }
@@ -176,9 +176,9 @@ pub fn check(day: Day, routes: [Route]) -> Schedule? {
   if routes.size != day.tankers.size { return none }
   var shifts = List<Shift>(), metres = 0
   for at, route in routes {
-    invariant shifts.map(shift => route_of(shift).flat_map(run => run)) == routes[..at]
+    invariant shifts.map(shift => route_of(shift)) == routes[..at]
 
-    shift = try check_route(day, day.tankers[at], runs_of(route))
+    shift = try check_route(day, day.tankers[at], route)
     metres += shift.metres
     shifts.push(shift)
   }
@@ -252,11 +252,13 @@ fn check_run(day: Day, tanker: Tanker, leaves: Int, run: [FarmId]) -> Trip? {
 
 fn count_visits(farm_count: Size, routes: [Route]) -> List<Int> {
   claim result.size == farm_count
-  claim every id in 0..farm_count { result[id] == routes.sum(route => route.count_of(id)) }
+  claim every id in 0..farm_count { result[id] == times_listed(routes, id) }
 
   var counts = List.filled(farm_count, 0)
   for route in routes {
-    for id in route { counts[id] += 1 }
+    for run in route {
+      for id in run { counts[id] += 1 }
+    }
   }
 
   counts

@@ -17,7 +17,8 @@ test "a plan that just fits gets its timetable, with a wait for the farm to open
   ]
   trip = Trip { leaves: 60, visits, back: 117, litres: 1000, metres: 40_000 }
   shift = Shift { trips: [trip], metres: 40_000 }
-  expect check(tight_day(), [[0, 1]]) == Schedule { shifts: [shift], metres: 40_000 }
+  expect check(tight_day(), sample_days.routes_of("ab"))
+    == Schedule { shifts: [shift], metres: 40_000 }
 }
 
 test "one litre or one minute too many makes it invalid" {
@@ -29,7 +30,7 @@ test "one litre or one minute too many makes it invalid" {
     else => day.farms[1].closes = 96
   }
 
-  expect check(day, [[0, 1]]) is none
+  expect check(day, sample_days.routes_of("ab")) is none
 }
 
 // Collecting a, unloading and then collecting b leaves no slack anywhere.
@@ -43,7 +44,7 @@ fn tight_day_of_two_runs() -> Day {
 
 test "a second run leaves once the first is unloaded, and the last unloading isn't counted" {
   day = tight_day_of_two_runs()
-  shift = check_route(day, day.tankers[0], [[0], [1]]) else panic("it just fits")
+  shift = (check(day, sample_days.routes_of("a+b")) else panic("it just fits")).shifts[0]
   expect shift.trips.map(trip => (trip.leaves, trip.back, trip.litres))
     == [(60, 90, 400), (120, 167, 600)]
   expect shift.metres == 60_000
@@ -59,21 +60,22 @@ test "with two runs, one litre, minute or run too many makes it invalid" {
     else => day.tankers[0].max_runs = 1
   }
 
-  expect check_route(day, day.tankers[0], [[0], [1]]) is none
+  expect check(day, sample_days.routes_of("a+b")) is none
 }
 
 test "a run without farms makes it invalid" {
-  day = tight_day_of_two_runs()
-  expect check_route(day, day.tankers[0], [[0], []]) is none
+  var day = along_a_road([10], 1)
+  day.tankers[0].max_runs = 2
+  expect check(day, [[[0], []]]) is none and check(day, [[[], [0]]]) is none
 }
 
 test "a farm that's left out, collected twice or unknown makes it invalid" {
   day = along_a_road([10, 20], 2)
-  expect check(day, [[1], [0]])?.metres == 60_000
-  expect check(day, [[1], []]) is none
-  expect check(day, [[0, 1], [1]]) is none
-  expect check(day, [[0, 1], [2]]) is none
-  expect check(day, [[0, 1]]) is none
+  expect check(day, sample_days.routes_of("b/a"))?.metres == 60_000
+  expect check(day, sample_days.routes_of("b/")) is none
+  expect check(day, sample_days.routes_of("ab/b")) is none
+  expect check(day, sample_days.routes_of("ab/c")) is none
+  expect check(day, sample_days.routes_of("ab")) is none
 }
 
 expect check(along_a_road([], 0), []) == Schedule { shifts: [], metres: 0 }

@@ -2,6 +2,7 @@
 import random
 import ./day { Day, FarmId, Place, TankerId }
 import ./plan { Plan }
+import ./score
 
 // Stands for a name such as `a`. It's a position in the list of ids that a tactic has bound so far.
 pub type Slot = Size
@@ -82,14 +83,16 @@ fn View.farms_in(self, group: FarmGroup) -> List<FarmId> {
       (ahead, behind) = @run_around(slot)
       ahead + behind
     }
-    :on(slot) => @plan.route(@bound[slot])
+    :on(slot) => @plan.runs(@bound[slot]).flat_map(run => copy run.farms)
     :late => @plan.faults(@day).filter_map(fault => {
       if fault is :late(_, :farm(farm), _) { some(farm) } else { none }
     })
     :overloaded => {
       var farms = List<FarmId>()
       for tanker in 0..@day.tankers.size {
-        if @is_in(tanker, :overloaded) { farms.extend(@plan.route(tanker)) }
+        for run in @plan.runs(tanker) {
+          if score.excess_litres(@day.tankers[tanker], run) > 0 { farms.extend(run.farms) }
+        }
       }
 
       farms
@@ -97,11 +100,11 @@ fn View.farms_in(self, group: FarmGroup) -> List<FarmId> {
   }
 }
 
-// The farms that are collected before and after this one, by its tanker. A missed farm has none.
+// The farms that are collected before and after this one, on its run. A missed farm has none.
 fn View.run_around(self, slot: Slot) -> (List<FarmId>, List<FarmId>) {
   stop = @plan.find(@bound[slot]) else return ([], [])
-  route = @plan.route(stop.tanker)
-  (route[..stop.at], route[stop.at + 1..])
+  run = @plan.run_of(stop)
+  (run[..stop.at], run[stop.at + 1..])
 }
 
 // Gives each farm a number, and lower ones come first.
@@ -121,13 +124,14 @@ fn View.ranks(self, order: FarmOrder) -> List<Int> {
 fn View.detours(self) -> List<Int> {
   var detours = List.filled(@day.farms.size, 0)
   for tanker in 0..@day.tankers.size {
-    route = @plan.route(tanker)
-    for at, farm in route {
-      from: Place = if at > 0 { :farm(route[at - 1]) } else { :depot }
-      to: Place = if at + 1 < route.size { :farm(route[at + 1]) } else { :depot }
-      detours[farm] = @day.leg(from, :farm(farm)).metres
-        + @day.leg(:farm(farm), to).metres
-        - @day.leg(from, to).metres
+    for run in @plan.runs(tanker) {
+      for at, farm in run.farms {
+        from: Place = if at > 0 { :farm(run.farms[at - 1]) } else { :depot }
+        to: Place = if at + 1 < run.farms.size { :farm(run.farms[at + 1]) } else { :depot }
+        detours[farm] = @day.leg(from, :farm(farm)).metres
+          + @day.leg(:farm(farm), to).metres
+          - @day.leg(from, to).metres
+      }
     }
   }
 
@@ -144,8 +148,7 @@ fn View.refine_tankers(
     match refinement {
       :only(group) => tankers.retain(tanker => @is_in(tanker, group))
       :omit(group) => tankers.retain(tanker => not @is_in(tanker, group))
-      :sort(:litres) =>
-        tankers.sort_by(tanker => -@plan.route(tanker).sum(farm => Int(@day.farms[farm].litres)))
+      :sort(:litres) => tankers.sort_by(tanker => -@plan.runs(tanker).sum(run => run.litres))
       :shuffled => rng.shuffle(edit tankers)
       :top(count) => tankers.truncate(count)
     }
@@ -156,9 +159,9 @@ fn View.refine_tankers(
 
 fn View.is_in(self, tanker: TankerId, group: TankerGroup) -> Bool {
   match group {
-    :carrying(slot) => @plan.route(tanker).has(@bound[slot])
+    :carrying(slot) => @plan.runs(tanker).any(run => run.farms.has(@bound[slot]))
     :late => @plan.score_of(tanker).late_minutes > 0
     :overloaded => @plan.score_of(tanker).excess_litres > 0
-    :empty => @plan.route(tanker).is_empty()
+    :empty => @plan.runs(tanker).is_empty()
   }
 }

@@ -1,7 +1,7 @@
 import ./day { Leg }
 import ./model { Scene }
 import ./sample_days {
-  along_a_road, farm_count, random_day, random_routes, routes_of, spelled, tanker_count,
+  along_a_road, farm_count, random_day, random_routes, routes_of, names_of, tanker_count,
 }
 
 // Slot 0 is farm b, slot 1 is the second tanker, and slot 2 is farm f, which is missed. The first
@@ -16,12 +16,12 @@ fn chosen(selection: Selection, seed: Int = 1) -> List<Size> {
 }
 
 fn farms(take refinements: List<Refinement<FarmGroup, FarmOrder>>) -> Text {
-  spelled([chosen(:collected_farms(refinements))])
+  names_of(chosen(:collected_farms(refinements)))
 }
 
 test "farms come in the order of the runs, and missed ones in the order of the file" {
   expect farms([]) == "abced"
-  expect spelled([chosen(:missed_farms([]))]) == "fg"
+  expect names_of(chosen(:missed_farms([]))) == "fg"
 }
 
 test "a group keeps its farms, and its opposite keeps the rest, but neither the farm it names" {
@@ -75,7 +75,7 @@ fn sorted_with_one_way(order: FarmOrder, from: Place, to: Place) -> Text {
   var day = along_a_road([10, 20, 30], 1), rng = random.new(1)
   day.roads[(from, to)] = Leg { metres: 100_000, minutes: 100 }
   plan = Plan.new(day, routes_of("abc"))
-  spelled([select(:collected_farms([:sort(order)]), View { day, plan, bound: [1] }, edit rng)])
+  names_of(select(:collected_farms([:sort(order)]), View { day, plan, bound: [1] }, edit rng))
 }
 
 test "near measures the drive from the farm that it names" {
@@ -126,7 +126,7 @@ fn every_selection_of_two_words() -> List<Selection> {
 test "any two words select what the model does, in its order" (seed: u32) {
   var rng = random.new(seed), plain_rng = random.new(seed), dice = random.new(seed)
   day = random_day(edit dice)
-  routes = random_routes(edit dice)
+  routes = random_routes(day, edit dice)
   ids: List<Size> = [dice.below(farm_count), dice.below(tanker_count)]
   (plan, scene) = (Plan.new(day, routes), Scene { day, routes, ids })
   for selection in every_selection_of_two_words() {
