@@ -3,7 +3,7 @@ import json { Json }
 import scan
 import ./day {
   Coordinate, Day, Farm, FarmId, Leg, Place, Point, Route, Run, RunLimit, Speed, Tanker,
-  driving_minutes, has_no_farm_twice, times_listed,
+  driving_minutes, has_no_farm_twice, times_listed, times_on,
 }
 import ./units { ClockTime, Km, Litres, Minutes, parse_clock }
 
@@ -207,20 +207,34 @@ fn read_routes(tankers: [TankerEntry], places: Places) -> List<Route> {
 
   var listed = Set<Int>(), routes = List<Route>()
   for tanker in tankers {
-    var route = Run()
-    for name in tanker.route {
+    var route = Route(), run = Run()
+    for at, name in tanker.route {
       invariant every farm: FarmId {
-        times_listed(routes, farm) + route.count_of(farm) == Int(listed.has(farm))
+        times_listed(routes, farm) + times_on(route, farm) + run.count_of(farm)
+          == Int(listed.has(farm))
       }
 
-      some(:farm(farm)) = places.get(name)
+      place = places.get(name)
         else fail BadDay { message: "{tanker.name}: no farm is named {name}" }
-      if listed.has(farm) { fail BadDay { message: "{name} is in the routes twice" } }
-      listed.add(farm)
-      route.push(farm)
+      if place is :farm(farm) {
+        if listed.has(farm) { fail BadDay { message: "{name} is in the routes twice" } }
+        listed.add(farm)
+        run.push(farm)
+      } else if run.is_empty() or at == tanker.route.size - 1 {
+        fail BadDay { message: "{tanker.name}: in a route, {name} can only come between two farms" }
+      } else {
+        route.push(run.take())
+      }
     }
 
-    routes.push(if route.is_empty() { [] } else { [route] })
+    if not run.is_empty() { route.push(run) }
+    if route.size > tanker.runs {
+      fail BadDay {
+        message: "{tanker.name}: its route has {route.size} runs, but it may make only {tanker.runs}",
+      }
+    }
+
+    routes.push(route)
   }
 
   routes

@@ -35,6 +35,26 @@ test "a number of runs or a time to unload that's out of range is refused" {
   expect complaint(`"06:00"`, `"06:00", ` + "\"{field}\": {value}").contains("tankers[1].{field}")
 }
 
+const misplaced_depot = "Red: in a route, Dairy can only come between two farms"
+
+test "the depot's name ends one run and begins the next, if the tanker may make another" {
+  two_runs = `["Elm", "Dairy", "Ash"]`
+  allowed = sample.replace(`["Elm", "Ash"]`, two_runs + `, "runs": 2`)
+  expect parse(allowed).routes == [[[1], [0]], []]
+  expect complaint(`["Elm", "Ash"]`, two_runs)
+    == "Red: its route has 2 runs, but it may make only 1"
+}
+
+test "the depot can't be first, last or twice in a row" {
+  route = each(`["Dairy", "Elm"]`, `["Elm", "Dairy"]`, `["Elm", "Dairy", "Dairy", "Ash"]`)
+  expect complaint(`["Elm", "Ash"]`, route + `, "runs": 20`) == misplaced_depot
+}
+
+test "a farm can't be on two of a tanker's runs" {
+  expect complaint(`["Elm", "Ash"]`, `["Elm", "Dairy", "Elm"], "runs": 2`)
+    == "Elm is in the routes twice"
+}
+
 test "a leg goes by its road, or else in a straight line" {
   day = parse(sample).day
   expect day.leg(:depot, :farm(0)) == Leg { metres: 5000, minutes: 5 }
@@ -87,7 +107,8 @@ test "a mistake is refused by name" {
   expect complaint("Blue", "Red") == "two tankers are named Red"
   expect complaint(`["Elm", "Ash"]`, `["Elm", "Elm"]`) == "Elm is in the routes twice"
   expect complaint(`"06:00"`, `"06:00", "route": ["Ash"]`) == "Ash is in the routes twice"
-  expect complaint(`["Elm", "Ash"]`, `["Dairy"]`) == "Red: no farm is named Dairy"
+  expect complaint(`["Elm", "Ash"]`, `["Dairy"]`) == misplaced_depot
+  expect complaint(`["Elm", "Ash"]`, `["Oak"]`) == "Red: no farm is named Oak"
   expect complaint("04:30", "4.30") == `Red: "4.30" isn't a time such as 05:30`
   expect complaint("25:30", "01:30").starts_with("Ash: 01:30 is before its start")
   expect complaint(`"x": 3, `, "") == "Ash: give both x and y, or neither"

@@ -499,3 +499,39 @@ test "half a million turns of one run are credited as one" with scenarios {
     }
   })
 }
+
+// A day with the first of these farms. `amounts` has each one's litres, and then any window.
+fn five_farms(amounts: [Str], tankers: [Text]) -> Text {
+  places = [("Ash", 3, 0), ("Birch", 3, 4), ("Cedar", -3, 0), ("Damson", -3, -4), ("Elm", 0, 6)]
+  farms = List.filled_by(amounts.size, at => {
+    (name, x, y) = places[at]
+    "\{\"name\": \"{name}\", \"x\": {x}, \"y\": {y}, \"minutes\": 10, \"litres\": {amounts[at]}}"
+  })
+
+  `{"depot": {"name": "Dairy", "x": 0, "y": 0}, "speed_kmh": 60, `
+    + "\"farms\": [{farms.join(", ")}], \"tankers\": [{tankers.join(", ")}]}"
+}
+
+// `route` has spaces between its places.
+fn tanker(name: Str, fields: Str, route: Str) -> Text {
+  places = route.words().map(place => "\"{place}\"").join(", ")
+  "\{\"name\": \"{name}\", \"leaves\": \"05:00\", {fields}, \"route\": [{places}]}"
+}
+
+test "a route with too many runs is refused" with scenarios {
+  with_tool(() => {
+    day = five_farms(
+      [`5000`, `4000`, `3000`, `4000`],
+      [
+        tanker(
+          "Clover",
+          `"capacity": 10000, "runs": 2, "unload_minutes": 30`,
+          "Ash Birch Dairy Cedar Dairy Damson",
+        ),
+      ],
+    )
+    strategy = `tactic main { skip }`
+    expect run_on(day, strategy: strategy)
+      == refusal("day: Clover: its route has 3 runs, but it may make only 2")
+  })
+}
