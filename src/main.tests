@@ -535,3 +535,93 @@ test "a route with too many runs is refused" with scenarios {
       == refusal("day: Clover: its route has 3 runs, but it may make only 2")
   })
 }
+
+test "two runs of one tanker can be crossed, but not reversed" with scenarios {
+  with_tool(() => {
+    day = five_farms(
+      [`4000`, `4000`, `4000`, `4000`, `9000`],
+      [
+        tanker(
+          "Clover",
+          `"capacity": 10000, "runs": 3, "unload_minutes": 20`,
+          "Ash Damson Dairy Cedar Birch Dairy Elm",
+        ),
+      ],
+    )
+    strategy = `tactic turn(farm a, farm b) { reverse a to b }`
+      + `tactic trade_ends(farm a, farm b) { cross a with b }`
+      + `tactic main { first a in farms not leading { first b in farms not with a { first {`
+      + ` turn(a, b) | improve { trade_ends(a, b) } } } } }`
+    expect run_on(day, strategy: strategy) == CommandResult {
+      stdout: """
+        Starting plan: 42.422 km, valid
+        Best plan: 36.000 km, 6.422 km shorter
+        The strategy finished in 15 steps.
+
+        Clover: 36.000 km, 8,000 + 8,000 + 9,000 of 10,000 litres
+          stop    arrive  pump   leave  window    litres
+          Dairy                  05:00
+          Ash     05:03   05:03  05:13  any time   4,000
+          Birch   05:17   05:17  05:27  any time   4,000
+          Dairy   05:32          05:52
+          Cedar   05:55   05:55  06:05  any time   4,000
+          Damson  06:09   06:09  06:19  any time   4,000
+          Dairy   06:24          06:44
+          Elm     06:50   06:50  07:00  any time   9,000
+          Dairy   07:06
+
+        tactic      attempts  successes  steps  moves kept  km saved  km/1000 steps
+        turn               2          0      4           0     0.000          0.000
+        trade_ends         2          2      4           1     6.422      1,605.500
+        main               1          1     15           1     6.422        428.133
+
+        Tried, but added nothing to the plan: turn
+
+        """,
+    }
+  })
+}
+
+test "a run that loses its last farm disappears, with its unloading" with scenarios {
+  with_tool(() => {
+    day = five_farms(
+      [`5000`, `4000`, `3000`, `4000`],
+      [
+        tanker(
+          "Clover",
+          `"capacity": 10000, "runs": 4, "unload_minutes": 15`,
+          "Birch Dairy Ash Dairy Cedar Dairy Damson",
+        ),
+      ],
+    )
+    strategy = `tactic to_end(farm a, tanker t) { move a onto t }`
+      + `tactic follow(farm a, farm b) { move a after b }`
+      + `tactic main { first t in tankers { first a in farms on t by detour {`
+      + ` first b in farms near a top 1 {`
+      + ` follow(a, b) } }; each a in farms leading by detour { try { improve {`
+      + ` to_end(a, t) } } } } }`
+    expect run_on(day, strategy: strategy) == CommandResult {
+      stdout: """
+        Starting plan: 32.000 km, valid
+        Best plan: 24.000 km, 8.000 km shorter
+        The strategy finished in 19 steps.
+
+        Clover: 24.000 km, 9,000 + 7,000 of 10,000 litres
+          stop    arrive  pump   leave  window    litres
+          Dairy                  05:00
+          Ash     05:03   05:03  05:13  any time   5,000
+          Birch   05:17   05:17  05:27  any time   4,000
+          Dairy   05:32          05:47
+          Damson  05:52   05:52  06:02  any time   4,000
+          Cedar   06:06   06:06  06:16  any time   3,000
+          Dairy   06:19
+
+        tactic  attempts  successes  steps  moves kept  km saved  km/1000 steps
+        to_end         3          2      6           1     4.000        666.667
+        follow         1          1      2           1     4.000      2,000.000
+        main           1          1     19           2     8.000        421.053
+
+        """,
+    }
+  })
+}

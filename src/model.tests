@@ -153,6 +153,7 @@ fn Scene.has_farm(self, group: FarmGroup, farm: Size) -> Bool? {
     :behind(a) => ahead.has(@ids[a])
     :sharing(a) => run.has(@ids[a])
     :on(t) => tanker == @ids[t]
+    :leading => ahead.is_empty()
     :late => lateness(@day, tanker, route)[try places_on(route).find(:farm(farm))] > 0
     :overloaded => load(@day, run) > @day.tankers[tanker].capacity
   }

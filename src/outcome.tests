@@ -45,7 +45,7 @@ fn Author.instruction(edit self, farms: Int, depth: Int) -> Text {
 }
 
 fn Author.farm_words(edit self, a: Str) -> Text {
-  groups = ["before {a}", "after {a}", "with {a}", "late", "overloaded"]
+  groups = ["before {a}", "after {a}", "with {a}", "leading", "late", "overloaded"]
   @words(groups, ["near {a}", "by litres", "by closing", "by detour"])
 }
 

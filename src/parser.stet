@@ -327,7 +327,7 @@ fn Parser.farm_refinement(edit self) -> Refinement<FarmGroup, FarmOrder> {
     fail @expected("`litres`, `closing` or `detour`")
   }
 
-  groups = "before, after, with, on, late"
+  groups = "before, after, with, on, leading, late"
   if @eat("not") {
     return :omit(@farm_group() else fail @expected("{groups} or overloaded"))
   }
@@ -342,6 +342,7 @@ fn Parser.farm_group(edit self) -> FarmGroup? {
   if @eat("after") { return :behind(@slot(:farm)) }
   if @eat("with") { return :sharing(@slot(:farm)) }
   if @eat("on") { return :on(@slot(:tanker)) }
+  if @eat("leading") { return :leading }
   if @eat("late") { return :late }
   if @eat("overloaded") { return :overloaded }
   none

@@ -68,6 +68,14 @@ test "selections" {
     ])
 }
 
+test "leading is a word of a selection, and can still be a name" {
+  expect selection_of("farms leading not leading")
+    == :collected_farms([:only(:leading), :omit(:leading)])
+  expect body(`each leading in farms, c in farms near leading leading { drop leading }`)
+    == body(`each x in farms, c in farms near x leading { drop x }`)
+  expect complaint(`tactic leading { skip } tactic main { leading }`) == "accepted"
+}
+
 test "a tactic calls those above it" {
   tactics = parse(
     `tactic one { skip } tactic two(farm x, tanker y) { one }`

@@ -16,7 +16,15 @@ pub type Selection =
 pub type Refinement<Group, Order> = only(Group) | omit(Group) | sort(Order) | shuffled | top(Size)
 
 // `on` names a tanker, and the other slots name farms.
-pub type FarmGroup = ahead_of(Slot) | behind(Slot) | sharing(Slot) | on(Slot) | late | overloaded
+pub type FarmGroup =
+  | ahead_of(Slot)
+  | behind(Slot)
+  | sharing(Slot)
+  | on(Slot)
+  | leading
+  | late
+  | overloaded
+
 pub type FarmOrder = near(Slot) | litres | closing | detour
 
 pub type TankerGroup = carrying(Slot) | late | overloaded | empty
@@ -68,7 +76,7 @@ fn named_farm(refinement: Refinement<FarmGroup, FarmOrder>) -> Slot? {
   match refinement {
     :only(group) | :omit(group) => match group {
       :ahead_of(slot) | :behind(slot) | :sharing(slot) => slot
-      :on(_) | :late | :overloaded => none
+      :on(_) | :leading | :late | :overloaded => none
     }
     :sort(:near(slot)) => slot
     :sort(_) | :shuffled | :top(_) => none
@@ -84,6 +92,14 @@ fn View.farms_in(self, group: FarmGroup) -> List<FarmId> {
       ahead + behind
     }
     :on(slot) => @plan.runs(@bound[slot]).flat_map(run => copy run.farms)
+    :leading => {
+      var farms = List<FarmId>()
+      for tanker in 0..@day.tankers.size {
+        for run in @plan.runs(tanker) { farms.push(run.farms[0]) }
+      }
+
+      farms
+    }
     :late => @plan.faults(@day).filter_map(fault => {
       if fault is :late(_, :farm(farm), _) { some(farm) } else { none }
     })

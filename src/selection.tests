@@ -61,6 +61,42 @@ test "tankers are chosen by what they carry" {
   expect chosen(:tankers([:sort(:litres), :top(2)])) == [1, 0]
 }
 
+// Slot 0 is farm d, and slot 1 is the first tanker. Only that tanker's second run is overloaded.
+fn chosen_from_runs(selection: Selection) -> List<Size> {
+  var day = along_a_road([10, 20, 5, 21, 40, 18, 1], 2), rng = random.new(1)
+  (day.tankers[0].capacity, day.tankers[0].max_runs, day.farms[6].litres) = (200, 3, 500)
+  select(
+    selection,
+    View { day, plan: Plan.new(day, routes_of("ab+cde+f/g")), bound: [3, 0] },
+    edit rng,
+  )
+}
+
+fn farms_from_runs(word: Refinement<FarmGroup, FarmOrder>) -> Text {
+  names_of(chosen_from_runs(:collected_farms([word])))
+}
+
+test "words for farms go by the one run, except for on" {
+  expect farms_from_runs(:only(:ahead_of(0))) == "c" and farms_from_runs(:only(:behind(0))) == "e"
+  expect farms_from_runs(:only(:sharing(0))) == "ce"
+    and farms_from_runs(:omit(:sharing(0))) == "abfg"
+  expect farms_from_runs(:only(:overloaded)) == "cde"
+  expect farms_from_runs(:sort(:detour)) == "efbgacd"
+  expect farms_from_runs(:only(:on(1))) == "abcdef"
+}
+
+test "leading keeps the farms that begin a run, and no missed one does" {
+  expect farms_from_runs(:only(:leading)) == "acfg" and farms_from_runs(:omit(:leading)) == "bde"
+  expect names_of(chosen(:missed_farms([:only(:leading)]))) == ""
+  expect names_of(chosen(:missed_farms([:omit(:leading)]))) == "fg"
+}
+
+test "words for tankers cover the whole route" {
+  expect chosen_from_runs(:tankers([:only(:carrying(0))])) == [0]
+  expect chosen_from_runs(:tankers([:only(:overloaded)])) == [0]
+  expect chosen_from_runs(:tankers([:sort(:litres)])) == [0, 1]
+}
+
 test "one litre too many makes a tanker overloaded" {
   var day = along_a_road([10, 20], 2), rng = random.new(1)
   day.tankers[0].capacity = 100
@@ -104,7 +140,7 @@ fn every_word<Group: Copy, Order: Copy>(
 // Slot 0 is a farm, and slot 1 is a tanker.
 fn every_selection_of_two_words() -> List<Selection> {
   farm_words = every_word<FarmGroup, FarmOrder>(
-    [:ahead_of(0), :behind(0), :sharing(0), :on(1), :late, :overloaded],
+    [:ahead_of(0), :behind(0), :sharing(0), :on(1), :leading, :late, :overloaded],
     [:near(0), :litres, :closing, :detour],
   )
   tanker_words =
