@@ -28,8 +28,8 @@ None.
 - `move a onto t` goes by t's last run as it is before the move, so it fails if a is alone on that run.
 - An overload names its run only if the tanker makes several in that plan, whatever `runs` allows.
 - A missed farm isn't `leading`, so `missed not leading` keeps them all.
-- `split before x` and `join before x` are moves, unless all three words could begin instructions, as
-  they can if there are tactics without parameters named `split` and `before`, and x names a tactic.
+- `split before x` is a move, unless there are tactics without parameters named `split` and `before`,
+  and x is a tactic's name or a keyword. Then it's a row of instructions. The same goes for `join`.
 - Among equally good plans the earliest is printed, so a tie leaves the starting plan alone.
 - With no valid plan, the report lists the faults of the best invalid one, and the gains refer to it.
 - A circle may be of any length, span several tactics, and pass through invalid plans. Routes that

@@ -625,3 +625,171 @@ test "a run that loses its last farm disappears, with its unloading" with scenar
     }
   })
 }
+
+test "a second run has its own load, and waits for the first to be unloaded" with scenarios {
+  with_tool(() => {
+    day = five_farms(
+      [`5000`, `4000`, `3000`, `4000, "opens": "06:30", "closes": "06:40"`, `2000`],
+      [
+        tanker(
+          "Clover",
+          `"capacity": 10000, "back_by": "06:45", "runs": 2, "unload_minutes": 30`,
+          "Ash Birch Dairy Cedar Damson",
+        ),
+        tanker("Daisy", `"capacity": 10000, "runs": 3, "unload_minutes": 30`, "Elm"),
+      ],
+    )
+    strategy = `tactic merge(farm a) { join before a; valid }`
+      + `tactic main { first a in farms { merge(a) } }`
+    expect run_on(day, strategy: strategy) == CommandResult {
+      stdout: """
+        Starting plan: 36.000 km, valid
+        Best plan: 36.000 km, the same length
+        The strategy failed after 13 steps.
+
+        Clover: 24.000 km, 9,000 + 7,000 of 10,000 litres
+          stop    arrive  pump   leave  window       litres
+          Dairy                  05:00
+          Ash     05:03   05:03  05:13  any time      5,000
+          Birch   05:17   05:17  05:27  any time      4,000
+          Dairy   05:32          06:02
+          Cedar   06:05   06:05  06:15  any time      3,000
+          Damson  06:19   06:30  06:40  06:30-06:40   4,000
+          Dairy   06:45
+
+        Daisy: 12.000 km, 2,000 of 10,000 litres
+          stop   arrive  pump   leave  window    litres
+          Dairy                 05:00
+          Elm    05:06   05:06  05:16  any time   2,000
+          Dairy  05:22
+
+        tactic  attempts  successes  steps  moves kept  km saved  km/1000 steps
+        merge          5          0     11           0     0.000          0.000
+        main           1          0     13           0     0.000          0.000
+
+        Tried, but added nothing to the plan: merge, main
+
+        """,
+    }
+  })
+}
+
+test "an overloaded run is mended by a split" with scenarios {
+  with_tool(() => {
+    day = five_farms(
+      [`5000`, `4000`, `3000`, `4000`],
+      [
+        tanker(
+          "Clover",
+          `"capacity": 10000, "runs": 2, "unload_minutes": 30`,
+          "Ash Birch Cedar Damson",
+        ),
+      ],
+    )
+    strategy =
+      `tactic split(farm run) { split before run }` + `tactic main { best a in farms { split(a) } }`
+    expect run_on(day, strategy: strategy) == CommandResult {
+      stdout: """
+        Starting plan: 23.211 km, not valid
+          Clover is 6,000 litres over capacity
+        Best plan: 24.000 km, valid
+        The strategy finished in 10 steps.
+
+        Clover: 24.000 km, 9,000 + 7,000 of 10,000 litres
+          stop    arrive  pump   leave  window    litres
+          Dairy                  05:00
+          Ash     05:03   05:03  05:13  any time   5,000
+          Birch   05:17   05:17  05:27  any time   4,000
+          Dairy   05:32          06:02
+          Cedar   06:05   06:05  06:15  any time   3,000
+          Damson  06:19   06:19  06:29  any time   4,000
+          Dairy   06:34
+
+        tactic  attempts  successes  steps  moves kept  overload cut  km saved  km/1000 steps
+        split          4          3      8           1         6,000    -0.789        -98.625
+        main           1          1     10           1         6,000    -0.789        -78.900
+
+        """,
+    }
+  })
+}
+
+test "overloads are listed by run, and a tanker at its limit can't split another" with scenarios {
+  with_tool(() => {
+    day = five_farms(
+      [`6000`, `5000`, `4500, "closes": "06:00"`, `6000`],
+      [
+        tanker(
+          "Clover",
+          `"capacity": 10000, "back_by": "06:30", "runs": 2, "unload_minutes": 30`,
+          "Ash Birch Dairy Cedar Damson",
+        ),
+      ],
+    )
+    strategy = `tactic extra_run(farm a) { split before a }`
+      + `tactic main { each a in farms overloaded not leading { try { extra_run(a) } } }`
+    expect run_on(day, strategy: strategy) == CommandResult {
+      exit_code: 1,
+      stdout: """
+        Starting plan: 24.000 km, not valid
+          Clover is 1,000 litres over capacity on run 1
+          Clover is 500 litres over capacity on run 2
+          Clover is 15 minutes late at Cedar
+          Clover is 4 minutes late at Dairy
+        No valid plan was found. In the closest one:
+          Clover is 1,000 litres over capacity on run 1
+          Clover is 500 litres over capacity on run 2
+          Clover is 15 minutes late at Cedar
+          Clover is 4 minutes late at Dairy
+        The strategy finished in 8 steps.
+
+        tactic     attempts  successes  steps  moves kept  km saved  km/1000 steps
+        extra_run         2          0      4           0     0.000          0.000
+        main              1          1      8           0     0.000          0.000
+
+        Tried, but added nothing to the plan: extra_run, main
+
+        """,
+    }
+  })
+}
+
+test "a split that's joined again is a circle, and a join that's kept is credited" with scenarios {
+  with_tool(() => {
+    day = five_farms(
+      [`5000`, `4000`, `3000`, `4000`],
+      [tanker("Clover", `"capacity": 10000, "runs": 4`, "Ash Dairy Birch Dairy Cedar Damson")],
+    )
+    strategy = `tactic part(farm a) { split before a }`
+      + `tactic mend(farm a) { join before a }`
+      + `tactic merge(farm a) { improve { join before a } }`
+      + `tactic main { first a in farms not leading { repeat 3 {`
+      + ` part(a); mend(a) } }; each a in farms leading { try { merge(a) } } }`
+    expect run_on(day, strategy: strategy) == CommandResult {
+      stdout: """
+        Starting plan: 28.000 km, valid
+        Best plan: 24.000 km, 4.000 km shorter
+        The strategy finished in 28 steps.
+
+        Clover: 24.000 km, 9,000 + 7,000 of 10,000 litres
+          stop    arrive  pump   leave  window    litres
+          Dairy                  05:00
+          Ash     05:03   05:03  05:13  any time   5,000
+          Birch   05:17   05:17  05:27  any time   4,000
+          Dairy   05:32          05:32
+          Cedar   05:35   05:35  05:45  any time   3,000
+          Damson  05:49   05:49  05:59  any time   4,000
+          Dairy   06:04
+
+        tactic  attempts  successes  steps  moves kept  km saved  km/1000 steps
+        part           3          3      6           0     0.000          0.000
+        mend           3          3      6           0     0.000          0.000
+        merge          3          1      9           1     4.000        444.444
+        main           1          1     28           1     4.000        142.857
+
+        Tried, but added nothing to the plan: part, mend
+
+        """,
+    }
+  })
+}

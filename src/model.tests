@@ -85,6 +85,18 @@ pub fn moved(day: Day, routes: [Route], move: Move, ids: [Size]) -> List<Route>?
       next[t][r].append(other_tail)
       next[u][s].append(tail)
     }
+    :split(a) => {
+      (t, r, at) = try locate(routes, ids[a])
+      if at == 0 { return none }
+      tail = next[t][r].split_off(at)
+      next[t].insert(r + 1, tail)
+    }
+    :join(a) => {
+      (t, r, _) = try locate(routes, ids[a])
+      if not routes[t][1..].any(run => run[0] == ids[a]) { return none }
+      later = next[t].remove(r)
+      next[t][r - 1].append(later)
+    }
   }
 
   for tanker, edit route in next {

@@ -26,6 +26,8 @@ fn Author.instruction(edit self, farms: Int, depth: Int) -> Text {
       "cross {a} with {b}",
       "move {a} before {b}",
       "move {a} after {b}",
+      "split before {a}",
+      "join before {a}",
       "{@pick(["best", "first"])} t in tankers {@tanker_words(b)} \{ move {a} onto t }",
       "first t in tankers {@tanker_words(b)}, g in farms on t \{ swap {a} with g }",
     ])

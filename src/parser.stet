@@ -67,6 +67,13 @@ fn Parser.here(edit self) -> Size {
 
 fn Parser.eat(edit self, word: Str) -> Bool { @input.eat_keyword(word, name_chars) }
 
+// Looks ahead. A word is empty if something else comes there.
+fn Parser.next_two_words(self) -> (Text, Text) {
+  var ahead = copy @input
+  first: Text = ahead.eat_word(name_chars)
+  (first, ahead.eat_word(name_chars))
+}
+
 fn Parser.expected(edit self, what: Str) -> scan.ParseError {
   at = @here()
   @input.error_at(at, "expected {what}")
@@ -201,6 +208,12 @@ fn Parser.instruction(edit self) -> Instruction {
 
   at = @here()
   word = @name("a move, a tactic's name, or a word such as `try`")
+  if (word == "split" or word == "join") and not @is_call(word) {
+    @need("before")
+    farm = @slot(:farm)
+    return :move(if word == "split" { :split(farm) } else { :join(farm) })
+  }
+
   keyword = find_keyword(word) else return @call(word, at)
   match keyword {
     :tactic => fail @input.error_at(at, "expected a `}` to end the tactic above")
@@ -235,6 +248,20 @@ fn Parser.instruction(edit self) -> Instruction {
     :skip => :skip
     :give_up => :give_up
   }
+}
+
+// `split` and `join` aren't keywords, so a tactic may have either name. Instructions need nothing
+// between them, so even `split before x` is calls, if each of its words could begin an instruction.
+fn Parser.is_call(self, name: Str) -> Bool {
+  (second, third) = @next_two_words()
+  if second != "before" { return true }
+  if not @is_bare_tactic(name) { return false }
+  if third.is_empty() { return @defined.has(second) }
+  @is_bare_tactic(second) and (@defined.has(third) or find_keyword(third) is not none)
+}
+
+fn Parser.is_bare_tactic(self, name: Str) -> Bool {
+  @defined.get(name) is some(tactic) and @tactics[tactic.id].parameters.is_empty()
 }
 
 fn Parser.two_farms(edit self, between: Str) -> (Slot, Slot) {

@@ -20,6 +20,33 @@ test "moves" {
     == [:move(:put_before(0, 1)), :move(:put_after(1, 0)), :move(:put_onto(1, 2))]
 }
 
+test "split and join are moves, and can still be names" {
+  expect body("split before a join # a comment\n before b") == [:move(:split(0)), :move(:join(1))]
+  expect body(`each split in farms, join in farms { split before join; join before split }`)
+    == body(`each x in farms, y in farms { split before y; join before x }`)
+  tactics = parse(
+    `tactic split(farm a) { split before a } tactic join { skip }`
+      + `tactic main(farm a) { split(a) join join before a split before a join }`
+  )
+  expect tactics[2].body
+    == [:call(0, [0]), :call(1, []), :move(:join(0)), :move(:split(0)), :call(1, [])]
+}
+
+// The last tactic's instructions, when the first is named split and the second before.
+fn body_with_before(parameters: Str, text: Str) -> List<Instruction> {
+  helpers = "tactic split \{ skip } tactic before{parameters} \{ skip } tactic b \{ skip }"
+  parse("{helpers} tactic main(farm a, farm b) \{ {text} }")[3].body
+}
+
+test "a call of split and then one of before are still calls" {
+  expect body_with_before("", "split before") == [:call(0, []), :call(1, [])]
+  expect body_with_before("", "split before skip") == [:call(0, []), :call(1, []), :skip]
+  expect body_with_before("", "split before b") == [:call(0, []), :call(1, []), :call(2, [])]
+  expect body_with_before("(farm x)", "split before(a)") == [:call(0, []), :call(1, [0])]
+  expect body_with_before("", "split before a") == [:move(:split(0))]
+  expect body_with_before("(farm x)", "split before b") == [:move(:split(1))]
+}
+
 test "combinations" {
   expect body(`try { fail } improve { valid }`) == [:attempt([:give_up]), :improve([:valid])]
   expect body(`repeat { skip } repeat 3 { skip }`) == [:repeat(none, [:skip]), :repeat(3, [:skip])]
@@ -133,6 +160,8 @@ test "a tanker is refused wherever a farm is needed" {
     "move t onto t",
     "move a before t",
     "move a after t",
+    "split before t",
+    "join before t",
     "put(t, t)",
     `each x in farms before t { skip }`,
     `each x in farms after t { skip }`,

@@ -57,6 +57,8 @@ pub type Move =
   | put_after(FarmId, FarmId)
   | put_onto(FarmId, TankerId)
   | drop(FarmId)
+  | split(FarmId)
+  | join(FarmId)
 
 pub type Fault =
   | missed(FarmId)
@@ -218,7 +220,7 @@ pub fn Plan.faults(self, day: Day) -> List<Fault> {
 pub fn Plan.after(self, day: Day, move: Move) -> Plan? {
   claim if result is some(next) and @is_sound(day) { next.is_sound(day) }
 
-  changes = try @changes_for(move)
+  changes = try @changes_for(day, move)
   @with_changes(day, changes)
 }
 
@@ -226,11 +228,11 @@ pub fn Plan.after(self, day: Day, move: Move) -> Plan? {
 pub fn Plan.after_again(take self, day: Day, move: Move) -> Plan {
   claim (old self).after(day, move) == result
 
-  changes = @changes_for(move) else panic("this move was made from this plan before")
+  changes = @changes_for(day, move) else panic("this move was made from this plan before")
   @with_changes(day, changes)
 }
 
-fn Plan.changes_for(self, move: Move) -> List<Change>? {
+fn Plan.changes_for(self, day: Day, move: Move) -> List<Change>? {
   claim @repeats_no_farm(result)
 
   changes = try match move {
@@ -241,6 +243,8 @@ fn Plan.changes_for(self, move: Move) -> List<Change>? {
     :put_after(a, b) => @moved(a, try @find(b).map(stop => Stop { ..stop, at: stop.at + 1 }))
     :put_onto(a, tanker) => @moved_onto(a, tanker)
     :drop(a) => [@taken_from(try @find(a), a)]
+    :split(a) => @split(day, a)
+    :join(a) => @joined(a)
   }
 
   if changes.all(change => @has_already(change)) { return none }
@@ -387,6 +391,31 @@ fn Plan.moved_onto(self, farm: FarmId, tanker: TankerId) -> List<Change>? {
 
   arrival = Change { tanker, run: 0, farms: [farm], is_new: true }
   if @find(farm) is some(from) { [arrival, @taken_from(from, farm)] } else { [arrival] }
+}
+
+fn Plan.split(self, day: Day, farm: FarmId) -> List<Change>? {
+  claim @repeats_no_farm(result)
+
+  stop = try @find(farm)
+  if stop.at == 0 or not @may_add_run(day, stop.tanker) { return none }
+  run = @run_of(stop)
+  [
+    stop.given(run[..stop.at]),
+    Change { tanker: stop.tanker, run: stop.run + 1, farms: run[stop.at..], is_new: true },
+  ]
+}
+
+fn Plan.joined(self, farm: FarmId) -> List<Change>? {
+  claim @repeats_no_farm(result)
+
+  stop = try @find(farm)
+  if stop.at > 0 or stop.run == 0 { return none }
+  earlier = Stop { ..stop, run: stop.run - 1 }
+  [earlier.given(@run_of(earlier) + @run_of(stop)), stop.given([])]
+}
+
+fn Plan.may_add_run(self, day: Day, tanker: TankerId) -> Bool {
+  @runs(tanker).size < day.tankers[tanker].max_runs
 }
 
 fn Plan.taken_from(self, stop: Stop, farm: FarmId) -> Change {

@@ -81,6 +81,19 @@ test "a farm joins its neighbour's run, or a tanker's last, and an empty run dis
   expect with_runs("ab+c/f/", :put_onto(c, 0)) == "refused"
 }
 
+test "split makes a new run straight after the old one, if the tanker may make another" {
+  expect with_runs("abc+d/ef/", :split(b)) == "a+bc+d/ef/"
+  expect with_runs("abc+d/ef/", :split(f)) == "abc+d/e+f/"
+  expect with_runs("abc+d/ef/", :split(each(a, d, missed))) == "refused"
+  expect with_runs("a+bc+d/ef/", :split(c)) == "refused"
+}
+
+test "join needs a farm that begins a later run" {
+  expect with_runs("a+bc+d/ef/", :join(b)) == "abc+d/ef/"
+  expect with_runs("a+bc+d/ef/", :join(d)) == "a+bcd/ef/"
+  expect with_runs("a+bc+d/ef/", :join(each(a, c, e, missed))) == "refused"
+}
+
 test "each run's overload is listed, in order and before the lateness" {
   var day = along_a_road([10, 20, 30, 40, 50], 1)
   edit tanker = day.tankers[0]
@@ -114,13 +127,15 @@ test "a full tanker isn't a fault, but one litre more is" {
 
 fn random_move(edit rng: random.Rng) -> Move {
   (one, other) = (rng.below(farm_count), rng.below(farm_count))
-  match rng.below(13) / 2 {
+  match rng.below(17) / 2 {
     0 => :swap(one, other)
     1 => :reverse(one, other)
     2 => :cross(one, other)
     3 => :put_before(one, other)
     4 => :put_after(one, other)
     5 => :put_onto(one, rng.below(tanker_count))
+    6 => :split(one)
+    7 => :join(one)
     else => :drop(one)
   }
 }

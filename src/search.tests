@@ -14,7 +14,8 @@ data Ending {
 // Farms a to d are 10, 20, 30 and 40 km down the road, and a to d name them in the instructions.
 // So the starting routes, "badc/", are 100 km long, and the best are 80.
 fn ending(instructions: Str, budget: Size = 1000, helpers: Str = "") -> Ending {
-  day = along_a_road([10, 20, 30, 40], 2)
+  var day = along_a_road([10, 20, 30, 40], 2)
+  day.tankers[0].max_runs = 3
   tactics =
     parser.parse("{helpers} tactic main(farm a, farm b, farm c, farm d) \{ {instructions} }")
   start = Plan.new(day, routes_of("badc/"))
@@ -41,6 +42,12 @@ test "a sequence that fails is undone from its start, and try carries on from th
   expect left_by("swap a with b; reverse b to c") == "acdb/"
   expect left_by("swap a with b; drop c; drop c") == failed
   expect left_by(`drop d; try { swap a with b; fail } drop a`) == "bc/"
+}
+
+test "a failure puts every unloading back" {
+  expect left_by("split before a; split before c; split before d") == failed
+  expect left_by(`split before d; try { join before d; split before a; fail }`) == "ba+dc/"
+  expect left_by(`split before c; try { drop c; fail }`) == "bad+c/"
 }
 
 test "first takes the first branch that succeeds, from the untouched routes" {
@@ -143,6 +150,13 @@ test "moves that cancel out aren't credited, even if they lead on to a better pl
       + `tactic mend(farm x, farm y) { swap x with y }`,
   )
   expect end.gains == [Gain {}, Gain {}, Gain { moves: 1, saved: Score { metres: 20_000 } }]
+}
+
+test "routes that unload at different points aren't a circle" {
+  end = ending("split before a; split before c; join before a; join before c; swap a with b")
+  expect end.best == "abdc/" and end.gains[0].moves == 1
+  detour = ending("split before d; swap a with b; join before d")
+  expect detour.best == "abdc/" and detour.gains[0].moves == 3
 }
 
 test "a loop that goes round in circles doesn't keep them all" {
