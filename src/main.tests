@@ -793,3 +793,55 @@ test "a split that's joined again is a circle, and a join that's kept is credite
     }
   })
 }
+
+test "a run is handed to another tanker, or to the end of its own" with scenarios {
+  with_tool(() => {
+    day = five_farms(
+      [`5000`, `4000`, `3000, "closes": "05:15"`, `4000`, `12000`],
+      [
+        tanker(
+          "Clover",
+          `"capacity": 10000, "runs": 2, "unload_minutes": 30`,
+          "Ash Birch Dairy Cedar Damson",
+        ),
+        tanker("Daisy", `"capacity": 10000`, "Elm"),
+        tanker("Rose", `"capacity": 12000`, ""),
+      ],
+    )
+    strategy = `tactic hand_over(farm a, tanker t) { move run with a onto t }`
+      + `tactic main { each a in farms leading { try { first t in tankers { improve {`
+      + ` hand_over(a, t) } } } } }`
+    expect run_on(day, strategy: strategy) == CommandResult {
+      stdout: """
+        Starting plan: 36.000 km, not valid
+          Clover is 60 minutes late at Cedar
+          Daisy is 2,000 litres over capacity
+        Best plan: 36.000 km, valid
+        The strategy finished in 29 steps.
+
+        Clover: 24.000 km, 7,000 + 9,000 of 10,000 litres
+          stop    arrive  pump   leave  window       litres
+          Dairy                  05:00
+          Cedar   05:03   05:03  05:13  00:00-05:15   3,000
+          Damson  05:17   05:17  05:27  any time      4,000
+          Dairy   05:32          06:02
+          Ash     06:05   06:05  06:15  any time      5,000
+          Birch   06:19   06:19  06:29  any time      4,000
+          Dairy   06:34
+
+        Daisy: not needed
+
+        Rose: 12.000 km, 12,000 of 12,000 litres
+          stop   arrive  pump   leave  window    litres
+          Dairy                 05:00
+          Elm    05:06   05:06  05:16  any time  12,000
+          Dairy  05:22
+
+        tactic     attempts  successes  steps  moves kept  overload cut  lateness cut  km saved  km/1000 steps
+        hand_over         7          4     14           2         2,000            60     0.000          0.000
+        main              1          1     29           2         2,000            60     0.000          0.000
+
+        """,
+    }
+  })
+}

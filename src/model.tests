@@ -85,6 +85,11 @@ pub fn moved(day: Day, routes: [Route], move: Move, ids: [Size]) -> List<Route>?
       next[t][r].append(other_tail)
       next[u][s].append(tail)
     }
+    :put_run_onto(a, tanker) => {
+      (t, r, _) = try locate(routes, ids[a])
+      run = next[t].remove(r)
+      next[ids[tanker]].push(run)
+    }
     :split(a) => {
       (t, r, at) = try locate(routes, ids[a])
       if at == 0 { return none }

@@ -29,6 +29,7 @@ fn Author.instruction(edit self, farms: Int, depth: Int) -> Text {
       "split before {a}",
       "join before {a}",
       "{@pick(["best", "first"])} t in tankers {@tanker_words(b)} \{ move {a} onto t }",
+      "{@pick(["best", "first"])} t in tankers {@tanker_words(b)} \{ move run with {a} onto t }",
       "first t in tankers {@tanker_words(b)}, g in farms on t \{ swap {a} with g }",
     ])
   }

@@ -271,6 +271,15 @@ fn Parser.two_farms(edit self, between: Str) -> (Slot, Slot) {
 }
 
 fn Parser.relocation(edit self) -> Move {
+  // A farm may be named `run`, but then `with` can't come next.
+  if @next_two_words() is ("run", "with") {
+    @need("run")
+    @need("with")
+    member = @slot(:farm)
+    @need("onto")
+    return :put_run_onto(member, @slot(:tanker))
+  }
+
   farm = @slot(:farm)
   if @eat("before") { return :put_before(farm, @slot(:farm)) }
   if @eat("after") { return :put_after(farm, @slot(:farm)) }

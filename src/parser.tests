@@ -20,6 +20,13 @@ test "moves" {
     == [:move(:put_before(0, 1)), :move(:put_after(1, 0)), :move(:put_onto(1, 2))]
 }
 
+test "a run can be moved, and so can a farm that's named run" {
+  expect body("move run with b onto t") == [:move(:put_run_onto(1, 2))]
+  expect body(`each run in farms { move run onto t; move run before a; move run with run onto t }`)
+    == body(`each x in farms { move x onto t; move x before a; move run with x onto t }`)
+  expect complaint(`tactic run { skip } tactic main { run }`) == "accepted"
+}
+
 test "split and join are moves, and can still be names" {
   expect body("split before a join # a comment\n before b") == [:move(:split(0)), :move(:join(1))]
   expect body(`each split in farms, join in farms { split before join; join before split }`)
@@ -146,6 +153,7 @@ fn complaint_with_names(instruction: Str) -> Text {
 test "a farm is refused wherever a tanker is needed" {
   instruction = each(
     "move a onto a",
+    "move run with a onto a",
     "put(a, a)",
     `each x in farms on a { skip }`,
     `each x in missed { move a onto x }`,
@@ -158,6 +166,7 @@ test "a tanker is refused wherever a farm is needed" {
     "swap t with a",
     "reverse a to t",
     "move t onto t",
+    "move run with t onto t",
     "move a before t",
     "move a after t",
     "split before t",

@@ -56,6 +56,7 @@ pub type Move =
   | put_before(FarmId, FarmId)
   | put_after(FarmId, FarmId)
   | put_onto(FarmId, TankerId)
+  | put_run_onto(FarmId, TankerId)
   | drop(FarmId)
   | split(FarmId)
   | join(FarmId)
@@ -242,6 +243,7 @@ fn Plan.changes_for(self, day: Day, move: Move) -> List<Change>? {
     :put_before(a, b) => @moved(a, try @find(b))
     :put_after(a, b) => @moved(a, try @find(b).map(stop => Stop { ..stop, at: stop.at + 1 }))
     :put_onto(a, tanker) => @moved_onto(a, tanker)
+    :put_run_onto(a, tanker) => @moved_run(day, a, tanker)
     :drop(a) => [@taken_from(try @find(a), a)]
     :split(a) => @split(day, a)
     :join(a) => @joined(a)
@@ -391,6 +393,15 @@ fn Plan.moved_onto(self, farm: FarmId, tanker: TankerId) -> List<Change>? {
 
   arrival = Change { tanker, run: 0, farms: [farm], is_new: true }
   if @find(farm) is some(from) { [arrival, @taken_from(from, farm)] } else { [arrival] }
+}
+
+fn Plan.moved_run(self, day: Day, farm: FarmId, tanker: TankerId) -> List<Change>? {
+  claim @repeats_no_farm(result)
+
+  (stop, count) = (try @find(farm), @runs(tanker).size)
+  applies = if stop.tanker == tanker { stop.run < count - 1 } else { @may_add_run(day, tanker) }
+  if not applies { return none }
+  [Change { tanker, run: count, farms: @run_of(stop), is_new: true }, stop.given([])]
 }
 
 fn Plan.split(self, day: Day, farm: FarmId) -> List<Change>? {

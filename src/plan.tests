@@ -81,6 +81,14 @@ test "a farm joins its neighbour's run, or a tanker's last, and an empty run dis
   expect with_runs("ab+c/f/", :put_onto(c, 0)) == "refused"
 }
 
+test "a whole run becomes a tanker's last, if the tanker is left with no more than it may make" {
+  expect with_runs("ab+cd/ef/", :put_run_onto(b, 1)) == "cd/ef+ab/"
+  expect with_runs("ab+cd/ef/", :put_run_onto(e, 2)) == "ab+cd//ef"
+  expect with_runs("ab+c+d/e+f/", :put_run_onto(a, 0)) == "c+d+ab/e+f/"
+  expect with_runs("ab+cd/e+f/", :put_run_onto(a, 1)) == "refused"
+  expect with_runs("ab+cd/ef/", :put_run_onto(each(c, missed), 0)) == "refused"
+}
+
 test "split makes a new run straight after the old one, if the tanker may make another" {
   expect with_runs("abc+d/ef/", :split(b)) == "a+bc+d/ef/"
   expect with_runs("abc+d/ef/", :split(f)) == "abc+d/e+f/"
@@ -127,7 +135,7 @@ test "a full tanker isn't a fault, but one litre more is" {
 
 fn random_move(edit rng: random.Rng) -> Move {
   (one, other) = (rng.below(farm_count), rng.below(farm_count))
-  match rng.below(17) / 2 {
+  match rng.below(19) / 2 {
     0 => :swap(one, other)
     1 => :reverse(one, other)
     2 => :cross(one, other)
@@ -136,6 +144,7 @@ fn random_move(edit rng: random.Rng) -> Move {
     5 => :put_onto(one, rng.below(tanker_count))
     6 => :split(one)
     7 => :join(one)
+    8 => :put_run_onto(one, rng.below(tanker_count))
     else => :drop(one)
   }
 }

@@ -325,6 +325,7 @@ fn resolve(move: Move, bound: [Size]) -> Move {
     :put_before(a, b) => :put_before(bound[a], bound[b])
     :put_after(a, b) => :put_after(bound[a], bound[b])
     :put_onto(a, tanker) => :put_onto(bound[a], bound[tanker])
+    :put_run_onto(a, tanker) => :put_run_onto(bound[a], bound[tanker])
     :drop(a) => :drop(bound[a])
     :split(a) => :split(bound[a])
     :join(a) => :join(bound[a])
