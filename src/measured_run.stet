@@ -14,9 +14,10 @@ pub type MeasuredRun {
   pub readonly farms: Run,
   pub readonly litres: Int,
   pub readonly metres: Int,
-  pub readonly deadlines: List<Deadline>,  // In the order of the farms.
-  busy_minutes: Int,                       // All the driving and pumping, but no waiting.
+  deadlines: List<Deadline>,  // In the order of the farms.
+  busy_minutes: Int,          // All the driving and pumping, but no waiting.
   earliest_back: Int,
+  on_time_until: Int,  // The latest that it can leave and miss no deadline, or -1 if it can't.
   pub readonly fingerprint: u64,
   pub readonly farm_bits: u64,
 }
@@ -25,14 +26,21 @@ pub type MeasuredRun {
 // A set of bits lets a search for a farm pass over most short runs without reading them.
 pub spec fn has_bits_for(bits: u64, farms: [FarmId]) -> Bool {
   opaque
-  every farm in farms { (bits & bit_for(farm)) != 0 }
+  every farm in farms { may_have(bits, farm) }
 }
 
-pub fn bit_for(farm: FarmId) -> u64 { u64(1) << (farm % 64) }
+fn bits_for(farm: FarmId) -> u64 { (u64(1) << (farm % 64)) | (u64(1) << (farm % 61)) }
+
+pub fn may_have(bits: u64, farm: FarmId) -> Bool { (bits & bits_for(farm)) == bits_for(farm) }
 
 // Adds one more value to the hash of a list.
 pub fn hash_with(hash: u64, value: u64) -> u64 {
   ((hash ^ value) *% splitmix.increment).rotate_left(29)
+}
+
+// Returns the deadlines that it may miss by leaving then.
+pub fn MeasuredRun.deadlines_at_risk(self, leaves: Int) -> [Deadline] {
+  if leaves <= @on_time_until { @deadlines[..0] } else { @deadlines }
 }
 
 pub fn MeasuredRun.back(self, leaves: Int) -> Int { max(leaves + @busy_minutes, @earliest_back) }
@@ -50,11 +58,12 @@ pub fn MeasuredRun.new(day: Day, take farms: Run) -> MeasuredRun {
 
   // `earliest` is the time for a run that leaves at midnight, before which none can.
   var place = Place.depot, busy_minutes = 0, earliest = 0, litres = 0, metres = 0
-  var deadlines = List<Deadline>(), hash = splitmix.increment, farm_bits: u64 = 0
+  var deadlines = List<Deadline>(), on_time_until = Int.max_value()
+  var hash = splitmix.increment, farm_bits: u64 = 0
   for at, id in farms {
     invariant has_bits_for(farm_bits, farms[..at])
 
-    farm_bits |= bit_for(id)
+    farm_bits |= bits_for(id)
     hash = hash_with(hash, u64(id))
     farm = day.farms[id]
     leg = day.leg(place, :farm(id))
@@ -65,7 +74,9 @@ pub fn MeasuredRun.new(day: Day, take farms: Run) -> MeasuredRun {
     metres += leg.metres
     if farm.closes is some(closes) {
       (leave_by, least_late) = (closes - busy_minutes, max(earliest - closes, 0))
+      deadlines.reserve(farms.size - at)
       deadlines.push(Deadline { farm: id, leave_by, least_late })
+      on_time_until = min(on_time_until, if least_late > 0 { -1 } else { leave_by })
     }
   }
 
@@ -77,6 +88,7 @@ pub fn MeasuredRun.new(day: Day, take farms: Run) -> MeasuredRun {
     deadlines,
     busy_minutes: busy_minutes + home.minutes,
     earliest_back: earliest + home.minutes,
+    on_time_until,
     fingerprint: splitmix.mix(hash),
     farm_bits,
   }

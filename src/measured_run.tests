@@ -19,7 +19,10 @@ test "a run is as late at each farm as the model's, whenever it leaves" (seed: u
   (day.tankers[0].leaves, day.tankers[0].back_by) = (leaves, 0)
   run = MeasuredRun.new(day, farms)
   lateness = farms.map(farm => {
-    run.deadlines.first_where(deadline => deadline.farm == farm)?.minutes_late(leaves) else 0
+    run.deadlines_at_risk(leaves)
+        .first_where(deadline => deadline.farm == farm)
+        ?.minutes_late(leaves)
+      else 0
   })
 
   expect lateness + [run.back(leaves)] == model.lateness(day, 0, [farms])[1..]

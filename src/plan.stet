@@ -3,7 +3,7 @@ part proofs/plan
 
 import splitmix
 import ./day { Day, FarmId, Place, Route, Run, TankerId, has_no_farm_twice, times_listed, times_on }
-import ./measured_run { MeasuredRun, bit_for, has_bits_for, hash_with }
+import ./measured_run { MeasuredRun, has_bits_for, hash_with, may_have }
 import ./schedule
 import ./score { Score, farms_in }
 
@@ -166,9 +166,9 @@ pub fn Plan.find(self, farm: FarmId) -> Stop? {
   }
 
   for tanker, route in @scored {
-    if (route.farm_bits & bit_for(farm)) == 0 { continue }
+    if not may_have(route.farm_bits, farm) { continue }
     for run, measured in route.runs {
-      if (measured.farm_bits & bit_for(farm)) == 0 { continue }
+      if not may_have(measured.farm_bits, farm) { continue }
       if measured.farms.find(farm) is some(at) { return Stop { tanker, run, at } }
     }
   }
@@ -244,7 +244,7 @@ fn Plan.changes_for(self, day: Day, move: Move) -> List<Change>? {
     :put_after(a, b) => @moved(a, try @find(b).map(stop => Stop { ..stop, at: stop.at + 1 }))
     :put_onto(a, tanker) => @moved_onto(a, tanker)
     :put_run_onto(a, tanker) => @moved_run(day, a, tanker)
-    :drop(a) => [@taken_from(try @find(a), a)]
+    :drop(a) => [@taken_from(try @find(a))]
     :split(a) => @split(day, a)
     :join(a) => @joined(a)
   }
@@ -374,13 +374,15 @@ fn Plan.crossed(self, a: FarmId, b: FarmId) -> List<Change>? {
 fn Plan.moved(self, farm: FarmId, to: Stop) -> List<Change>? {
   claim @repeats_no_farm(result)
 
-  run = @run_of(to)
-  arrival = to.given(without(run[..to.at], farm) + [farm] + without(run[to.at..], farm))
-  if @find(farm) is some(from) and not from.is_on_run_of(to) {
-    return [arrival, @taken_from(from, farm)]
-  }
-
-  [arrival]
+  (run, found) = (@run_of(to), @find(farm))
+  var farms = Run()
+  farms.reserve(run.size + 1)
+  farms.extend(run)
+  farms.insert(to.at, farm)
+  from = found else return [to.given(farms)]
+  if not from.is_on_run_of(to) { return [to.given(farms), @taken_from(from)] }
+  farms.remove(if from.at < to.at { from.at } else { from.at + 1 })
+  [to.given(farms)]
 }
 
 fn Plan.moved_onto(self, farm: FarmId, tanker: TankerId) -> List<Change>? {
@@ -392,7 +394,7 @@ fn Plan.moved_onto(self, farm: FarmId, tanker: TankerId) -> List<Change>? {
   }
 
   arrival = Change { tanker, run: 0, farms: [farm], is_new: true }
-  if @find(farm) is some(from) { [arrival, @taken_from(from, farm)] } else { [arrival] }
+  if @find(farm) is some(from) { [arrival, @taken_from(from)] } else { [arrival] }
 }
 
 fn Plan.moved_run(self, day: Day, farm: FarmId, tanker: TankerId) -> List<Change>? {
@@ -429,8 +431,8 @@ fn Plan.may_add_run(self, day: Day, tanker: TankerId) -> Bool {
   @runs(tanker).size < day.tankers[tanker].max_runs
 }
 
-fn Plan.taken_from(self, stop: Stop, farm: FarmId) -> Change {
-  stop.given(without(@run_of(stop), farm))
+fn Plan.taken_from(self, stop: Stop) -> Change {
+  var farms = copy @run_of(stop)
+  farms.remove(stop.at)
+  stop.given(farms)
 }
-
-fn without(run: [FarmId], farm: FarmId) -> Run { run.filter(other => other != farm) }

@@ -82,7 +82,7 @@ pub fn of_route(
   var ready: Int = tanker.leaves, back: Int = tanker.leaves, farms = 0, excess = 0, metres = 0
   var late_minutes: i128 = 0
   for run in runs {
-    for deadline in run.deadlines {
+    for deadline in run.deadlines_at_risk(ready) {
       minutes = deadline.minutes_late(ready)
       if minutes > 0 {
         late_minutes += minutes
