@@ -125,6 +125,11 @@ fn read_farm(entry: FarmEntry) -> Farm {
 }
 
 fn read_tankers(entries: [TankerEntry]) -> List<Tanker> {
+  claim if succeeds {
+    result.size == entries.size
+      and every at, tanker in result { tanker.max_runs == entries[at].runs }
+  }
+
   var names = Set<Text>()
   entries.map(entry => {
     if names.has(entry.name) {
@@ -203,7 +208,12 @@ spec fn are_joined(day: Day, a: Place, b: Place) -> Bool {
 }
 
 fn read_routes(tankers: [TankerEntry], places: Places) -> List<Route> {
-  claim if succeeds { has_no_farm_twice(result) }
+  claim if succeeds { has_no_farm_twice(result) and result.size == tankers.size }
+  claim if succeeds {
+    every at, route in result {
+      route.size <= tankers[at].runs and every run in route { run.size > 0 }
+    }
+  }
 
   var listed = Set<Int>(), routes = List<Route>()
   for tanker in tankers {

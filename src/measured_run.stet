@@ -22,6 +22,8 @@ pub type MeasuredRun {
   pub readonly farm_bits: u64,
 }
   claim has_bits_for(@farm_bits, @farms)
+  claim @on_time_until < 0 or are_met(@deadlines, @on_time_until)
+  claim @earliest_back >= 0
 
 // A set of bits lets a search for a farm pass over most short runs without reading them.
 pub spec fn has_bits_for(bits: u64, farms: [FarmId]) -> Bool {
@@ -33,6 +35,12 @@ fn bits_for(farm: FarmId) -> u64 { (u64(1) << (farm % 64)) | (u64(1) << (farm % 
 
 pub fn may_have(bits: u64, farm: FarmId) -> Bool { (bits & bits_for(farm)) == bits_for(farm) }
 
+pub proof fn more_bits(one: u64, other: u64, farms: [FarmId]) {
+  claim if has_bits_for(one, farms) or has_bits_for(other, farms) {
+    has_bits_for(one | other, farms)
+  }
+}
+
 // Adds one more value to the hash of a list.
 pub fn hash_with(hash: u64, value: u64) -> u64 {
   ((hash ^ value) *% splitmix.increment).rotate_left(29)
@@ -40,6 +48,8 @@ pub fn hash_with(hash: u64, value: u64) -> u64 {
 
 // Returns the deadlines that it may miss by leaving then.
 pub fn MeasuredRun.deadlines_at_risk(self, leaves: Int) -> [Deadline] {
+  claim if leaves >= 0 { are_met(result, leaves) == @is_on_time(leaves) }
+
   if leaves <= @on_time_until { @deadlines[..0] } else { @deadlines }
 }
 
@@ -51,6 +61,20 @@ pub spec fn MeasuredRun.is_right(self, day: Day) -> Bool {
   every id in @farms { id < day.farms.size }
     and @litres == @farms.sum(id => schedule.litres_at(day, id))
     and @metres == schedule.run_metres(day, @farms)
+    and every leaves: Int {
+      if leaves >= 0 { @is_timed(day, leaves) }
+    }
+}
+
+pub spec fn MeasuredRun.is_timed(self, day: Day, leaves: Int) -> Bool {
+  schedule.return_time(day, leaves, @farms) == max(leaves + @busy_minutes, @earliest_back)
+    and schedule.keeps_windows(day, leaves, @farms) == @is_on_time(leaves)
+}
+
+pub spec fn MeasuredRun.is_on_time(self, leaves: Int) -> Bool { are_met(@deadlines, leaves) }
+
+pub spec fn are_met(deadlines: [Deadline], leaves: Int) -> Bool {
+  every deadline in deadlines { leaves <= deadline.leave_by and deadline.least_late <= 0 }
 }
 
 pub fn MeasuredRun.new(day: Day, take farms: Run) -> MeasuredRun {
@@ -62,6 +86,20 @@ pub fn MeasuredRun.new(day: Day, take farms: Run) -> MeasuredRun {
   var hash = splitmix.increment, farm_bits: u64 = 0
   for at, id in farms {
     invariant has_bits_for(farm_bits, farms[..at])
+    invariant place == schedule.last_place(farms[..at])
+    invariant metres == schedule.outward_metres(day, farms[..at])
+    invariant earliest >= 0 and (on_time_until < 0 or are_met(deadlines, on_time_until))
+    invariant every leaves: Int {
+      if leaves >= 0 {
+        schedule.finish_time(day, leaves, farms[..at]) == max(leaves + busy_minutes, earliest)
+      }
+    }
+
+    invariant every leaves: Int {
+      if leaves >= 0 {
+        schedule.keeps_windows(day, leaves, farms[..at]) == are_met(deadlines, leaves)
+      }
+    }
 
     farm_bits |= bits_for(id)
     hash = hash_with(hash, u64(id))

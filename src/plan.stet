@@ -16,13 +16,19 @@ fn ScoredRoute.new(
   take runs: List<Frozen<MeasuredRun>>,
 ) -> ScoredRoute {
   claim result.runs == old runs and tanker < day.tankers.size
-  claim if every run in result.runs { run.is_right(day) } {
+  claim if score.are_right(day, result.runs) {
     score.fits_route(result.score, day, day.tankers[tanker], farms_in(result.runs))
   }
 
   route_score = score.of_route(day, tanker, runs, (_, _) => {})
   var hash = splitmix.mix(u64(tanker) + 1), farm_bits: u64 = 0
-  for run in runs {
+  for at, run in runs {
+    invariant every done in runs[..at] { has_bits_for(farm_bits, done.farms) }
+
+    prove every done in runs[..at + 1] { has_bits_for(farm_bits | run.farm_bits, done.farms) } by {
+      measured_run.more_bits(farm_bits, run.farm_bits, done.farms)
+    }
+
     farm_bits |= run.farm_bits
     hash = hash_with(hash, run.fingerprint)
   }
@@ -166,13 +172,20 @@ pub fn Plan.find(self, farm: FarmId) -> Stop? {
   }
 
   for tanker, route in @scored {
+    invariant every passed in @scored[..tanker] {
+      every run in passed.runs { not run.farms.has(farm) }
+    }
+
     if not may_have(route.farm_bits, farm) { continue }
     for run, measured in route.runs {
+      invariant every passed in route.runs[..run] { not passed.farms.has(farm) }
+
       if not may_have(measured.farm_bits, farm) { continue }
       if measured.farms.find(farm) is some(at) { return Stop { tanker, run, at } }
     }
   }
 
+  proof never_listed(@listed(), farm)
   none
 }
 
@@ -234,19 +247,19 @@ pub fn Plan.after_again(take self, day: Day, move: Move) -> Plan {
 }
 
 fn Plan.changes_for(self, day: Day, move: Move) -> List<Change>? {
-  claim @repeats_no_farm(result)
+  claim @stays_allowed(day, result)
 
   changes = try match move {
-    :swap(a, b) => @swapped(a, b)
-    :reverse(a, b) => @reversed(a, b)
-    :cross(a, b) => @crossed(a, b)
-    :put_before(a, b) => @moved(a, try @find(b))
-    :put_after(a, b) => @moved(a, try @find(b).map(stop => Stop { ..stop, at: stop.at + 1 }))
-    :put_onto(a, tanker) => @moved_onto(a, tanker)
+    :swap(a, b) => @swapped(day, a, b)
+    :reverse(a, b) => @reversed(day, a, b)
+    :cross(a, b) => @crossed(day, a, b)
+    :put_before(a, b) => @moved(day, a, try @find(b))
+    :put_after(a, b) => @moved(day, a, try @find(b).map(stop => Stop { ..stop, at: stop.at + 1 }))
+    :put_onto(a, tanker) => @moved_onto(day, a, tanker)
     :put_run_onto(a, tanker) => @moved_run(day, a, tanker)
     :drop(a) => [@taken_from(try @find(a))]
     :split(a) => @split(day, a)
-    :join(a) => @joined(a)
+    :join(a) => @joined(day, a)
   }
 
   if changes.all(change => @has_already(change)) { return none }
@@ -303,9 +316,12 @@ spec fn changed(routes: [Route], changes: [Change]) -> [Route] {
   claim result.size == routes.size
 
   last = changes.last() else return routes
-  earlier = changed(routes, changes[..changes.size - 1])
-  route = earlier.get(last.tanker) else return earlier
-  earlier.with_item_at(last.tanker, changed_route(route, last))
+  changed_once(changed(routes, changes[..changes.size - 1]), last)
+}
+
+spec fn changed_once(routes: [Route], change: Change) -> [Route] {
+  route = routes.get(change.tanker) else return routes
+  routes.with_item_at(change.tanker, changed_route(route, change))
 }
 
 spec fn changed_route(route: [Run], change: Change) -> [Run] {
@@ -320,14 +336,13 @@ spec fn changed_route(route: [Run], change: Change) -> [Run] {
   }
 }
 
-spec fn Plan.repeats_no_farm(self, changes: List<Change>?) -> Bool {
-  if changes is some(made) and has_no_farm_twice(@listed()) {
-    has_no_farm_twice(changed(@listed(), made))
-  }
+// Says that the changes put no farm in twice, and leave no tanker an empty run or one too many.
+spec fn Plan.stays_allowed(self, day: Day, changes: List<Change>?) -> Bool {
+  if changes is some(made) and day.allows(@listed()) { day.allows(changed(@listed(), made)) }
 }
 
-fn Plan.swapped(self, a: FarmId, b: FarmId) -> List<Change>? {
-  claim @repeats_no_farm(result)
+fn Plan.swapped(self, day: Day, a: FarmId, b: FarmId) -> List<Change>? {
+  claim @stays_allowed(day, result)
 
   match (@find(a), @find(b)) {
     (some(one), some(other)) if one.is_on_run_of(other) => {
@@ -348,8 +363,8 @@ fn Plan.replaced(self, stop: Stop, farm: FarmId) -> Change {
   stop.given(farms)
 }
 
-fn Plan.reversed(self, a: FarmId, b: FarmId) -> List<Change>? {
-  claim @repeats_no_farm(result)
+fn Plan.reversed(self, day: Day, a: FarmId, b: FarmId) -> List<Change>? {
+  claim @stays_allowed(day, result)
 
   (one, other) = (try @find(a), try @find(b))
   if not one.is_on_run_of(other) { return none }
@@ -358,8 +373,8 @@ fn Plan.reversed(self, a: FarmId, b: FarmId) -> List<Change>? {
   [one.given(farms)]
 }
 
-fn Plan.crossed(self, a: FarmId, b: FarmId) -> List<Change>? {
-  claim @repeats_no_farm(result)
+fn Plan.crossed(self, day: Day, a: FarmId, b: FarmId) -> List<Change>? {
+  claim @stays_allowed(day, result)
 
   (one, other) = (try @find(a), try @find(b))
   if one.is_on_run_of(other) { return none }
@@ -371,8 +386,8 @@ fn Plan.crossed(self, a: FarmId, b: FarmId) -> List<Change>? {
 }
 
 // `to` counts positions as they are before the farm leaves its old one.
-fn Plan.moved(self, farm: FarmId, to: Stop) -> List<Change>? {
-  claim @repeats_no_farm(result)
+fn Plan.moved(self, day: Day, farm: FarmId, to: Stop) -> List<Change>? {
+  claim @stays_allowed(day, result)
 
   (run, found) = (@run_of(to), @find(farm))
   var farms = Run()
@@ -385,12 +400,12 @@ fn Plan.moved(self, farm: FarmId, to: Stop) -> List<Change>? {
   [to.given(farms)]
 }
 
-fn Plan.moved_onto(self, farm: FarmId, tanker: TankerId) -> List<Change>? {
-  claim @repeats_no_farm(result)
+fn Plan.moved_onto(self, day: Day, farm: FarmId, tanker: TankerId) -> List<Change>? {
+  claim @stays_allowed(day, result)
 
   runs = @runs(tanker)
   if runs.last() is some(last) {
-    return @moved(farm, Stop { tanker, run: runs.size - 1, at: last.farms.size })
+    return @moved(day, farm, Stop { tanker, run: runs.size - 1, at: last.farms.size })
   }
 
   arrival = Change { tanker, run: 0, farms: [farm], is_new: true }
@@ -398,7 +413,7 @@ fn Plan.moved_onto(self, farm: FarmId, tanker: TankerId) -> List<Change>? {
 }
 
 fn Plan.moved_run(self, day: Day, farm: FarmId, tanker: TankerId) -> List<Change>? {
-  claim @repeats_no_farm(result)
+  claim @stays_allowed(day, result)
 
   (stop, count) = (try @find(farm), @runs(tanker).size)
   applies = if stop.tanker == tanker { stop.run < count - 1 } else { @may_add_run(day, tanker) }
@@ -407,7 +422,7 @@ fn Plan.moved_run(self, day: Day, farm: FarmId, tanker: TankerId) -> List<Change
 }
 
 fn Plan.split(self, day: Day, farm: FarmId) -> List<Change>? {
-  claim @repeats_no_farm(result)
+  claim @stays_allowed(day, result)
 
   stop = try @find(farm)
   if stop.at == 0 or not @may_add_run(day, stop.tanker) { return none }
@@ -418,8 +433,8 @@ fn Plan.split(self, day: Day, farm: FarmId) -> List<Change>? {
   ]
 }
 
-fn Plan.joined(self, farm: FarmId) -> List<Change>? {
-  claim @repeats_no_farm(result)
+fn Plan.joined(self, day: Day, farm: FarmId) -> List<Change>? {
+  claim @stays_allowed(day, result)
 
   stop = try @find(farm)
   if stop.at > 0 or stop.run == 0 { return none }

@@ -61,6 +61,10 @@ pub spec fn fits_route(score: Score, day: Day, tanker: Tanker, runs: [Run]) -> B
 
 pub spec fn farms_in(runs: [Frozen<MeasuredRun>]) -> [Run] { runs.map(run => run.farms) }
 
+pub spec fn are_right(day: Day, runs: [Frozen<MeasuredRun>]) -> Bool {
+  every run in runs { run.is_right(day) }
+}
+
 pub fn excess_litres(tanker: Tanker, run: MeasuredRun) -> Int {
   max(run.litres - tanker.capacity, 0)
 }
@@ -74,15 +78,41 @@ pub fn of_route(
   on_late: fn(Place, Int),
 ) -> Score {
   claim tanker_id < day.tankers.size
-  claim if every run in runs { run.is_right(day) } {
+  claim if are_right(day, runs) {
     fits_route(result, day, day.tankers[tanker_id], farms_in(runs))
   }
 
   tanker = day.tankers[tanker_id]
   var ready: Int = tanker.leaves, back: Int = tanker.leaves, farms = 0, excess = 0, metres = 0
   var late_minutes: i128 = 0
-  for run in runs {
-    for deadline in run.deadlines_at_risk(ready) {
+  spec route = farms_in(runs)
+  for at, run in runs {
+    invariant ready >= 0 and excess >= 0 and late_minutes >= 0
+    invariant farms == route[..at].sum(done => done.size)
+    invariant if are_right(day, runs) {
+      ready == schedule.ready_time(day, tanker, route[..at])
+        and back == schedule.end_time(day, tanker, route[..at])
+        and metres == schedule.route_metres(day, route[..at])
+    }
+
+    invariant if are_right(day, runs) {
+      (excess == 0 and late_minutes == 0) == every done in 0..at {
+        schedule.is_valid_run(
+          day,
+          tanker,
+          schedule.ready_time(day, tanker, route[..done]),
+          route[done],
+        )
+      }
+    }
+
+    prove if are_right(day, runs) { run.is_timed(day, ready) }
+    spec late_before = late_minutes
+    deadlines = run.deadlines_at_risk(ready)
+    for checked, deadline in deadlines {
+      invariant late_minutes >= late_before
+      invariant (late_minutes == late_before) == measured_run.are_met(deadlines[..checked], ready)
+
       minutes = deadline.minutes_late(ready)
       if minutes > 0 {
         late_minutes += minutes
