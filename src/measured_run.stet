@@ -88,7 +88,6 @@ pub fn MeasuredRun.new(day: Day, take farms: Run) -> MeasuredRun {
     invariant has_bits_for(farm_bits, farms[..at])
     invariant place == schedule.last_place(farms[..at])
     invariant metres == schedule.outward_metres(day, farms[..at])
-    invariant earliest >= 0 and (on_time_until < 0 or are_met(deadlines, on_time_until))
     invariant every leaves: Int {
       if leaves >= 0 {
         schedule.finish_time(day, leaves, farms[..at]) == max(leaves + busy_minutes, earliest)

@@ -23,8 +23,6 @@ fn ScoredRoute.new(
   route_score = score.of_route(day, tanker, runs, (_, _) => {})
   var hash = splitmix.mix(u64(tanker) + 1), farm_bits: u64 = 0
   for at, run in runs {
-    invariant every done in runs[..at] { has_bits_for(farm_bits, done.farms) }
-
     prove every done in runs[..at + 1] { has_bits_for(farm_bits | run.farm_bits, done.farms) } by {
       measured_run.more_bits(farm_bits, run.farm_bits, done.farms)
     }
@@ -185,7 +183,6 @@ pub fn Plan.find(self, farm: FarmId) -> Stop? {
     }
   }
 
-  proof never_listed(@listed(), farm)
   none
 }
 

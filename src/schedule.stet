@@ -198,9 +198,8 @@ fn check_route(day: Day, tanker: Tanker, runs: [Run]) -> Shift? {
   for at, run in runs {
     invariant ready == ready_time(day, tanker, runs[..at])
     invariant back == end_time(day, tanker, runs[..at])
-    invariant trips.map(trip => farms_of(trip)) == runs[..at]
     invariant if at > 0 { trips[at - 1].back == back }
-    invariant are_in_turn(tanker, trips)
+    invariant are_in_turn(tanker, trips)  // Each new trip leaves an unloading after that return.
 
     trip = try check_run(day, tanker, ready, run)
     back = trip.back

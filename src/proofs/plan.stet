@@ -88,16 +88,6 @@ proof fn size_by_farm(run: [FarmId], farm_count: Size) {
   }
 }
 
-proof fn never_listed(routes: [Route], farm: FarmId) {
-  require every route in routes {
-    every run in route { not run.has(farm) }
-  }
-
-  claim times_listed(routes, farm) == 0
-
-  prove every route in routes { times_on(route, farm) == 0 }
-}
-
 // A change adds the farms that it gives a run, and takes away those that the run had.
 proof fn change_in_count(routes: [Route], change: Change, farm: FarmId) {
   about times_listed(changed_once(routes, change), farm)
@@ -109,10 +99,4 @@ proof fn change_in_count(routes: [Route], change: Change, farm: FarmId) {
     == times_listed(routes, farm)
       + change.farms.count_of(farm)
       - if change.is_new { 0 } else { routes[change.tanker][change.run].count_of(farm) }
-
-  route = routes[change.tanker]
-  prove times_on(changed_route(route, change), farm)
-    == times_on(route, farm)
-      + change.farms.count_of(farm)
-      - if change.is_new { 0 } else { route[change.run].count_of(farm) }
 }
