@@ -172,6 +172,21 @@ test "a day with the largest numbers allowed still gets its plan" with scenarios
   })
 }
 
+test "twenty runs with the longest unloading allowed still get their plan" with scenarios {
+  with_tool(() => {
+    farms = List.filled_by(20, n => `{"x": 1, "y": 0, "litres": 1000000000, "name": ` + "\"F{n}\"}")
+    day = `{"depot": {"name": "Dairy", "x": 0, "y": 0}, "speed_kmh": 60, "farms": [`
+      + farms.join(", ")
+      + `], "tankers": [{"name": "Red", "capacity": 1000000000, "leaves": "0:00", "runs": 20,`
+      + `"unload_minutes": 1000000000}]}`
+    strategy =
+      `tactic main { each a in missed, t in tankers { move a onto t; try { split before a } } }`
+    result = run_on(day, strategy: strategy)
+    expect result.exit_code == 0 and result.stdout.contains("Best plan: 40.000 km, valid\n")
+    expect result.stdout.contains("  Dairy  316666667:20\n")
+  })
+}
+
 test "bad input is refused, and says where" with scenarios {
   with_tool(() => {
     expect run_command("nowhere tricks") == refusal("nowhere: no such file or folder")
