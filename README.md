@@ -7,6 +7,7 @@ what each tactic cost and gained.
     stet build    # writes the program to tmp/main
     tmp/main examples/valley.json examples/tricks.milk
     tmp/main examples/valley.json examples/tricks.milk --tactic settle --steps 2000 --seed 7
+    tmp/main examples/two_tankers.json examples/reloads.milk    # a day that needs second runs
 
 It runs the tactic `main` for up to 1,000,000 steps, unless you say otherwise. The same files and
 options always give the same report. It exits with 0 if it printed a plan, 1 if it found no valid
@@ -23,7 +24,8 @@ one, 2 for a mistake in the input, and 3 if it couldn't write the report.
     {"name": "Elm", "x": -9, "y": 6.5, "litres": 4600}
   ],
   "tankers": [
-    {"name": "Clover", "capacity": 22000, "leaves": "05:00", "back_by": "12:30", "route": ["Elm", "Ash"]}
+    {"name": "Clover", "capacity": 9000, "leaves": "05:00", "back_by": "12:30",
+     "runs": 2, "unload_minutes": 30, "route": ["Elm", "Creamery", "Ash"]}
   ],
   "roads": [{"from": "Creamery", "to": "Elm", "km": 24, "minutes": 40, "one_way": true}]
 }
@@ -31,12 +33,17 @@ one, 2 for a mistake in the input, and 3 if it couldn't write the report.
 
 - A farm's pumping takes `minutes`, and has to begin and end between `opens` and `closes`. A tanker
   that's early waits. For 1 a.m. the next day, write `25:00`.
-- Each tanker makes one run, from the depot and back. The `route`s are the starting plan, which may
-  be invalid and may leave farms out.
+- A run goes from the depot and back, and `capacity` applies to each. A tanker may make up to `runs`
+  of them, from 1 to 20. Between two it unloads for `unload_minutes`, and leaves at once. `back_by`
+  applies only to its last arrival, with no unloading added.
+- The `route`s are the starting plan, which may be invalid and may leave farms out. The depot's name
+  ends one run and begins the next. A route is refused if it has the depot first, last or twice in a
+  row, or has too many runs.
 - A drive takes the road between two places if one is listed. Otherwise it's a straight line, with
   `x` and `y` in kilometres. A place needs no position if it has roads to and from all the others.
-- You can leave out `speed_kmh` (50), `opens`, `closes`, `minutes`, `back_by`, `route`, `roads` and
-  `one_way`. A road without `minutes` is driven at `speed_kmh`.
+- You can leave out `speed_kmh` (50), `opens`, `closes`, `minutes`, `back_by`, `runs` (1),
+  `unload_minutes` (0), `route`, `roads` and `one_way`. A road without `minutes` is driven at
+  `speed_kmh`.
 
 ## The strategy
 
@@ -59,7 +66,8 @@ tactic main {
 A tactic can call those above it, and can take `farm` and `tanker` parameters. Its instructions run
 in order, and you may put `;` between them. Each costs one step, and either succeeds or fails. **When
 one fails, its whole block fails, and the routes go back to how the block found them.**
-[examples/tricks.milk](examples/tricks.milk) has more tactics to start from.
+[examples/tricks.milk](examples/tricks.milk) has more tactics to start from, and
+[examples/reloads.milk](examples/reloads.milk) has some for tankers that make several runs.
 
 One plan is **better** than another if it misses fewer farms. If that's a tie, fewer litres over
 capacity decide, then fewer minutes late, and then fewer kilometres.
@@ -76,31 +84,39 @@ capacity decide, then fewer minutes late, and then fewer kilometres.
 | `tolerate 2.5 km { A }` | Runs A, and fails if the plan ends up worse than 2.5 more kilometres would make it. |
 | `valid`, `skip`, `fail` | Succeed if the plan is valid, always, and never. |
 
-A move is made even if it makes the plan worse or invalid. It fails only if it doesn't apply, or
-would change nothing.
+A move is made even if it makes the plan worse or invalid. A run that it leaves without farms
+disappears, with its unloading. It fails only if it doesn't apply, would leave a tanker too many runs,
+or would change nothing.
 
 | Move | What it does |
 |-|-|
 | `swap a with b` | Two farms trade places. One of them may be a missed farm. |
 | `reverse a to b` | Reverses the part of one run from a to b. |
-| `cross a with b` | Two runs trade their ends, which begin at a and at b. |
-| `move a before b`, `move a after b` | Puts a, which may be a missed farm, next to b. |
-| `move a onto t` | Puts a at the end of tanker t's run. |
+| `cross a with b` | Two runs trade their ends, which begin at a and at b. They may be one tanker's, and later runs stay where they are. |
+| `move a before b`, `move a after b` | Puts a, which may be a missed farm, next to b, on b's run. |
+| `move a onto t` | Puts a at the end of tanker t's last run, or gives an empty t its first. |
+| `move run with a onto t` | Makes a's whole run t's last. t may be its own tanker. |
 | `drop a` | Takes a off its run, so that it's missed. |
+| `split before a` | Makes a and the farms after it on its run a new run, straight after that one. Fails if a begins its run. |
+| `join before a` | Undoes that. Fails unless a begins a tanker's second or later run. |
+
+`split`, `join`, `run` and `leading` can also be names, for tactics, farms and tankers.
 
 A **selection** starts with `farms` (those on a run, in the runs' order), `missed` (those on none) or
 `tankers`. Any of these words can follow, and they apply from left to right.
 
 | | Farms | Tankers |
 |-|-|-|
-| Keep some, or with `not` the rest | `before a`, `after a` and `with a`, all on a's run; `on t`; `late`; `overloaded`, on such a tanker | `with a`, `late`, `overloaded`, `empty` |
-| Sort them | `near a`; `by litres`, most first; `by closing`, soonest first; `by detour`, longest first | `by litres`, most milk on board first |
+| Keep some, or with `not` the rest | `before a`, `after a` and `with a`, all on a's run; `on t`, on any of its runs; `leading`, first on a run; `late`; `overloaded`, on such a run | `with a`, `late` and `overloaded`, on any run; `empty` |
+| Sort them | `near a`; `by litres`, most first; `by closing`, soonest first; `by detour` from its run, longest first | `by litres`, most milk over all its runs first |
 | Shuffle, or keep the first few | `shuffled`, `top 5` | `shuffled`, `top 5` |
 
 ## The report
 
-It has a timetable for each tanker, and then a row for each tactic. Here are some from the first
-command above:
+It has a timetable for each tanker. One that makes several runs has each load in its heading, as in
+`Clover: 24.000 km, 9,000 + 7,000 of 10,000 litres`, and a row for the depot each time that it unloads.
+
+Then there's a row for each tactic. Here are some from the first command above:
 
     tactic          attempts  successes    steps  moves kept  farms placed  km saved  km/1000 steps
     trade                 45          7    1,074           7             0    54.712         50.942
@@ -117,7 +133,8 @@ a tactic's kept moves changed those.
 **Going round in circles earns nothing.** The moves that led to the printed plan are listed in order.
 When one brings back the starting routes, or those made by a move that's still listed, every move
 since then is struck out, itself included. The rest are kept. Routes are the same if every tanker has
-the same farms in the same order, so a run that's driven backwards or by another tanker is different.
+the same farms in the same order and unloads at the same points, so a run that's split, or driven
+backwards or by another tanker, is different.
 
 That has a limit. A setback that's mended without coming back to the same routes is a loss to one
 tactic and a gain to the other, so judge them by the row of the tactic that calls both. For instance,
@@ -125,7 +142,8 @@ tactic and a gain to the other, so judge them by the row of the tactic that call
 
 Steps stand in for time, so that runs can be repeated. A million took about a fifth of a second with
 14 farms, 1 to 4 seconds with 2,000, and 9 with 20,000. On a large day, a step that makes a selection
-is slower than one that makes a move.
+is slower than one that makes a move. Several runs take about as long as one each, unless a tanker
+makes very many and is late on them: with 20 late runs, a move takes about twice as long.
 
 A million moves that are kept take about 300 MB and up to half a second more. Circles are let go
 during a long loop, so they don't pile up. Confirming one means making some moves again, so a strategy
@@ -134,13 +152,16 @@ that does nothing but alternate short circles with kept moves takes about twice 
 ## What's proved, and what isn't
 
 **Proved**, for any day and strategy that the program accepts:
-- An instruction or a block that fails leaves the routes exactly as it found them.
+- An instruction or a block that fails leaves the routes exactly as it found them, with every
+  unloading.
 - The check on the final plan accepts exactly the valid plans. A timetable that reaches the report
-  collects each farm once, within every capacity and window, with time for each drive.
+  collects each farm once, within every window, with time for each drive. No run in it carries more
+  than its tanker holds, no tanker makes more runs than it may, and none leaves again before it has
+  come back and unloaded.
 - If the starting plan is valid, the report is given a valid plan that's no longer.
 - The same holds for every valid plan that a move made, even in an experiment that was undone.
-- No plan in a search has a farm twice. Its score has the right distance, and has faults exactly
-  if the check would refuse the plan.
+- No plan in a search has a farm twice, a run without farms, or too many runs for a tanker. Its score
+  has the right distance, and has faults exactly if the check would refuse the plan.
 - A tactic's moves kept, kilometres saved and repairs are totals over the moves that were made while
   it ran, that lead from the starting plan to the best one, and that are left once the circles are
   struck out as above.
@@ -167,5 +188,6 @@ and overflow are checked at run time, and a failed check would stop the program 
 The first three are compared with a plain model on random days and strategies, as is every figure in
 a tactic's row but the rate. The printed timetables and faults are compared with ones that are worked
 out from the day. The rest have examples and damaged inputs. One script plans a day of 2,000 farms,
-another keeps nearly a million moves on such a day, and a third runs days of up to 200,000 with the
-longest pumping times allowed. Time and memory are only measured by hand.
+another keeps nearly a million moves on such a day, a third runs days of up to 200,000 with the
+longest pumping times allowed, and a fourth plans days that need up to 20 runs a tanker.
+Time and memory are only measured by hand.
