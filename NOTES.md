@@ -1,7 +1,11 @@
 # Notes
 
 ## Open questions about the spec
-None.
+- **What should a flexible start do when all of the waiting is too much?** Setting off later by all of
+  it can miss the closing time of a farm that comes before a wait. Say a tanker leaves at 05:00, pumps
+  at Ash until 05:13, and then waits 43 minutes at Birch. If Ash closes at 05:30, leaving at 05:43
+  misses it. Rule 2 comes first, so the tanker sets off as late as the windows allow, at 05:17, and
+  still waits 26 minutes. That leaves no minute to spare at Ash. Would you rather have a margin?
 
 ## Rules that must always hold
 1. A failed strategy leaves the routes exactly as it found them, with every unloading.
@@ -17,10 +21,16 @@ None.
 7. The tactic that I run is credited with exactly the difference between those two plans.
 8. The same files and options give the same plan, attempts, successes and steps. Working out the
    credit never changes those.
+9. A flexible start never has a tanker set off before `leaves`, and never changes when it gets back
+   from its last run.
+10. The routes, the kilometres and every tactic's figures are the same with or without a flexible
+    start. Plans are ranked, and faults are counted, from `leaves`.
 
 ## Other rules
 - A strategy that fails, or runs out of steps, still prints the best valid plan, and exits with 0.
 - A starting plan that lists a farm twice is refused.
+- A tanker with a flexible start sets off later by the minutes that it would have waited in the printed
+  plan, over all its runs. If that would miss a window, it sets off as late as keeps them all.
 - A tanker leaves as soon as it has unloaded, and does any waiting at the next farm. Any number of
   tankers can unload at once.
 - A move's limit on runs is judged once its empty runs have gone. So a tanker that's at its limit can
