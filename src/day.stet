@@ -32,6 +32,7 @@ pub data Tanker {
   back_by: ClockTime?,
   max_runs: RunLimit = 1,
   unloading: Minutes = 0,
+  has_flexible_start: Bool = false,
 }
 
 // Says that the tanker may make this many runs, and that none is without farms.

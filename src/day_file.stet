@@ -35,6 +35,7 @@ data TankerEntry {
   back_by: Text?,
   runs: RunLimit = 1,
   unload_minutes: Minutes = 0,
+  flexible_start: Bool = false,
   route: List<Text> = [],
 }
 
@@ -146,6 +147,7 @@ fn read_tankers(entries: [TankerEntry]) -> List<Tanker> {
       back_by,
       max_runs: entry.runs,
       unloading: entry.unload_minutes,
+      has_flexible_start: entry.flexible_start,
     }
   })
 }

@@ -35,6 +35,18 @@ test "a number of runs or a time to unload that's out of range is refused" {
   expect complaint(`"06:00"`, `"06:00", ` + "\"{field}\": {value}").contains("tankers[1].{field}")
 }
 
+test "a tanker's start is fixed, unless it says otherwise" {
+  is_flexible = each(true, false)
+  given = sample.replace(`"06:00"`, `"06:00", "flexible_start": ` + "{is_flexible}")
+  expect parse(given).day.tankers.map(tanker => tanker.has_flexible_start) == [false, is_flexible]
+}
+
+test "a flexible start that isn't true or false is refused by name" {
+  value = each(`"yes"`, `"true"`, `""`, "1", "0", "null", "[]", "[true]", `{}`)
+  expect complaint(`"06:00"`, `"06:00", "flexible_start": ` + value)
+    .contains("tankers[1].flexible_start")
+}
+
 const misplaced_depot = "Red: in a route, Dairy can only come between two farms"
 
 test "the depot's name ends one run and begins the next, if the tanker may make another" {
