@@ -40,6 +40,8 @@ pub spec fn Tanker.allows(self, route: [Run]) -> Bool {
   route.size <= @max_runs and every run in route { run.size > 0 }
 }
 
+pub fn Tanker.leaving_at(self, time: ClockTime) -> Tanker { Tanker { ..self, leaves: time } }
+
 pub type Place = depot | farm(FarmId)
 
 // In metres, on a flat map.

@@ -167,6 +167,27 @@ test "the main tactic's figures are the whole run's" (seed: u32) {
   expect found.tactics[job.main].effort.steps == found.steps
 }
 
+test "a flexible start changes no route, length or figure, and no tanker's return" (seed: u32) {
+  (day, routes, job) = each(random_case(seed), wandering_case(seed))
+  (fixed, flexible) =
+    (find(with_starts(day, false), routes, job), find(with_starts(day, true), routes, job))
+  expect flexible.best.routes() == fixed.best.routes()
+  expect flexible.start.score == fixed.start.score and flexible.best.score == fixed.best.score
+  expect flexible.tactics == fixed.tactics
+  expect flexible.steps == fixed.steps and flexible.ending == fixed.ending
+  expect flexible.schedule?.metres == fixed.schedule?.metres
+  (some(early), some(late)) = (fixed.schedule, flexible.schedule) else return
+  for at, shift in late.shifts {
+    expect shift.trips.all(trip => trip.leaves >= day.tankers[at].leaves)
+    expect shift.trips.last()?.back == early.shifts[at].trips.last()?.back
+  }
+}
+
+fn with_starts(take day: Day, are_flexible: Bool) -> Day {
+  for edit tanker in day.tankers { tanker.has_flexible_start = are_flexible }
+  day
+}
+
 test "a larger budget never gives a worse plan" (seed: u32, extra: u8) {
   (day, routes, job) = random_case(seed)
   longer = find(day, routes, Job { ..job, budget: job.budget + extra })

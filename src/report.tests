@@ -37,6 +37,26 @@ fn random_outcome(seed: u32) -> (Day, Outcome) {
   (day, outcome.find(day, routes, job))
 }
 
+// A valid plan with long waits, on which many farms close soon after they're collected.
+fn waiting_outcome(seed: u32) -> (Day, Outcome) {
+  var rng = random.new(seed), day = random_day(edit rng)
+  for edit farm in day.farms { (farm.opens, farm.closes) = (rng.between(0, 200), none) }
+  for edit tanker in day.tankers {
+    (tanker.capacity, tanker.back_by, tanker.has_flexible_start) = (3000, none, false)
+  }
+
+  job = Job { tactics: parser.parse(strategy), main: 2, budget: 100, seed }
+  early = outcome.find(day, random_routes(day, edit rng), job)
+  for at, shift in (early.schedule else panic("any plan with every farm is valid")).shifts {
+    day.tankers[at].has_flexible_start = true
+    for visit in shift.trips.flat_map(trip => trip.visits) {
+      if rng.chance(0.7) { day.farms[visit.farm].closes = visit.ends + rng.below(30) }
+    }
+  }
+
+  (day, outcome.find(day, early.best.routes(), job))
+}
+
 // The report's paragraphs, as lines that have one space between their words.
 fn paragraphs(day: Day, found: Outcome) -> List<List<Text>> {
   render(day, found)
@@ -50,10 +70,42 @@ fn clock(minutes: Int) -> Text {
 
 fn km(metres: Int) -> Text { (F64(metres) / 1000.0).to_fixed(3) }
 
+// The minutes that a tanker would spend waiting for farms to open, if it set off at `leaves`.
+fn plain_waiting(day: Day, tanker: Tanker, route: Route) -> Int {
+  var time = Int(tanker.leaves), waiting = 0
+  places = model.places_on(route)
+  for next in 1..places.size {
+    time += day.leg(places[next - 1], places[next]).minutes
+    if places[next] is :farm(id) {
+      wait = max(day.farms[id].opens - time, 0)
+      waiting += wait
+      time += wait + day.farms[id].pumping
+    } else {
+      time += tanker.unloading
+    }
+  }
+
+  waiting
+}
+
+// A flexible start is later by all the waiting, and then a minute earlier until nothing is late.
+fn plain_start(day: Day, at: Size, route: Route) -> Int {
+  tanker = day.tankers[at]
+  if not tanker.has_flexible_start { return tanker.leaves }
+  var later = copy day
+  later.tankers[at].leaves += plain_waiting(day, tanker, route)
+  while model.lateness(later, at, route).any(minutes => minutes > 0) {
+    later.tankers[at].leaves -= 1
+  }
+
+  later.tankers[at].leaves
+}
+
 // Works out what the driver should be told from the day alone.
-fn plain_timetable(day: Day, tanker: Tanker, route: Route) -> List<Text> {
+fn plain_timetable(day: Day, at: Size, route: Route) -> List<Text> {
+  tanker = day.tankers[at]
   if route.is_empty() { return ["{tanker.name}: not needed"] }
-  var time = Int(tanker.leaves), metres = 0
+  var time = plain_start(day, at, route), metres = 0
   var rows: List<Text> = ["stop arrive pump leave window litres", "Dairy {clock(time)}"]
   places = model.places_on(route)
   for next in 1..places.size {
@@ -88,14 +140,12 @@ fn plain_timetable(day: Day, tanker: Tanker, route: Route) -> List<Text> {
 }
 
 test "each tanker is printed with its own timetable, if the plan is valid" (seed: u32) {
-  (day, found) = random_outcome(seed)
+  (day, found) = each(random_outcome(seed), waiting_outcome(seed))
   (printed, routes) = (paragraphs(day, found), found.best.routes())
   (missed, excess, late, _) = model.cost(day, routes)
   var timetables = List<List<Text>>()
   if missed + excess + late == 0 {
-    for at, route in routes {
-      timetables.push(plain_timetable(day, day.tankers[at], route))
-    }
+    for at, route in routes { timetables.push(plain_timetable(day, at, route)) }
   }
 
   expect printed[1..1 + timetables.size] == timetables
@@ -166,6 +216,24 @@ test "the random reports have several timetables, or none" {
   expect outcomes.count(found => {
     found.schedule is not none and found.best.routes().any(route => route.size > 1)
   }) >= 5
+}
+
+test "the random reports have flexible starts that save all of the waiting, and only some" {
+  var all_saved = 0, some_saved = 0
+  for seed in 0..100 {
+    (day, found) = waiting_outcome(u32(seed))
+    for at, route in found.best.routes() {
+      delay = plain_start(day, at, route) - day.tankers[at].leaves
+      if delay == 0 { continue }
+      if delay == plain_waiting(day, day.tankers[at], route) {
+        all_saved += 1
+      } else {
+        some_saved += 1
+      }
+    }
+  }
+
+  expect all_saved >= 5 and some_saved >= 5
 }
 
 test "several runs have a load each, and a row for each unloading" {

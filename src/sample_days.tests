@@ -25,7 +25,7 @@ pub const farm_count = 6
 pub const tanker_count = 3
 
 // A day on which some plans are valid, and many are overloaded or late. Some roads are one-way.
-// On most days, some tankers may make several runs.
+// On most days, some tankers may make several runs, and some have a flexible start.
 pub fn random_day(edit rng: random.Rng) -> Day {
   var day = along_a_road([0; farm_count], tanker_count)
   for id, edit farm in day.farms {
@@ -52,6 +52,8 @@ pub fn random_day(edit rng: random.Rng) -> Day {
       minutes: rng.below(30),
     }
   }
+
+  for edit tanker in day.tankers { tanker.has_flexible_start = rng.chance(0.5) }
 
   day
 }

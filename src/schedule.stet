@@ -178,13 +178,35 @@ pub fn check(day: Day, routes: [Route]) -> Schedule? {
   for at, route in routes {
     invariant shifts.map(shift => route_of(shift)) == routes[..at]
 
-    shift = try check_route(day, day.tankers[at], route)
+    shift = try shift_for(day, day.tankers[at], route)
     metres += shift.metres
     shifts.push(shift)
   }
 
   if count_visits(day.farms.size, routes).any(count => count != 1) { return none }
   Schedule { shifts, metres }
+}
+
+// A route is judged from `leaves`. If the start is flexible, it's then timed again from a later
+// one.
+fn shift_for(day: Day, tanker: Tanker, runs: [Run]) -> Shift? {
+  shift = try check_route(day, tanker, runs)
+  if not tanker.has_flexible_start { return shift }
+  check_route(day, tanker.leaving_at(tanker.leaves + spare_minutes(day, shift)), runs)
+}
+
+// How much later a tanker could set off, and still keep every window and be back at the same time.
+// That's all of its waiting, unless a farm before a wait closes too soon.
+fn spare_minutes(day: Day, shift: Shift) -> Int {
+  var spare = 0  // How far behind its timetable it could be at this point.
+  for trip in reverse shift.trips {
+    for visit in reverse trip.visits {
+      if day.farms[visit.farm].closes is some(closes) { spare = min(spare, closes - visit.ends) }
+      spare += visit.begins - visit.arrives
+    }
+  }
+
+  spare
 }
 
 fn check_route(day: Day, tanker: Tanker, runs: [Run]) -> Shift? {

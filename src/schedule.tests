@@ -63,6 +63,46 @@ test "with two runs, one litre, minute or run too many makes it invalid" {
   expect check(day, sample_days.routes_of("a+b")) is none
 }
 
+// From 0, the tanker finishes at a at 15, and then waits at b until 100, on either run.
+fn day_with_a_wait(a_closes: Int) -> Day {
+  var day = along_a_road([10, 20], 1)
+  day.farms[0] = Farm { name: "a", litres: 100, opens: 0, closes: a_closes, pumping: 5 }
+  day.farms[1].opens = 100
+  edit tanker = day.tankers[0]
+  (tanker.max_runs, tanker.unloading, tanker.has_flexible_start) = (2, 30, true)
+  day
+}
+
+test "a flexible start saves as much of the waiting as an earlier farm's closing allows" {
+  (route, waiting) = each(("ab", 75), ("a+b", 25))
+  (closes, leaves) = each(
+    (15, 0),
+    (16, 1),
+    (14 + waiting, waiting - 1),
+    (15 + waiting, waiting),
+    (16 + waiting, waiting),
+  )
+  shift =
+    (check(day_with_a_wait(closes), sample_days.routes_of(route)) else panic("it fits")).shifts[0]
+  expect shift.trips[0].leaves == leaves and shift.trips[0].visits[0].ends == leaves + 15
+  expect shift.trips.last()?.back == 120
+}
+
+test "a wait at a farm counts in full, even if its pumping ends just as it closes" {
+  var day = day_with_a_wait(55)
+  day.farms[0].opens = 50
+  shift = (check(day, sample_days.routes_of("ab")) else panic("it fits")).shifts[0]
+  expect shift.trips[0].leaves == 40
+}
+
+test "a flexible start can be the last minute of the longest day" {
+  var day = along_a_road([0], 1)
+  (day.farms[0].opens, day.farms[0].pumping) = (5999, 1_000_000_000)
+  day.tankers[0].has_flexible_start = true
+  trip = (check(day, sample_days.routes_of("a")) else panic("it fits")).shifts[0].trips[0]
+  expect trip.leaves == 5999 and trip.back == 1_000_005_999
+}
+
 test "a run without farms makes it invalid" {
   var day = along_a_road([10], 1)
   day.tankers[0].max_runs = 2
