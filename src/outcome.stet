@@ -37,6 +37,9 @@ pub fn find(day: Day, routes: [Route], job: Job) -> Outcome {
   // Nobody is handed a timetable that loses a farm, spills milk or misses a window.
   claim if result.schedule is some(found) { schedule.is_safe(day, found) }
 
+  // Each tanker sets off when it should, and a flexible start never changes when it gets back.
+  claim if result.schedule is some(found) { schedule.is_punctual(day, found) }
+
   // A valid starting plan is never lost, or traded for a longer one.
   claim if schedule.is_valid(day, routes) {
     result.schedule is some(found) and found.metres <= schedule.total_metres(day, routes)

@@ -1,6 +1,9 @@
 // What makes a plan valid, and the check that every plan passes before it's printed. It shares
 // nothing with the scores that steer a search, so a slip in those can't get a bad plan printed.
+part proofs/schedule
+
 import ./day { Day, FarmId, Leg, Place, Route, Run, Tanker, times_listed, times_on }
+import ./units { ClockTime }
 
 // Pumping runs from `begins` to `ends`.
 pub data Visit { farm: FarmId, arrives: Int, begins: Int, ends: Int }
@@ -100,6 +103,54 @@ pub spec fn is_valid(day: Day, routes: [Route]) -> Bool {
     and every at, route in routes { is_valid_route(day, day.tankers[at], route) }
 }
 
+// ---- The rules, for when a tanker sets off
+
+// How long a tanker stands at the gate of the last of these farms.
+spec fn last_wait(day: Day, leaves: Int, run: [FarmId]) -> Int {
+  id = run.last() else return 0
+  farm = day.farms.get(id) else return 0
+  earlier = run[..run.size - 1]
+  arrives = finish_time(day, leaves, earlier) + leg_of(day, last_place(earlier), :farm(id)).minutes
+  max(farm.opens - arrives, 0)
+}
+
+spec fn run_waiting(day: Day, leaves: Int, run: [FarmId]) -> Int {
+  claim result >= 0
+
+  if run.size == 0 { return 0 }
+  run_waiting(day, leaves, run[..run.size - 1]) + last_wait(day, leaves, run)
+}
+
+// All the minutes that a tanker would wait, if it set off at `leaves`.
+spec fn route_waiting(day: Day, tanker: Tanker, runs: [Run]) -> Int {
+  claim result >= 0
+
+  run = runs.last() else return 0
+  earlier = runs[..runs.size - 1]
+  route_waiting(day, tanker, earlier) + run_waiting(day, ready_time(day, tanker, earlier), run)
+}
+
+// A flexible start is later by all the waiting, or else as late as leaves the route valid.
+spec fn is_right_start(day: Day, tanker: Tanker, runs: [Run], start: Int) -> Bool {
+  wanted = tanker.leaves
+    + if tanker.has_flexible_start { route_waiting(day, tanker, runs) } else { 0 }
+  tanker.leaves <= start <= wanted and ClockTime.of(wanted) is not none and every time: ClockTime {
+    if start < time <= wanted { not is_valid_route(day, tanker.leaving_at(time), runs) }
+  }
+}
+
+// The tanker sets off when it should, and gets back just when it would have from `leaves`.
+spec fn starts_and_ends_right(day: Day, tanker: Tanker, shift: Shift) -> Bool {
+  if shift.trips.size == 0 { return true }
+  is_right_start(day, tanker, route_of(shift), shift.trips[0].leaves)
+    and shift.trips[shift.trips.size - 1].back == end_time(day, tanker, route_of(shift))
+}
+
+pub spec fn is_punctual(day: Day, schedule: Schedule) -> Bool {
+  schedule.shifts.size == day.tankers.size
+    and every at, shift in schedule.shifts { starts_and_ends_right(day, day.tankers[at], shift) }
+}
+
 // ---- The harm that mustn't happen, for the timetable that a driver is handed
 
 // The driver can get there by then, and the farm is open for as long as the pumping takes.
@@ -172,6 +223,7 @@ pub fn check(day: Day, routes: [Route]) -> Schedule? {
   }
 
   claim if result is some(schedule) { routes_of(schedule) == routes }
+  claim if result is some(schedule) { is_punctual(day, schedule) }
 
   if routes.size != day.tankers.size { return none }
   var shifts = List<Shift>(), metres = 0
@@ -190,17 +242,38 @@ pub fn check(day: Day, routes: [Route]) -> Schedule? {
 // A route is judged from `leaves`. If the start is flexible, it's then timed again from a later
 // one.
 fn shift_for(day: Day, tanker: Tanker, runs: [Run]) -> Shift? {
+  claim (result is not none) == is_valid_route(day, tanker, runs)
+  claim if result is some(shift) {
+    is_safe_shift(day, tanker, shift) and route_of(shift) == runs
+  }
+
+  claim if result is some(shift) { starts_and_ends_right(day, tanker, shift) }
+
   shift = try check_route(day, tanker, runs)
+  proof waiting_ends_on_the_clock(day, tanker, runs)
   if not tanker.has_flexible_start { return shift }
-  check_route(day, tanker.leaving_at(tanker.leaves + spare_minutes(day, shift)), runs)
+  start = tanker.leaves + spare_minutes(day, proof_only(tanker), shift)
+  proof spare_gives_right_start(day, tanker, runs, start)
+  check_route(day, tanker.leaving_at(start), runs)
 }
 
 // How much later a tanker could set off, and still keep every window and be back at the same time.
 // That's all of its waiting, unless a farm before a wait closes too soon.
-fn spare_minutes(day: Day, shift: Shift) -> Int {
+fn spare_minutes(day: Day, tanker: ProofOnly<Tanker>, shift: Shift) -> Int {
+  proved require is_timed_shift(day, tanker, route_of(shift), shift.trips)
+
+  claim result == route_spare(day, tanker, route_of(shift), 0)
+
+  spec runs = route_of(shift)
   var spare = 0  // How far behind its timetable it could be at this point.
-  for trip in reverse shift.trips {
-    for visit in reverse trip.visits {
+  for done, trip in reverse shift.trips {
+    invariant route_spare(day, tanker, runs[..done], spare) == route_spare(day, tanker, runs, 0)
+
+    spec after = spare
+    for at, visit in reverse trip.visits {
+      invariant run_spare(day, trip.leaves, runs[done][..at], spare)
+        == run_spare(day, trip.leaves, runs[done], after)
+
       if day.farms[visit.farm].closes is some(closes) { spare = min(spare, closes - visit.ends) }
       spare += visit.begins - visit.arrives
     }
@@ -215,6 +288,8 @@ fn check_route(day: Day, tanker: Tanker, runs: [Run]) -> Shift? {
     is_safe_shift(day, tanker, shift) and route_of(shift) == runs
   }
 
+  claim if result is some(shift) { is_timed_shift(day, tanker, runs, shift.trips) }
+
   if runs.size > tanker.max_runs { return none }
   var trips = List<Trip>(), ready: Int = tanker.leaves, back: Int = tanker.leaves, metres = 0
   for at, run in runs {
@@ -222,6 +297,7 @@ fn check_route(day: Day, tanker: Tanker, runs: [Run]) -> Shift? {
     invariant back == end_time(day, tanker, runs[..at])
     invariant if at > 0 { trips[at - 1].back == back }
     invariant are_in_turn(tanker, trips)  // Each new trip leaves an unloading after that return.
+    invariant is_timed_shift(day, tanker, runs[..at], trips)
 
     trip = try check_run(day, tanker, ready, run)
     back = trip.back
@@ -244,6 +320,8 @@ fn check_run(day: Day, tanker: Tanker, leaves: Int, run: [FarmId]) -> Trip? {
       and trip.metres == run_metres(day, run)
   }
 
+  claim if result is some(trip) { are_timed_visits(day, leaves, run, trip.visits) }
+
   if run.is_empty() { return none }
   var visits = List<Visit>(), place = Place.depot, time = leaves, litres = 0, metres = 0
   for at, id in run {
@@ -253,6 +331,7 @@ fn check_run(day: Day, tanker: Tanker, leaves: Int, run: [FarmId]) -> Trip? {
     invariant visits.map(visit => visit.farm) == run[..at]
     invariant if at > 0 { visits[at - 1].ends == time }
     invariant are_safe_visits(day, leaves, visits)  // Each new visit starts from that last end.
+    invariant are_timed_visits(day, leaves, run[..at], visits)
 
     farm = try day.farms.get(id)
     leg = day.leg(place, :farm(id))
