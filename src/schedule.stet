@@ -250,7 +250,6 @@ fn shift_for(day: Day, tanker: Tanker, runs: [Run]) -> Shift? {
   claim if result is some(shift) { starts_and_ends_right(day, tanker, shift) }
 
   shift = try check_route(day, tanker, runs)
-  proof waiting_ends_on_the_clock(day, tanker, runs)
   if not tanker.has_flexible_start { return shift }
   start = tanker.leaves + spare_minutes(day, proof_only(tanker), shift)
   proof spare_gives_right_start(day, tanker, runs, start)
@@ -294,10 +293,8 @@ fn check_route(day: Day, tanker: Tanker, runs: [Run]) -> Shift? {
   var trips = List<Trip>(), ready: Int = tanker.leaves, back: Int = tanker.leaves, metres = 0
   for at, run in runs {
     invariant ready == ready_time(day, tanker, runs[..at])
-    invariant back == end_time(day, tanker, runs[..at])
-    invariant if at > 0 { trips[at - 1].back == back }
     invariant are_in_turn(tanker, trips)  // Each new trip leaves an unloading after that return.
-    invariant is_timed_shift(day, tanker, runs[..at], trips)
+    invariant is_timed_shift(day, tanker, runs[..at], trips)  // `spare_minutes` relies on this.
 
     trip = try check_run(day, tanker, ready, run)
     back = trip.back

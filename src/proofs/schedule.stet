@@ -42,28 +42,6 @@ spec fn are_valid_runs(day: Day, tanker: Tanker, runs: [Run]) -> Bool {
   }
 }
 
-proof fn windows_by_last(day: Day, leaves: Int, run: [FarmId]) {
-  require run.size > 0
-
-  claim keeps_windows(day, leaves, run)
-    == (keeps_windows(day, leaves, run[..run.size - 1])
-      and day.farms.get(run[run.size - 1]) is some(farm)
-      and in_time(finish_time(day, leaves, run), farm.closes))
-}
-
-proof fn runs_by_last(day: Day, tanker: Tanker, runs: [Run]) {
-  require runs.size > 0
-
-  claim are_valid_runs(day, tanker, runs)
-    == (are_valid_runs(day, tanker, runs[..runs.size - 1])
-      and is_valid_run(
-        day,
-        tanker,
-        ready_time(day, tanker, runs[..runs.size - 1]),
-        runs[runs.size - 1],
-      ))
-}
-
 // A run can take a delay exactly if that's within what it has to spare.
 proof fn delay_run(day: Day, leaves: Int, run: [FarmId], delay: Int, after: Int) {
   require keeps_windows(day, leaves, run) and delay >= 0 and after >= 0
@@ -75,8 +53,6 @@ proof fn delay_run(day: Day, leaves: Int, run: [FarmId], delay: Int, after: Int)
     == (keeps_windows(day, leaves + delay, run) and delay <= run_waiting(day, leaves, run) + after)
 
   if run.last() is some(id) {
-    windows_by_last(day, leaves, run)
-    windows_by_last(day, leaves + delay, run)
     allowed = if day.farms[id].closes is some(closes) {
       min(after, closes - finish_time(day, leaves, run))
     } else {
@@ -103,8 +79,6 @@ proof fn delay_route(day: Day, tanker: Tanker, runs: [Run], later: Tanker, after
   if runs.last() is some(run) {
     earlier = runs[..runs.size - 1]
     ready = ready_time(day, tanker, earlier)
-    runs_by_last(day, tanker, runs)
-    runs_by_last(day, later, runs)
     delay_run(day, ready, run, max(delay - route_waiting(day, tanker, earlier), 0), after)
     delay_route(day, tanker, earlier, later, run_spare(day, ready, run, after))
   }
@@ -118,7 +92,6 @@ proof fn run_waiting_ends_on_the_clock(day: Day, leaves: Int, run: [FarmId]) {
   claim run_waiting(day, leaves, run) == 0 or leaves + run_waiting(day, leaves, run) < 100 * 60
 
   if run.size > 0 {
-    windows_by_last(day, leaves, run)
     run_waiting_ends_on_the_clock(day, leaves, run[..run.size - 1])
   }
 }
@@ -131,7 +104,6 @@ proof fn waiting_ends_on_the_clock(day: Day, tanker: Tanker, runs: [Run]) {
 
   if runs.last() is some(run) {
     earlier = runs[..runs.size - 1]
-    runs_by_last(day, tanker, runs)
     waiting_ends_on_the_clock(day, tanker, earlier)
     run_waiting_ends_on_the_clock(day, ready_time(day, tanker, earlier), run)
   }
