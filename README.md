@@ -25,7 +25,7 @@ one, 2 for a mistake in the input, and 3 if it couldn't write the report.
   ],
   "tankers": [
     {"name": "Clover", "capacity": 9000, "leaves": "05:00", "back_by": "12:30",
-     "runs": 2, "unload_minutes": 30, "route": ["Elm", "Creamery", "Ash"]}
+     "runs": 2, "unload_minutes": 30, "flexible_start": true, "route": ["Elm", "Creamery", "Ash"]}
   ],
   "roads": [{"from": "Creamery", "to": "Elm", "km": 24, "minutes": 40, "one_way": true}]
 }
@@ -36,14 +36,18 @@ one, 2 for a mistake in the input, and 3 if it couldn't write the report.
 - A run goes from the depot and back, and `capacity` applies to each. A tanker may make up to `runs`
   of them, from 1 to 20. Between two it unloads for `unload_minutes`, and leaves at once. `back_by`
   applies only to its last arrival, with no unloading added.
+- A tanker sets off at `leaves`. With `"flexible_start": true`, its timetable starts later by the
+  minutes that it would have waited for farms to open, over all its runs, and it's back at the same
+  time. **If that would miss a farm's closing time, it sets off as late as the windows allow,** and
+  still waits for the rest. Plans are ranked and faults are counted from `leaves` either way.
 - The `route`s are the starting plan, which may be invalid and may leave farms out. The depot's name
   ends one run and begins the next. A route is refused if it has the depot first, last or twice in a
   row, or has too many runs.
 - A drive takes the road between two places if one is listed. Otherwise it's a straight line, with
   `x` and `y` in kilometres. A place needs no position if it has roads to and from all the others.
 - You can leave out `speed_kmh` (50), `opens`, `closes`, `minutes`, `back_by`, `runs` (1),
-  `unload_minutes` (0), `route`, `roads` and `one_way`. A road without `minutes` is driven at
-  `speed_kmh`.
+  `unload_minutes` (0), `flexible_start` (false), `route`, `roads` and `one_way`. A road without
+  `minutes` is driven at `speed_kmh`.
 
 ## The strategy
 
@@ -158,6 +162,9 @@ that does nothing but alternate short circles with kept moves takes about twice 
   collects each farm once, within every window, with time for each drive. No run in it carries more
   than its tanker holds, no tanker makes more runs than it may, and none leaves again before it has
   come back and unloaded.
+- In that timetable, a tanker sets off at `leaves` unless its start is flexible. Then it's later by all
+  of its waiting or, if that would make its route invalid, by the most that wouldn't. It never sets off
+  before `leaves`, and gets back from its last run just when it would have from `leaves`.
 - If the starting plan is valid, the report is given a valid plan that's no longer.
 - The same holds for every valid plan that a move made, even in an experiment that was undone.
 - No plan in a search has a farm twice, a run without farms, or too many runs for a tanker. Its score
@@ -183,11 +190,13 @@ and overflow are checked at run time, and a failed check would stop the program 
 - What counts as a step, and each tactic's attempts, successes and steps.
 - How many litres over or minutes late an invalid plan is. That ranks invalid plans, and is what
   the columns for overload and lateness add up.
+- That a flexible start changes no route, length or tactic's figure.
 - The report's text, reading the two files and the options, and that accepted input causes no crash.
 
 The first three are compared with a plain model on random days and strategies, as is every figure in
 a tactic's row but the rate. The printed timetables and faults are compared with ones that are worked
-out from the day. The rest have examples and damaged inputs. One script plans a day of 2,000 farms,
-another keeps nearly a million moves on such a day, a third runs days of up to 200,000 with the
-longest pumping times allowed, and a fourth plans days that need up to 20 runs a tanker.
+out from the day, and random searches are run with and without flexible starts. The rest have examples
+and damaged inputs. One script plans a day of 2,000 farms, another keeps nearly a million moves on
+such a day, a third runs days of up to 200,000 with the longest pumping times allowed, a fourth plans
+days that need up to 20 runs a tanker, and a fifth gives a flexible start to a route of 240,000 farms.
 Time and memory are only measured by hand.
