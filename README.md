@@ -158,32 +158,32 @@ that does nothing but alternate short circles with kept moves takes about twice 
 **Proved**, for any day and strategy that the program accepts:
 - An instruction or a block that fails leaves the routes exactly as it found them, with every
   unloading.
-- The check on the final plan accepts exactly the valid plans. A timetable that reaches the report
-  collects each farm once, within every window, with time for each drive. No run in it carries more
-  than its tanker holds, no tanker makes more runs than it may, and none leaves again before it has
-  come back and unloaded.
-- In that timetable, a tanker sets off at `leaves` unless its start is flexible. Then it's later by all
-  of its waiting or, if that would make its route invalid, by the most that wouldn't. It never sets off
-  before `leaves`, and gets back from its last run just when it would have from `leaves`.
-- If the starting plan is valid, the report is given a valid plan that's no longer.
-- The same holds for every valid plan that a move made, even in an experiment that was undone.
-- No plan in a search has a farm twice, a run without farms, or too many runs for a tanker. Its score
-  has the right distance, and has faults exactly if the check would refuse the plan.
-- A tactic's moves kept, kilometres saved and repairs are totals over the moves that were made while
-  it ran, that lead from the starting plan to the best one, and that are left once the circles are
-  struck out as above.
+- The final plan gets a timetable if it's valid, and only then. That timetable collects each farm
+  once, within every window, with time for each drive. No run in it carries more than its tanker
+  holds, no tanker makes more runs than it may, and none leaves again before it has come back and
+  unloaded.
+- A tanker sets off at `leaves`, unless its start is flexible. Then it sets off later by all of its
+  waiting or, if that would miss a window, as late as the windows allow. It never sets off before
+  `leaves`, and a flexible start never changes when it gets back from its last run.
+- If your starting plan is valid, you get a valid plan that's no longer.
+- If any move made a valid plan, even in an experiment that was undone, you get a valid plan that's no
+  longer than that one.
+- No plan that's tried has a farm twice, a run without farms, or too many runs for a tanker. The search
+  is always right about a plan's length, and about whether it's valid.
+- A tactic's moves kept, kilometres saved and repairs count just the moves that were made while it ran
+  and that led to the best plan, once the circles are struck out as above.
 - The kept moves, made in order from the starting plan, give exactly the best one, and never pass
   through the same routes twice. The tactic that you run is credited with exactly the difference
   between those two plans.
 - Every search ends, and the steps that it counts are within the budget.
 - A day is accepted only if every drive between two of its places has a length.
 - A drive takes the listed road, or else a straight line that's rounded down to a metre, with its
-  time rounded up to a minute. Looking up a place's position is only tested, as is a road's time.
+  time rounded up to a minute. Looking up a place's position is only tested.
 
-**Where the proofs stop.** They begin with the day and the tactics as they were read, and end with
-the figures that are handed to the report. They don't show that a strategy does what it says: a
-search that made no moves would satisfy them. They're also about runs that don't crash. Indexes
-and overflow are checked at run time, and a failed check would stop the program without a plan.
+**Where the proofs stop.** They begin with the day, your routes and the tactics as they were read, and
+end with the figures that are handed to the report. They don't show that a strategy does what it says:
+a search that made no moves would satisfy them. Nor do they rule out a crash. Indexes and overflow are
+checked at run time, and a failed check would stop the program without a plan.
 
 **Only tested**
 - What each move, combination and word of a selection does, and which of two equal plans is kept.
@@ -191,7 +191,9 @@ and overflow are checked at run time, and a failed check would stop the program 
 - How many litres over or minutes late an invalid plan is. That ranks invalid plans, and is what
   the columns for overload and lateness add up.
 - That a flexible start changes no route, length or tactic's figure.
-- The report's text, reading the two files and the options, and that accepted input causes no crash.
+- Which faults the report lists, and so whether it calls your starting plan "valid" or "not valid".
+- Reading the two files and the options. That includes each road's length, time and direction.
+- The report's text, and that accepted input causes no crash.
 
 The first three are compared with a plain model on random days and strategies, as is every figure in
 a tactic's row but the rate. The printed timetables and faults are compared with ones that are worked
