@@ -32,3 +32,38 @@
    `repeat { first a in farms by detour, b in farms near a top 3 { improve { swap a with b } } }` took
    4 seconds with 2,000 farms, 23 with a road for every pair of those, and 54 with 20,000 farms and no
    roads. On that last day, examples/tricks.milk took 8.
+
+## 2027-01-09, at e478b76: no bug found
+
+This one looked where the review above didn't.
+
+**What I tried**
+- `shuffled`, with 2,400 seeds each for farms, for tankers, and for a retry after an undo. Every order
+  of four farms came up about equally often, and so did each of five tankers.
+- 3,000 random days of 25 to 300 farms with many ties, against a new model written from README.md. The
+  strategies had comments, tabs and Windows line ends between their words, or no spaces at all. The
+  stops, times, steps, exit code and every figure of a tactic but the rate matched. 1,235 had a valid plan.
+- 300 runs of up to 1.5 million steps against the same model. In 54, more than 65,536 moves led to the
+  best plan, which is enough for circles to be let go on the way. All matched.
+- About 140 odd spellings of strategies, counts, distances, times, numbers and options, with nulls, UTF-16,
+  and names in other scripts. Each was read rightly or refused. A lone carriage return doesn't end a comment.
+- A strategy of 200,000 lines, one of 1,000 tactics, and both examples looped for 50 million steps (11 s and
+  30 MB each). A million steps took 10 s with 2,000 farms on one run, and 13 s with 5,000 tankers.
+
+**For the owner to decide,** beside the five above.
+1. **A long road can be dodged by a straight line, and that's called a saving.** Put the depot at (0, 0),
+   Ash at (5, 0), Birch at (5, 1) and Cedar at (5, -1), and list a road of 24 km from the depot to Ash, as
+   if it lay over a river. From the route Ash, Birch, Cedar, examples/tricks.milk gives Birch, Ash, Cedar,
+   "19.901 km shorter", by two straight lines of 1 km that nobody listed. NOTES.md allows it, and it needs
+   no one-way road. Should the timetable mark straight lines on a day that lists roads?
+2. **A farm that no tanker can hold isn't named.** In examples/valley.json, mistype Ashgrove's 5300 litres
+   as 53000. The report says that no valid plan was found, and that all three tankers are over capacity
+   in the closest one. It doesn't print that plan or mention Ashgrove. Should it name such a farm?
+3. **A farm that's entered twice is collected twice, if one name ends in a space.** Add a copy of Ashgrove
+   named `"Ashgrove "` to that day. The plan is called valid, and Clover's timetable has two rows that both
+   read Ashgrove, 5,300 litres. NOTES.md says that names are matched exactly. Should that be refused?
+4. **Circles do pile up over loops that are written one after another.** On that day, let tactic `c` be
+   `first a in farms, b in farms after a { repeat 30000 { swap a with b; swap a with b } }`. With
+   `--steps 10000000`, a `main` of `repeat 100 { c }` takes 35 MB, but one with `c` written out 100
+   times takes 1.6 GB. README.md says that circles don't pile up during a long loop. I haven't called it
+   a bug, since no single loop here is long, the run ends in seconds, and few would write that.
