@@ -533,8 +533,8 @@ fn day_of(farms: [Text], tankers: [Text]) -> Text {
 }
 
 // `amount` has its litres, and then any window.
-fn farm(name: Str, x: Int, y: Int, amount: Str) -> Text {
-  "\{\"name\": \"{name}\", \"x\": {x}, \"y\": {y}, \"minutes\": 10, \"litres\": {amount}}"
+fn farm(name: Str, x: Int, y: Int, amount: Str, minutes: Int = 10) -> Text {
+  "\{\"name\": \"{name}\", \"x\": {x}, \"y\": {y}, \"minutes\": {minutes}, \"litres\": {amount}}"
 }
 
 // `route` has spaces between its places.
@@ -1139,5 +1139,32 @@ test "a flexible start stops short of missing a farm that closes before the wait
         Birch  05:34   06:00  06:10  from 06:00    4,000
         Dairy  06:15
       """)
+  })
+}
+
+fn with_roads(day: Str, roads: [Text]) -> Text {
+  "{day.trim_suffix("}")}, \"roads\": [{roads.join(", ")}]}"
+}
+
+// `length` has its kilometres, and then any other fields.
+fn road(from: Str, to: Str, length: Str) -> Text {
+  "\{\"from\": \"{from}\", \"to\": \"{to}\", \"km\": {length}}"
+}
+
+// Clover collects these farms in order. They're a kilometre apart, and 5 km east of the dairy.
+fn neighbours(route: Str) -> Text {
+  names = route.words().list()
+  farms = List.filled_by(names.size, at => farm(names[at], 5, [0, 1, -1][at], `3000`, minutes: 0))
+  day_of(farms, [tanker("Clover", `"capacity": 10000`, route)])
+}
+
+const swap_once = `tactic main { try { first a in farms { first b in farms after a {`
+  + ` improve { swap a with b } } } } }`
+
+test "a one-way road with no way back is refused" with scenarios {
+  with_tool(() => {
+    day = with_roads(neighbours("Ash Birch"), [road("Ash", "Birch", `8, "one_way": true`)])
+    expect run_on(day, strategy: swap_once)
+      == refusal("day: roads: the one-way road from Ash to Birch needs a way back")
   })
 }
