@@ -99,6 +99,16 @@ pub spec fn Day.has_every_leg(self) -> Bool {
   }
 }
 
+// Says that a drive between two places that a road joins is on a listed road, whichever way it
+// goes.
+pub spec fn Day.keeps_to_roads(self) -> Bool {
+  every from: Place, to: Place {
+    if from != to and (@roads.has((from, to)) or @roads.has((to, from))) {
+      @roads.get((from, to)) is some(road) and @find_leg(from, to) == road
+    }
+  }
+}
+
 // Goes by the road if one is listed, and otherwise in a straight line.
 pub fn Day.find_leg(self, from: Place, to: Place) -> Leg? {
   claim if from == to { result == Leg { metres: 0, minutes: 0 } }

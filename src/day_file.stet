@@ -58,6 +58,8 @@ pub fn parse(text: Str) -> Input {
     result.day.allows(result.routes) and result.day.has_every_leg()
   }
 
+  claim if succeeds { result.day.keeps_to_roads() }
+
   entry = json.decode_strict<DayEntry>(text) catch e { fail BadDay { message: locate(e, text) } }
   places = name_places(entry)
   day = Day {

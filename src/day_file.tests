@@ -148,3 +148,38 @@ test "a damaged file is refused, or has a length for every leg" (position: u16, 
     for to in places { _ = input.day.leg(from, to) }
   }
 }
+
+fn road_entry(from: Str, to: Str, km: Int, is_one_way: Bool) -> Text {
+  "\{\"from\": \"{from}\", \"to\": \"{to}\", \"km\": {km}, \"one_way\": {is_one_way}}"
+}
+
+type Joining = unlisted | two_way | only_there | only_back | there_and_back
+
+// This tries every way to join three places. No straight line between them is 10 km long.
+test "a day is accepted if each road has a way back, and then both ways are driven by road" {
+  places = [("Dairy", Place.depot), ("Ash", Place.farm(0)), ("Elm", Place.farm(1))]
+  joinings = [each(Joining.all), each(Joining.all), each(Joining.all)]
+  var entries = List<Text>(), lengths = List<(Place, Place, Int)>()
+  for at, joining in joinings {
+    ((name, place), (next_name, next)) = (places[at], places[(at + 1) % 3])
+    if joining is :two_way | :only_there | :there_and_back {
+      entries.push(road_entry(name, next_name, 10 + at, joining != :two_way))
+      lengths.push((place, next, 10 + at))
+    }
+
+    if joining is :two_way { lengths.push((next, place, 10 + at)) }
+    if joining is :only_back | :there_and_back {
+      entries.push(road_entry(next_name, name, 20 + at, true))
+      lengths.push((next, place, 20 + at))
+    }
+  }
+
+  text = "{sample.cut_text(`"roads"`).0}\"roads\": [{entries.join(", ")}]}"
+  if joinings.any(joining => joining is :only_there | :only_back) {
+    expect parse(text) fails BadDay { .. }
+    return
+  }
+
+  day = parse(text).day
+  for (from, to, km) in lengths { expect day.leg(from, to).metres == km * 1000 }
+}
