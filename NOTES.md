@@ -25,6 +25,8 @@
    from its last run.
 10. The routes, the kilometres and every tactic's figures are the same with or without a flexible
     start. Plans are ranked, and faults are counted, from `leaves`.
+11. On a day that's accepted, two places that a road joins are never driven between by a straight
+    line, in either direction.
 
 ## Other rules
 - A strategy that fails, or runs out of steps, still prints the best valid plan, and exits with 0.
@@ -56,7 +58,7 @@
 - Undoing doesn't rewind `shuffled`, so a retry gets a new order.
 - A straight line is rounded down to a metre, and each drive is rounded up to a minute.
 - A listed road is used for that pair of places only, even if a straight line would be shorter.
-- A one-way road doesn't forbid the way back, which is a straight line unless it has its own road.
+- A one-way road's way back has to join the same two places. A way round by a third doesn't count.
 - A tanker with no farms stays at the depot, and adds no distance.
 - The depot and the farms need different names, and so do the tankers. Names are matched exactly.
 - An unknown field in the day is refused, so that a misspelled window isn't ignored.

@@ -27,7 +27,10 @@ one, 2 for a mistake in the input, and 3 if it couldn't write the report.
     {"name": "Clover", "capacity": 9000, "leaves": "05:00", "back_by": "12:30",
      "runs": 2, "unload_minutes": 30, "flexible_start": true, "route": ["Elm", "Creamery", "Ash"]}
   ],
-  "roads": [{"from": "Creamery", "to": "Elm", "km": 24, "minutes": 40, "one_way": true}]
+  "roads": [
+    {"from": "Creamery", "to": "Elm", "km": 24, "minutes": 40, "one_way": true},
+    {"from": "Elm", "to": "Creamery", "km": 19, "one_way": true}
+  ]
 }
 ```
 
@@ -45,6 +48,8 @@ one, 2 for a mistake in the input, and 3 if it couldn't write the report.
   row, or has too many runs.
 - A drive takes the road between two places if one is listed. Otherwise it's a straight line, with
   `x` and `y` in kilometres. A place needs no position if it has roads to and from all the others.
+- A road goes both ways, unless it's `one_way`. Then the way back has to be listed too, as another
+  one-way road, or the day is refused.
 - You can leave out `speed_kmh` (50), `opens`, `closes`, `minutes`, `back_by`, `runs` (1),
   `unload_minutes` (0), `flexible_start` (false), `route`, `roads` and `one_way`. A road without
   `minutes` is driven at `speed_kmh`.
@@ -177,6 +182,7 @@ that does nothing but alternate short circles with kept moves takes about twice 
   between those two plans.
 - Every search ends, and the steps that it counts are within the budget.
 - A day is accepted only if every drive between two of its places has a length.
+- Two places that a road joins are never driven between by a straight line, in either direction.
 - A drive takes the listed road, or else a straight line that's rounded down to a metre, with its
   time rounded up to a minute. Looking up a place's position is only tested.
 

@@ -73,7 +73,12 @@ pub fn parse(text: Str) -> Input {
   }
 
   check_legs_are_known(day)
-  Input { day, routes: read_routes(entry.tankers, places) }
+  routes = read_routes(entry.tankers, places)
+
+  // A day that fails these could be planned, but its report would mislead. Other mistakes come
+  // first.
+  check_ways_back(day)
+  Input { day, routes }
 }
 
 // The library gives a line only for a name that it doesn't know, so this adds it for the rest.
@@ -209,6 +214,18 @@ fn check_legs_are_known(day: Day) {
 
 spec fn are_joined(day: Day, a: Place, b: Place) -> Bool {
   a == b or (day.roads.has((a, b)) and day.roads.has((b, a)))
+}
+
+// A way back that isn't listed would be a straight line, which may be the wrong way along the road.
+fn check_ways_back(day: Day) {
+  claim if succeeds { day.keeps_to_roads() }
+
+  for (from, to), _ in day.roads {
+    if day.roads.has((to, from)) { continue }
+    fail BadDay {
+      message: "roads: the one-way road from {day.name_of(from)} to {day.name_of(to)} needs a way back",
+    }
+  }
 }
 
 fn read_routes(tankers: [TankerEntry], places: Places) -> List<Route> {

@@ -1,5 +1,10 @@
 const sample: Str = embed "../test/data/two_farms.json"
 
+const road_to_elm = `{"from": "Dairy", "to": "Elm", "km": 0.25, "one_way": true}`
+
+// The sample without its last road, which is the way back from the one before.
+fn without_way_back() -> Text { sample.replace(",\n   {road_to_elm}", "") }
+
 fn complaint(written: Str, replacement: Str) -> Text {
   _ = parse(sample.replace(written, replacement)) catch e { return e.message }
   "accepted"
@@ -82,7 +87,7 @@ test "the speed is 50 km/h unless it's given, on roads as well as in straight li
 }
 
 test "a place needs no position if roads join it to every other, both ways" {
-  unplaced = sample.replace(`"x": 0.25, "y": 0, `, "")
+  unplaced = without_way_back().replace(`"x": 0.25, "y": 0, `, "")
   expect parse(unplaced) fails BadDay {
     message: "Elm needs an x and a y, or a road to and from Dairy",
   }
@@ -92,7 +97,7 @@ test "a place needs no position if roads join it to every other, both ways" {
 
 test "one-way roads can differ, and a place with no position needs both" {
   outward = `"roads": [{"from": "Dairy", "to": "Elm", "km": 3, "one_way": true},`
-  unplaced = sample.replace(`"x": 0.25, "y": 0, `, "")
+  unplaced = without_way_back().replace(`"x": 0.25, "y": 0, `, "")
   day = parse(unplaced.replace(`"roads": [`, outward)).day
   expect day.leg(:depot, :farm(1)).metres == 3000 and day.leg(:farm(1), :depot).metres == 2000
   expect parse(
@@ -147,6 +152,28 @@ test "a damaged file is refused, or has a length for every leg" (position: u16, 
   for from in places {
     for to in places { _ = input.day.leg(from, to) }
   }
+}
+
+test "a way back has to be a road between the same two places" {
+  expect parse(without_way_back()) fails BadDay {
+    message: "roads: the one-way road from Elm to Dairy needs a way back",
+  }
+
+  expect complaint(road_to_elm, road_to_elm.replace("Elm", "Ash"))
+    == "roads: the one-way road from Elm to Dairy needs a way back"
+}
+
+test "a mistake in a route is named before a missing way back" {
+  expect parse(without_way_back().replace(`["Elm", "Ash"]`, `["Oak"]`)) fails BadDay {
+    message: "Red: no farm is named Oak",
+  }
+}
+
+const readme: Str = embed "../README.md"
+
+test "the day in README.md is accepted" {
+  example = readme.split_text("```").list()[1]
+  expect parse(example.trim_prefix("json")) succeeds
 }
 
 fn road_entry(from: Str, to: Str, km: Int, is_one_way: Bool) -> Text {

@@ -7,4 +7,5 @@
    {"name": "Blue", "capacity": 1000, "leaves": "06:00"}],
  "roads": [
    {"from": "Ash", "to": "Elm", "km": 7.5},
-   {"from": "Elm", "to": "Dairy", "km": 2, "minutes": 11, "one_way": true}]}
+   {"from": "Elm", "to": "Dairy", "km": 2, "minutes": 11, "one_way": true},
+   {"from": "Dairy", "to": "Elm", "km": 0.25, "one_way": true}]}
