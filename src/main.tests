@@ -1168,3 +1168,110 @@ test "a one-way road with no way back is refused" with scenarios {
       == refusal("day: roads: the one-way road from Ash to Birch needs a way back")
   })
 }
+
+test "each way of a pair of one-way roads has its own length" with scenarios {
+  with_tool(() => {
+    day = with_roads(neighbours("Ash Birch"), [
+      road("Ash", "Birch", `8, "one_way": true`),
+      road("Birch", "Ash", `11, "one_way": true`),
+    ])
+    expect run_on(day, strategy: swap_once) == CommandResult {
+      stdout: """
+        Starting plan: 18.099 km, valid
+        Best plan: 18.099 km, the same length
+        The strategy finished in 7 steps.
+
+        Clover: 18.099 km, 6,000 of 10,000 litres
+          stop   arrive  pump   leave  window    litres  drive
+          Dairy                 05:00
+          Ash    05:05   05:05  05:05  any time   3,000  straight
+          Birch  05:13   05:13  05:13  any time   3,000  road
+          Dairy  05:19                                   straight
+
+        tactic  attempts  successes  steps  moves kept  km saved  km/1000 steps
+        main           1          1      7           0     0.000          0.000
+
+        Tried, but added nothing to the plan: main
+
+        """,
+    }
+  })
+}
+
+test "a plan that dodges a long road shows its straight lines" with scenarios {
+  with_tool(() => {
+    day = with_roads(neighbours("Ash Birch Cedar"), [road("Dairy", "Ash", `24`)])
+    expect run_on(day, strategy: swap_once) == CommandResult {
+      stdout: """
+        Starting plan: 32.099 km, valid
+        Best plan: 12.198 km, 19.901 km shorter
+        The strategy finished in 6 steps.
+
+        Clover: 12.198 km, 9,000 of 10,000 litres
+          stop   arrive  pump   leave  window    litres  drive
+          Dairy                 05:00
+          Birch  05:06   05:06  05:06  any time   3,000  straight
+          Ash    05:07   05:07  05:07  any time   3,000  straight
+          Cedar  05:08   05:08  05:08  any time   3,000  straight
+          Dairy  05:14                                   straight
+
+        tactic  attempts  successes  steps  moves kept  km saved  km/1000 steps
+        main           1          1      6           1    19.901      3,316.833
+
+        """,
+    }
+  })
+}
+
+test "every arrival is marked, at the depot too, and for a tanker that takes no road"
+    with scenarios {
+  with_tool(() => {
+    farms = [
+      farm("Ash", 3, 0, `5000, "closes": "05:30"`),
+      farm("Birch", 3, 4, `4000, "opens": "06:00"`),
+      farm("Cedar", -3, 0, `7000`),
+      farm("Damson", 0, -4, `2000`, minutes: 0),
+    ]
+    tankers = [
+      tanker(
+        "Clover",
+        `"capacity": 10000, "runs": 2, "unload_minutes": 30, "flexible_start": true`,
+        "Ash Birch Dairy Cedar",
+      ),
+      tanker("Daisy", `"capacity": 10000`, "Damson"),
+      tanker("Rose", `"capacity": 10000`, ""),
+    ]
+    roads = [road("Dairy", "Birch", `7`), road("Cedar", "Dairy", `4, "minutes": 9`)]
+    expect run_on(with_roads(day_of(farms, tankers), roads), strategy: `tactic main { skip }`)
+      == CommandResult {
+        stdout: """
+          Starting plan: 30.000 km, valid
+          Best plan: 30.000 km, the same length
+          The strategy finished in 2 steps.
+
+          Clover: 22.000 km, 9,000 + 7,000 of 10,000 litres
+            stop   arrive  pump   leave  window       litres  drive
+            Dairy                 05:17
+            Ash    05:20   05:20  05:30  00:00-05:30   5,000  straight
+            Birch  05:34   06:00  06:10  from 06:00    4,000  straight
+            Dairy  06:17          06:47                       road
+            Cedar  06:56   06:56  07:06  any time      7,000  road
+            Dairy  07:15                                      road
+
+          Daisy: 8.000 km, 2,000 of 10,000 litres
+            stop    arrive  pump   leave  window    litres  drive
+            Dairy                  05:00
+            Damson  05:04   05:04  05:04  any time   2,000  straight
+            Dairy   05:08                                   straight
+
+          Rose: not needed
+
+          tactic  attempts  successes  steps  moves kept  km saved  km/1000 steps
+          main           1          1      2           0     0.000          0.000
+
+          Tried, but added nothing to the plan: main
+
+          """,
+      }
+  })
+}
