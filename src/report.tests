@@ -1,7 +1,7 @@
 // The proofs stop where a timetable is handed to the report, so these tests read the text itself.
 import random
 import ./credit { Gain }
-import ./day { Route }
+import ./day { Leg, Place, Route }
 import ./model
 import ./outcome { Job }
 import ./parser
@@ -35,6 +35,25 @@ fn random_outcome(seed: u32) -> (Day, Outcome) {
   routes = random_routes(day, edit rng)
   job = Job { tactics: parser.parse(strategy), main: 2, budget: rng.below(300), seed }
   (day, outcome.find(day, routes, job))
+}
+
+// A valid plan on a day that has no roads, a few or all of them. Each is just as long as a straight
+// line, so that the length doesn't give it away.
+fn road_outcome(seed: u32) -> (Day, Outcome) {
+  var rng = random.new(seed), day = random_day(edit rng)
+  for edit farm in day.farms { farm.closes = none }
+  for edit tanker in day.tankers { (tanker.capacity, tanker.back_by) = (3000, none) }
+  day.roads = Map()
+  share = [0.0, 0.1, 0.5, 1.0][rng.below(4)]
+  places = [Place.depot] + List.filled_by(day.farms.size, id => Place.farm(id))
+  for from in places {
+    for to in places {
+      if from != to and rng.chance(share) { day.roads[(from, to)] = day.leg(from, to) }
+    }
+  }
+
+  job = Job { tactics: parser.parse(strategy), main: 2, budget: 100, seed }
+  (day, outcome.find(day, random_routes(day, edit rng), job))
 }
 
 // A valid plan with long waits, on which many farms close soon after they're collected.
@@ -101,21 +120,31 @@ fn plain_start(day: Day, at: Size, route: Route) -> Int {
   later.tankers[at].leaves
 }
 
+// A drive's length came from a road if making every road longer changes it.
+fn plain_drive(day: Day, from: Place, to: Place) -> Text {
+  if day.roads.is_empty() { return "" }
+  var longer = copy day
+  for ends, road in day.roads { longer.roads[ends] = Leg { ..road, metres: road.metres + 1 } }
+  if longer.leg(from, to) == day.leg(from, to) { " straight" } else { " road" }
+}
+
 // Works out what the driver should be told from the day alone.
 fn plain_timetable(day: Day, at: Size, route: Route) -> List<Text> {
   tanker = day.tankers[at]
   if route.is_empty() { return ["{tanker.name}: not needed"] }
   var time = plain_start(day, at, route), metres = 0
-  var rows: List<Text> = ["stop arrive pump leave window litres", "Dairy {clock(time)}"]
+  heading = "stop arrive pump leave window litres{if day.roads.is_empty() { "" } else { " drive" }}"
+  var rows: List<Text> = [heading, "Dairy {clock(time)}"]
   places = model.places_on(route)
   for next in 1..places.size {
     leg = day.leg(places[next - 1], places[next])
     arrives = time + leg.minutes
     metres += leg.metres
+    drive = plain_drive(day, places[next - 1], places[next])
     :farm(id) = places[next] else {
       time = arrives + tanker.unloading
       leaves = if next < places.size - 1 { " {clock(time)}" } else { "" }
-      rows.push("Dairy {clock(arrives)}{leaves}")
+      rows.push("Dairy {clock(arrives)}{leaves}{drive}")
       continue
     }
 
@@ -128,7 +157,9 @@ fn plain_timetable(day: Day, at: Size, route: Route) -> List<Text> {
       (_, none) => "from {clock(farm.opens)}"
     }
 
-    rows.push("{farm.name} {clock(arrives)} {clock(begins)} {clock(time)} {window} {farm.litres}")
+    rows.push(
+      "{farm.name} {clock(arrives)} {clock(begins)} {clock(time)} {window} {farm.litres}{drive}"
+    )
   }
 
   loads = route.map(run => model.load(day, run).with_commas()).join(" + ")
@@ -140,7 +171,7 @@ fn plain_timetable(day: Day, at: Size, route: Route) -> List<Text> {
 }
 
 test "each tanker is printed with its own timetable, if the plan is valid" (seed: u32) {
-  (day, found) = each(random_outcome(seed), waiting_outcome(seed))
+  (day, found) = each(random_outcome(seed), waiting_outcome(seed), road_outcome(seed))
   (printed, routes) = (paragraphs(day, found), found.best.routes())
   (missed, excess, late, _) = model.cost(day, routes)
   var timetables = List<List<Text>>()
