@@ -27,6 +27,7 @@
     start. Plans are ranked, and faults are counted, from `leaves`.
 11. On a day that's accepted, two places that a road joins are never driven between by a straight
     line, in either direction.
+12. A drive is marked `road` exactly when its length came from a listed road.
 
 ## Other rules
 - A strategy that fails, or runs out of steps, still prints the best valid plan, and exits with 0.

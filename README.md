@@ -125,6 +125,12 @@ A **selection** starts with `farms` (those on a run, in the runs' order), `misse
 It has a timetable for each tanker. One that makes several runs has each load in its heading, as in
 `Clover: 24.000 km, 9,000 + 7,000 of 10,000 litres`, and a row for the depot each time that it unloads.
 
+On a day that lists any road, each timetable has a last column, `drive`. Every row with an arrival,
+the depot's included, says `road` if the drive there is a listed road, and otherwise `straight`.
+**Check the straight ones, since a plan can dodge a long road by them.** If a farm lies over a river
+and you list only its road from the depot, a plan may reach it by straight lines through its
+neighbours, and call that shorter. List the roads between those too.
+
 Then there's a row for each tactic. Here are some from the first command above:
 
     tactic          attempts  successes    steps  moves kept  farms placed  km saved  km/1000 steps

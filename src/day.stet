@@ -53,6 +53,9 @@ pub type Speed = Int where 1 <= it <= 1000
 // A drive from one place to another.
 pub data Leg { metres: Metres, minutes: Minutes }
 
+// Where a drive's length comes from.
+pub type Way = road | straight
+
 pub data Day {
   farms: List<Farm>,
   tankers: List<Tanker>,
@@ -124,6 +127,10 @@ pub fn Day.find_leg(self, from: Place, to: Place) -> Leg? {
   (a, b) = (try @point_of(from), try @point_of(to))
   metres = ((a.x - b.x) * (a.x - b.x) + (a.y - b.y) * (a.y - b.y)).isqrt()
   Leg { metres, minutes: driving_minutes(metres, @speed_kmh) }
+}
+
+pub fn Day.way(self, from: Place, to: Place) -> Way {
+  if @roads.has((from, to)) { :road } else { :straight }
 }
 
 // Says that two points are this far apart, rounded down to a metre.

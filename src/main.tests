@@ -28,11 +28,11 @@ test "the report has the best plan, and each tactic's attempts and gains" with s
         The strategy finished in 13 steps.
 
         Red: 12.750 km, 1,600 of 2,000 litres
-          stop   arrive  pump   leave  window       litres
+          stop   arrive  pump   leave  window       litres  drive
           Dairy                 04:30
-          Elm    04:31   04:31  04:31  any time        700
-          Ash    04:39   05:00  05:09  05:00-25:30     900
-          Dairy  05:14
+          Elm    04:31   04:31  04:31  any time        700  road
+          Ash    04:39   05:00  05:09  05:00-25:30     900  road
+          Dairy  05:14                                      straight
 
         Blue: not needed
 

@@ -1,6 +1,6 @@
 // Writes up an outcome for the dispatcher.
 import unicode
-import ./day { Day, Tanker }
+import ./day { Day, Tanker, Way }
 import ./outcome { Outcome, TacticResult }
 import ./plan { Fault }
 import ./schedule { Schedule, Shift }
@@ -81,9 +81,10 @@ fn describe(day: Day, fault: Fault) -> Text {
 fn timetable(day: Day, tanker: Tanker, shift: Shift) -> Text {
   if shift.trips.is_empty() { return "{shown(tanker.name)}: not needed\n" }
   var rows: List<List<Text>> = [["", "stop", "arrive", "pump", "leave", "window", "litres"]]
-  var back = ""  // The first run doesn't follow an arrival.
+  if not day.roads.is_empty() { rows[0].push("drive") }
+  var back = "", way_back = ""  // The first run doesn't follow an arrival.
   for trip in shift.trips {
-    rows.push(["", day.depot_name, back, "", clock_text(trip.leaves)])
+    rows.push(["", day.depot_name, back, "", clock_text(trip.leaves), "", "", way_back])
     for visit in trip.visits {
       farm = day.farms[visit.farm]
       rows.push([
@@ -94,16 +95,23 @@ fn timetable(day: Day, tanker: Tanker, shift: Shift) -> Text {
         clock_text(visit.ends),
         window_text(farm.opens, farm.closes),
         farm.litres.with_commas(),
+        way_text(day, visit.way),
       ])
     }
 
     back = clock_text(trip.back)
+    way_back = way_text(day, trip.way_back)
   }
 
-  rows.push(["", day.depot_name, back])
+  rows.push(["", day.depot_name, back, "", "", "", "", way_back])
   loads = shift.trips.map(trip => trip.litres.with_commas()).join(" + ")
   "{shown(tanker.name)}: {km_text(shift.metres)} km, {loads} of {counted(tanker.capacity, "litre")}\n"
     + unicode.format_table(rows, [:left, :left, :left, :left, :left, :left, :right])
+}
+
+// A day without roads has only straight lines, so they aren't marked.
+fn way_text(day: Day, way: Way) -> Text {
+  if day.roads.is_empty() { "" } else { way.name }
 }
 
 fn window_text(opens: Int, closes: Int?) -> Text {

@@ -270,12 +270,12 @@ test "the random reports have flexible starts that save all of the waiting, and 
 test "several runs have a load each, and a row for each unloading" {
   day = sample_days.along_a_road([10, 20], 1)
   (a, b) = (
-    Visit { farm: 0, arrives: 10, begins: 10, ends: 10 },
-    Visit { farm: 1, arrives: 70, begins: 70, ends: 70 },
+    Visit { farm: 0, way: :straight, arrives: 10, begins: 10, ends: 10 },
+    Visit { farm: 1, way: :straight, arrives: 70, begins: 70, ends: 70 },
   )
   trips: List<Trip> = [
-    Trip { leaves: 0, visits: [a], back: 20, litres: 1000, metres: 20_000 },
-    Trip { leaves: 50, visits: [b], back: 90, litres: 100, metres: 40_000 },
+    Trip { leaves: 0, visits: [a], way_back: :straight, back: 20, litres: 1000, metres: 20_000 },
+    Trip { leaves: 50, visits: [b], way_back: :straight, back: 90, litres: 100, metres: 40_000 },
   ]
   expect timetable(day, day.tankers[0], Shift { trips, metres: 60_000 }) == """
     T1: 60.000 km, 1,000 + 100 of 1,000 litres

@@ -2,14 +2,21 @@
 // nothing with the scores that steer a search, so a slip in those can't get a bad plan printed.
 part proofs/schedule
 
-import ./day { Day, FarmId, Leg, Place, Route, Run, Tanker, times_listed, times_on }
+import ./day { Day, FarmId, Leg, Place, Route, Run, Tanker, Way, times_listed, times_on }
 import ./units { ClockTime }
 
-// Pumping runs from `begins` to `ends`.
-pub data Visit { farm: FarmId, arrives: Int, begins: Int, ends: Int }
+// `way` is for the drive there. Pumping runs from `begins` to `ends`.
+pub data Visit { farm: FarmId, way: Way, arrives: Int, begins: Int, ends: Int }
 
 // One run's timetable.
-pub data Trip { leaves: Int, visits: List<Visit>, back: Int, litres: Int, metres: Int }
+pub data Trip {
+  leaves: Int,
+  visits: List<Visit>,
+  way_back: Way,
+  back: Int,
+  litres: Int,
+  metres: Int,
+}
 
 // One tanker's timetable. A tanker with no trips stays at the depot.
 pub data Shift { trips: List<Trip>, metres: Int }
@@ -336,7 +343,7 @@ fn check_run(day: Day, tanker: Tanker, leaves: Int, run: [FarmId]) -> Trip? {
     begins = max(arrives, farm.opens)
     time = begins + farm.pumping
     if farm.closes is some(closes) and time > closes { return none }
-    visits.push(Visit { farm: id, arrives, begins, ends: time })
+    visits.push(Visit { farm: id, way: day.way(place, :farm(id)), arrives, begins, ends: time })
     litres += farm.litres
     metres += leg.metres
     place = :farm(id)
@@ -344,7 +351,8 @@ fn check_run(day: Day, tanker: Tanker, leaves: Int, run: [FarmId]) -> Trip? {
 
   home = day.leg(place, :depot)
   if litres > tanker.capacity { return none }
-  Trip { leaves, visits, back: time + home.minutes, litres, metres: metres + home.metres }
+  way_back = day.way(place, :depot)
+  Trip { leaves, visits, way_back, back: time + home.minutes, litres, metres: metres + home.metres }
 }
 
 fn count_visits(farm_count: Size, routes: [Route]) -> List<Int> {

@@ -12,10 +12,10 @@ fn tight_day() -> Day {
 
 test "a plan that just fits gets its timetable, with a wait for the farm to open" {
   visits: List<Visit> = [
-    Visit { farm: 0, arrives: 70, begins: 75, ends: 80 },
-    Visit { farm: 1, arrives: 90, begins: 90, ends: 97 },
+    Visit { farm: 0, way: :straight, arrives: 70, begins: 75, ends: 80 },
+    Visit { farm: 1, way: :straight, arrives: 90, begins: 90, ends: 97 },
   ]
-  trip = Trip { leaves: 60, visits, back: 117, litres: 1000, metres: 40_000 }
+  trip = Trip { leaves: 60, visits, way_back: :straight, back: 117, litres: 1000, metres: 40_000 }
   shift = Shift { trips: [trip], metres: 40_000 }
   expect check(tight_day(), sample_days.routes_of("ab"))
     == Schedule { shifts: [shift], metres: 40_000 }

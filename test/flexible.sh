@@ -3,8 +3,8 @@
 set -eu
 examples="$(dirname "$0")/../examples"
 
-# Prints when each tanker sets off and gets back.
-depot_times() { awk -v depot="$1" '$1 == depot && NF == 2 { printf "%s ", $2 }' "$2"; }
+# Prints when each tanker sets off and gets back, from the depot's rows that have only one time.
+depot_times() { awk -v depot="$1" '$1 == depot && $3 !~ /:/ { printf "%s ", $2 }' "$2"; }
 
 # The example's drivers wait for 105, 97 and 68 minutes, and can save all of that.
 sed 's/"leaves"/"flexible_start": true, &/' "$examples/valley.json" > valley.json
