@@ -191,6 +191,8 @@ that does nothing but alternate short circles with kept moves takes about twice 
 - Two places that a road joins are never driven between by a straight line, in either direction.
 - A drive takes the listed road, or else a straight line that's rounded down to a metre, with its
   time rounded up to a minute. Looking up a place's position is only tested.
+- A timetable's drive is marked `road` exactly when its length came from a listed road. Printing the
+  mark on its row is only tested.
 
 **Where the proofs stop.** They begin with the day, your routes and the tactics as they were read, and
 end with the figures that are handed to the report. They don't show that a strategy does what it says:

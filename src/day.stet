@@ -130,7 +130,21 @@ pub fn Day.find_leg(self, from: Place, to: Place) -> Leg? {
 }
 
 pub fn Day.way(self, from: Place, to: Place) -> Way {
+  claim @is_way(from, to, result)
+
   if @roads.has((from, to)) { :road } else { :straight }
+}
+
+// Says that a drive's length is a listed road's, or that there's none and it's a straight line's.
+pub spec fn Day.is_way(self, from: Place, to: Place, way: Way) -> Bool {
+  if from == to { return true }
+  leg = @find_leg(from, to) else return true
+  match way {
+    :road => @roads.get((from, to)) == leg
+    :straight => not @roads.has((from, to))
+      and (@point_of(from), @point_of(to)) is (some(a), some(b))
+      and is_distance(a, b, leg.metres)
+  }
 }
 
 // Says that two points are this far apart, rounded down to a metre.

@@ -160,10 +160,12 @@ pub spec fn is_punctual(day: Day, schedule: Schedule) -> Bool {
 
 // ---- The harm that mustn't happen, for the timetable that a driver is handed
 
-// The driver can get there by then, and the farm is open for as long as the pumping takes.
+// The driver can get there by then, and the farm is open for as long as the pumping takes. A guess
+// at the drive doesn't pass for a known road.
 spec fn is_safe_visit(day: Day, from: Place, leaves: Int, visit: Visit) -> Bool {
   farm = day.farms.get(visit.farm) else return false
   visit.arrives >= leaves + leg_of(day, from, :farm(visit.farm)).minutes
+    and day.is_way(from, :farm(visit.farm), visit.way)
     and visit.begins >= visit.arrives
     and visit.begins >= farm.opens
     and visit.ends >= visit.begins + farm.pumping
@@ -186,6 +188,7 @@ spec fn is_safe_trip(day: Day, tanker: Tanker, trip: Trip) -> Bool {
     and trip.litres <= tanker.capacity
     and trip.visits.last() is some(last)
     and trip.back >= last.ends + leg_of(day, :farm(last.farm), :depot).minutes
+    and day.is_way(:farm(last.farm), :depot, trip.way_back)
 }
 
 // The tanker never leaves before its day begins, or before it has come back and unloaded.
