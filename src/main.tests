@@ -1275,3 +1275,59 @@ test "every arrival is marked, at the depot too, and for a tanker that takes no 
       }
   })
 }
+
+test "an opening time that must be meant for after midnight is refused" with scenarios {
+  with_tool(() => {
+    day = day_of(
+      [farm("Ash", 5, 0, `3000, "opens": "02:00"`, minutes: 0)],
+      [tanker("Clover", `"capacity": 10000`, "Ash", leaves: "22:00")],
+    )
+    expect run_on(day, strategy: `tactic main { skip }`) == refusal(
+      "day: Ash: opens at 02:00, more than 12 hours before any tanker leaves"
+        + " (for 1 a.m. the next day, write 25:00)"
+    )
+  })
+}
+
+test "a farm may open 12 hours early, at 00:00, or earlier if it has a closing time"
+    with scenarios {
+  with_tool(() => {
+    farms = [
+      farm("Ash", 3, 0, `3000, "opens": "10:00"`, minutes: 0),
+      farm("Birch", 3, 4, `3000, "opens": "00:00"`, minutes: 0),
+      farm("Cedar", -3, 0, `3000, "opens": "02:00", "closes": "23:30"`, minutes: 0),
+      farm("Damson", -3, -4, `3000, "opens": "26:00"`, minutes: 0),
+    ]
+    tankers = [
+      tanker("Daisy", `"capacity": 10000`, "Cedar Damson", leaves: "23:00"),
+      tanker("Clover", `"capacity": 10000`, "Ash Birch", leaves: "22:00"),
+    ]
+    expect run_on(day_of(farms, tankers), strategy: `tactic main { skip }`) == CommandResult {
+      stdout: """
+        Starting plan: 24.000 km, valid
+        Best plan: 24.000 km, the same length
+        The strategy finished in 2 steps.
+
+        Daisy: 12.000 km, 6,000 of 10,000 litres
+          stop    arrive  pump   leave  window       litres
+          Dairy                  23:00
+          Cedar   23:03   23:03  23:03  02:00-23:30   3,000
+          Damson  23:07   26:00  26:00  from 26:00    3,000
+          Dairy   26:05
+
+        Clover: 12.000 km, 6,000 of 10,000 litres
+          stop   arrive  pump   leave  window      litres
+          Dairy                 22:00
+          Ash    22:03   22:03  22:03  from 10:00   3,000
+          Birch  22:07   22:07  22:07  any time     3,000
+          Dairy  22:12
+
+        tactic  attempts  successes  steps  moves kept  km saved  km/1000 steps
+        main           1          1      2           0     0.000          0.000
+
+        Tried, but added nothing to the plan: main
+
+        """,
+    }
+  })
+}
