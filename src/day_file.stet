@@ -59,6 +59,7 @@ pub fn parse(text: Str) -> Input {
   }
 
   claim if succeeds { result.day.keeps_to_roads() }
+  claim if succeeds { has_likely_openings(result.day) }
 
   entry = json.decode_strict<DayEntry>(text) catch e { fail BadDay { message: locate(e, text) } }
   places = name_places(entry)
@@ -224,6 +225,15 @@ fn check_ways_back(day: Day) {
     if day.roads.has((to, from)) { continue }
     fail BadDay {
       message: "roads: the one-way road from {day.name_of(from)} to {day.name_of(to)} needs a way back",
+    }
+  }
+}
+
+// Says that each farm with only an opening time has a tanker that leaves at most 12 hours after it.
+spec fn has_likely_openings(day: Day) -> Bool {
+  day.tankers.size == 0 or every farm in day.farms {
+    if farm.opens > 0 and farm.closes is none {
+      any tanker in day.tankers { tanker.leaves <= farm.opens + 12 * 60 }
     }
   }
 }

@@ -1,3 +1,6 @@
+import ./schedule
+import ./units { clock_text }
+
 const sample: Str = embed "../test/data/two_farms.json"
 
 const road_to_elm = `{"from": "Dairy", "to": "Elm", "km": 0.25, "one_way": true}`
@@ -209,4 +212,34 @@ test "a day is accepted if each road has a way back, and then both ways are driv
 
   day = parse(text).day
   for (from, to, km) in lengths { expect day.leg(from, to).metres == km * 1000 }
+}
+
+// Ash has only an opening time, and is at the depot. The first tanker, if there is one, collects
+// it.
+fn night_day(opens: Int, departures: [Int]) -> Text {
+  tankers = List.filled_by(departures.size, at => {
+    route = if at == 0 { `["Ash"]` } else { `[]` }
+    "\{\"name\": \"T{at}\", \"capacity\": 1, \"leaves\": \"{clock_text(departures[at])}\", \"route\": {route}}"
+  })
+
+  `{"depot": {"name": "Dairy", "x": 0, "y": 0}, "farms": [{"name": "Ash", "x": 0, "y": 0, `
+    + "\"litres\": 1, \"opens\": \"{clock_text(opens)}\"}], \"tankers\": [{tankers.join(", ")}]}"
+}
+
+type TimeOfDay = Int where 0 <= it < 24 * 60
+type Wait = Int where 0 <= it < 12 * 60
+
+test "milk isn't collected before it's ready, if its time is written as a clock shows it" (
+  leaves: TimeOfDay,
+  wait: Wait,
+) {
+  ready = leaves + wait
+  if ready == 24 * 60 { return }  // A clock shows 00:00, which means any time.
+  input = parse(night_day(ready % (24 * 60), [leaves])) catch _ {
+    expect ready > 24 * 60
+    return
+  }
+
+  found = schedule.check(input.day, input.routes) else panic("nothing closes")
+  expect found.shifts[0].trips[0].visits[0].begins >= ready
 }
