@@ -36,6 +36,9 @@ one, 2 for a mistake in the input, and 3 if it couldn't write the report.
 
 - A farm's pumping takes `minutes`, and has to begin and end between `opens` and `closes`. A tanker
   that's early waits. For 1 a.m. the next day, write `25:00`.
+- To catch `02:00` that's meant as `26:00`, a day is refused if a farm without `closes` opens more than
+  12 hours before the earliest `leaves` of any tanker. `00:00` still means any time. **An earlier tanker
+  hides the slip,** even one with no farms, and so does a `closes` that's written for the next day.
 - A run goes from the depot and back, and `capacity` applies to each. A tanker may make up to `runs`
   of them, from 1 to 20. Between two it unloads for `unload_minutes`, and leaves at once. `back_by`
   applies only to its last arrival, with no unloading added.
@@ -189,6 +192,8 @@ that does nothing but alternate short circles with kept moves takes about twice 
 - Every search ends, and the steps that it counts are within the budget.
 - A day is accepted only if every drive between two of its places has a length.
 - Two places that a road joins are never driven between by a straight line, in either direction.
+- On a day with tankers, no farm without `closes` opens more than 12 hours before they all leave,
+  unless it opens at 00:00.
 - A drive takes the listed road, or else a straight line that's rounded down to a metre, with its
   time rounded up to a minute. Looking up a place's position is only tested.
 - A timetable's drive is marked `road` exactly when its length came from a listed road. Printing the

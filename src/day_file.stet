@@ -5,7 +5,7 @@ import ./day {
   Coordinate, Day, Farm, FarmId, Leg, Place, Point, Route, Run, RunLimit, Speed, Tanker,
   driving_minutes, has_no_farm_twice, times_listed, times_on,
 }
-import ./units { ClockTime, Km, Litres, Minutes, parse_clock }
+import ./units { ClockTime, Km, Litres, Minutes, clock_text, parse_clock }
 
 // `routes` has one for each tanker. No farm is in them twice, but some may be left out.
 pub data Input { day: Day, routes: List<Route> }
@@ -79,6 +79,7 @@ pub fn parse(text: Str) -> Input {
   // A day that fails these could be planned, but its report would mislead. Other mistakes come
   // first.
   check_ways_back(day)
+  check_openings(day)
   Input { day, routes }
 }
 
@@ -106,14 +107,14 @@ fn read_clock(owner: Str, text: Str) -> ClockTime {
   parse_clock(text) else fail BadDay { message: "{owner}: \"{text}\" isn't a time such as 05:30" }
 }
 
+const next_day_hint = "(for 1 a.m. the next day, write 25:00)"
+
 // Reads the end of a window, which may be left open.
 fn read_deadline(owner: Str, begins: ClockTime, text: Text?) -> ClockTime? {
   written = try text
   deadline = read_clock(owner, written)
   if deadline < begins {
-    fail BadDay {
-      message: "{owner}: {written} is before its start (for 1 a.m. the next day, write 25:00)",
-    }
+    fail BadDay { message: "{owner}: {written} is before its start {next_day_hint}" }
   }
 
   deadline
@@ -225,6 +226,20 @@ fn check_ways_back(day: Day) {
     if day.roads.has((to, from)) { continue }
     fail BadDay {
       message: "roads: the one-way road from {day.name_of(from)} to {day.name_of(to)} needs a way back",
+    }
+  }
+}
+
+// An opening time that's long past when the first tanker leaves was probably meant for the next
+// day.
+fn check_openings(day: Day) {
+  claim succeeds == has_likely_openings(day)
+
+  earliest = day.tankers.map(tanker => tanker.leaves).min() else return
+  for farm in day.farms {
+    if farm.closes is none and 0 < farm.opens < earliest - 12 * 60 {
+      problem = "opens at {clock_text(farm.opens)}, more than 12 hours before any tanker leaves"
+      fail BadDay { message: "{farm.name}: {problem} {next_day_hint}" }
     }
   }
 }

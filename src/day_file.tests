@@ -1,5 +1,4 @@
 import ./schedule
-import ./units { clock_text }
 
 const sample: Str = embed "../test/data/two_farms.json"
 
@@ -242,4 +241,20 @@ test "milk isn't collected before it's ready, if its time is written as a clock 
 
   found = schedule.check(input.day, input.routes) else panic("nothing closes")
   expect found.shifts[0].trips[0].visits[0].begins >= ready
+}
+
+test "an opening time may be 12 hours before the earliest tanker, even an idle one, but no more" {
+  departures = each([22 * 60, 23 * 60], [23 * 60, 22 * 60])
+  expect parse(night_day(each(0, 10 * 60), departures)) succeeds
+  expect parse(night_day(each(1, 10 * 60 - 1), departures)) fails BadDay { .. }
+}
+
+test "a day without tankers may have any opening time" (opens: ClockTime) {
+  expect parse(night_day(opens, [])) succeeds
+}
+
+test "a mistake in a route is named before an early opening time" {
+  expect parse(night_day(2 * 60, [22 * 60]).replace(`["Ash"]`, `["Oak"]`)) fails BadDay {
+    message: "T0: no farm is named Oak",
+  }
 }
