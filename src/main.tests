@@ -1331,3 +1331,16 @@ test "a farm may open 12 hours early, at 00:00, or earlier if it has a closing t
     }
   })
 }
+
+test "a farm that's entered again with a space after its name is refused" with scenarios {
+  with_tool(() => {
+    farms = [
+      farm("Ash", 5, 0, `3000`, minutes: 0),
+      farm("Birch", 5, 1, `3000`, minutes: 0),
+      farm("Again", 5, 0, `3000`, minutes: 0),
+    ]
+    day = day_of(farms, [tanker("Clover", `"capacity": 10000`, "Ash Birch Again")])
+    expect run_on(day.replace("Again", "Ash "), strategy: `tactic main { skip }`)
+      == refusal("day: two places are named Ash, apart from white space at either end")
+  })
+}
