@@ -1,3 +1,4 @@
+import random
 import ./schedule
 
 const sample: Str = embed "../test/data/two_farms.json"
@@ -256,5 +257,46 @@ test "a day without tankers may have any opening time" (opens: ClockTime) {
 test "a mistake in a route is named before an early opening time" {
   expect parse(night_day(2 * 60, [22 * 60]).replace(`["Ash"]`, `["Oak"]`)) fails BadDay {
     message: "T0: no farm is named Oak",
+  }
+}
+
+// These are written for JSON. Each word looks like the first, but is another name.
+const look_alikes: List<Text> = ["Oak", "oak", "O ak", `O\u00a0ak`, `\u041eak`, `Oak\u200b`]
+
+const paddings: List<Text> = [
+  "",
+  " ",
+  "  ",
+  `\t`,
+  `\r\n`,
+  `\u000b`,
+  `\u00a0`,
+  `\u2007`,
+  `\u202f`,
+  `\u3000`,
+  ` \u00a0\t`,
+]
+
+fn padded(word: Str, edit rng: random.Rng) -> Text {
+  paddings[rng.below(paddings.size)] + word + paddings[rng.below(paddings.size)]
+}
+
+test "two places, or two tankers, can't be the same word with other white space around it" (
+  seed: u32,
+) {
+  (first, second, kind) =
+    each(("Dairy", "Elm", "places"), ("Ash", "Elm", "places"), ("Red", "Blue", "tankers"))
+  var rng = random.new(seed)
+  word = each(look_alikes)
+  (name, other_name) = (padded("Oak", edit rng), padded(word, edit rng))
+  text = sample.replace(first, name).replace(second, other_name)
+  if word != "Oak" {
+    expect parse(text) succeeds
+  } else if name == other_name {
+    expect parse(text) fails BadDay { .. }
+  } else {
+    expect parse(text) fails BadDay {
+      message: "two {kind} are named Oak, apart from white space at either end",
+    }
   }
 }
