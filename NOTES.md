@@ -61,7 +61,11 @@
 - A listed road is used for that pair of places only, even if a straight line would be shorter.
 - A one-way road's way back has to join the same two places. A way round by a third doesn't count.
 - A tanker with no farms stays at the depot, and adds no distance.
-- The depot and the farms need different names, and so do the tankers. Names are matched exactly.
+- White space at the end of a name is what Unicode calls so, which includes line breaks. A zero-width
+  character isn't, so it makes a different name.
+- A tanker may have the same name as a place.
+- Only a day's first mistake is named. A missing way back, an early opening time and names that
+  differ by white space come after all the others, in that order.
 - An unknown field in the day is refused, so that a misspelled window isn't ignored.
 - Kilometres have at most three decimals, and go up to 100,000 in the day. Litres and minutes are
   whole numbers up to a billion, speeds go from 1 to 1,000, and times up to 99:59.

@@ -53,6 +53,10 @@ one, 2 for a mistake in the input, and 3 if it couldn't write the report.
   `x` and `y` in kilometres. A place needs no position if it has roads to and from all the others.
 - A road goes both ways, unless it's `one_way`. Then the way back has to be listed too, as another
   one-way road, or the day is refused.
+- Each place, the depot included, needs its own name, and so does each tanker. Two that differ only by
+  white space at either end, such as a space, a tab or a no-break space, are refused. **Other
+  look-alikes are different names,** such as `Ash` and `ash`, or `Elm Tree` with two spaces inside.
+  Routes and roads have to match a name exactly, with any white space.
 - You can leave out `speed_kmh` (50), `opens`, `closes`, `minutes`, `back_by`, `runs` (1),
   `unload_minutes` (0), `flexible_start` (false), `route`, `roads` and `one_way`. A road without
   `minutes` is driven at `speed_kmh`.
@@ -211,7 +215,8 @@ checked at run time, and a failed check would stop the program without a plan.
   the columns for overload and lateness add up.
 - That a flexible start changes no route, length or tactic's figure.
 - Which faults the report lists, and so whether it calls your starting plan "valid" or "not valid".
-- Reading the two files and the options. That includes each road's length, time and direction.
+- Reading the two files and the options. That includes each road's length, time and direction, and
+  refusing two names that differ only by white space.
 - The report's text, and that accepted input causes no crash.
 
 The first three are compared with a plain model on random days and strategies, as is every figure in

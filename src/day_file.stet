@@ -1,6 +1,7 @@
 // Reads a day and its starting routes from JSON. README.md describes the format.
 import json { Json }
 import scan
+import unicode
 import ./day {
   Coordinate, Day, Farm, FarmId, Leg, Place, Point, Route, Run, RunLimit, Speed, Tanker,
   driving_minutes, has_no_farm_twice, times_listed, times_on,
@@ -80,6 +81,8 @@ pub fn parse(text: Str) -> Input {
   // first.
   check_ways_back(day)
   check_openings(day)
+  check_names_differ("places", places.keys())
+  check_names_differ("tankers", day.tankers.map(tanker => tanker.name))
   Input { day, routes }
 }
 
@@ -250,6 +253,21 @@ spec fn has_likely_openings(day: Day) -> Bool {
     if farm.opens > 0 and farm.closes is none {
       any tanker in day.tankers { tanker.leaves <= farm.opens + 12 * 60 }
     }
+  }
+}
+
+// White space at either end of a name can't be seen in a report, so it can't tell two apart.
+fn check_names_differ(kind: Str, names: [Text]) {
+  var seen = Set<Text>()
+  for name in names {
+    trimmed = unicode.trim(name)
+    if seen.has(trimmed) {
+      fail BadDay {
+        message: "two {kind} are named {trimmed}, apart from white space at either end",
+      }
+    }
+
+    seen.add(trimmed)
   }
 }
 

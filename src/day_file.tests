@@ -300,3 +300,20 @@ test "two places, or two tankers, can't be the same word with other white space 
     }
   }
 }
+
+test "a lone name keeps its white space, and routes and roads have to match it" {
+  day = parse(sample.replace("Ash", "Ash ").replace("Red", " Red")).day
+  expect day.farms[0].name == "Ash " and day.tankers[0].name == " Red"
+  expect complaint(`["Elm", "Ash"]`, `["Elm", "Ash "]`) == "Red: no farm is named Ash "
+  expect complaint(`"from": "Ash"`, `"from": "Ash "`) == "roads: no place is named Ash "
+}
+
+test "a tanker may be named as a place is" {
+  expect complaint("Blue", each("Ash", "Ash ")) == "accepted"
+}
+
+test "a mistake in a route is named before two names that look the same" {
+  expect parse(sample.replace("Blue", "Red ").replace(`["Elm", "Ash"]`, `["Oak"]`)) fails BadDay {
+    message: "Red: no farm is named Oak",
+  }
+}
