@@ -1344,3 +1344,38 @@ test "a farm that's entered again with a space after its name is refused" with s
       == refusal("day: two places are named Ash, apart from white space at either end")
   })
 }
+
+test "each farm that no tanker can hold is named, even if a tanker has runs to spare"
+    with scenarios {
+  with_tool(() => {
+    farms = [
+      farm("Elm", 3, 0, `53000`, minutes: 0),
+      farm("Birch", 3, 4, `22000`, minutes: 0),
+      farm("Ash", -3, 0, `22001`, minutes: 0),
+    ]
+    tankers = [
+      tanker("Clover", `"capacity": 10000`, "Elm"),
+      tanker("Daisy", `"capacity": 22000, "runs": 3`, "Birch"),
+    ]
+    expect run_on(day_of(farms, tankers), strategy: `tactic main { skip }`) == CommandResult {
+      exit_code: 1,
+      stdout: """
+        Starting plan: 16.000 km, not valid
+          Ash isn't collected
+          Clover is 43,000 litres over capacity
+        No valid plan was found. In the closest one:
+          Ash isn't collected
+          Clover is 43,000 litres over capacity
+        Elm has 53,000 litres, but the largest tanker holds 22,000.
+        Ash has 22,001 litres, but the largest tanker holds 22,000.
+        The strategy finished in 2 steps.
+
+        tactic  attempts  successes  steps  moves kept  km saved  km/1000 steps
+        main           1          1      2           0     0.000          0.000
+
+        Tried, but added nothing to the plan: main
+
+        """,
+    }
+  })
+}
