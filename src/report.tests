@@ -76,6 +76,19 @@ fn waiting_outcome(seed: u32) -> (Day, Outcome) {
   (day, outcome.find(day, early.best.routes(), job))
 }
 
+// A day with up to three tankers, whose capacities are close to what single farms have.
+fn heavy_outcome(seed: u32) -> (Day, Outcome) {
+  var rng = random.new(seed), day = random_day(edit rng)
+  amounts = [0, 1, 2, 999, 1000, 1001]
+  for edit farm in day.farms { farm.litres = amounts[rng.below(amounts.size)] }
+  for edit tanker in day.tankers { tanker.capacity = amounts[rng.below(amounts.size)] }
+  var routes = random_routes(day, edit rng)
+  day.tankers.truncate(rng.between(0, 3))
+  routes.truncate(day.tankers.size)
+  job = Job { tactics: parser.parse(strategy), main: 2, budget: rng.below(300), seed }
+  (day, outcome.find(day, routes, job))
+}
+
 // The report's paragraphs, as lines that have one space between their words.
 fn paragraphs(day: Day, found: Outcome) -> List<List<Text>> {
   render(day, found)
@@ -88,6 +101,10 @@ fn clock(minutes: Int) -> Text {
 }
 
 fn km(metres: Int) -> Text { (F64(metres) / 1000.0).to_fixed(3) }
+
+fn litres_text(litres: Int) -> Text {
+  if litres == 1 { "1 litre" } else { "{litres.with_commas()} litres" }
+}
 
 // The minutes that a tanker would spend waiting for farms to open, if it set off at `leaves`.
 fn plain_waiting(day: Day, tanker: Tanker, route: Route) -> Int {
@@ -198,7 +215,7 @@ fn plain_faults(day: Day, routes: [Route]) -> List<Text> {
       excess = model.load(day, run) - tanker.capacity
       which = if route.size == 1 { "" } else { " on run {earlier + 1}" }
       if excess > 0 {
-        faults.push("{tanker.name} is {excess.with_commas()} litres over capacity{which}")
+        faults.push("{tanker.name} is {litres_text(excess)} over capacity{which}")
       }
     }
 
@@ -213,8 +230,17 @@ fn plain_faults(day: Day, routes: [Route]) -> List<Text> {
   faults
 }
 
-test "the summary has both plans' lengths and faults" (seed: u32) {
-  (day, found) = random_outcome(seed)
+// Names each farm that would overload whichever tanker collected it, even on a run of its own.
+fn plain_oversized(day: Day) -> List<Text> {
+  largest = day.tankers.sorted_by(tanker => tanker.capacity).last() else return []
+  holds = "the largest tanker holds {largest.capacity.with_commas()}"
+  day.farms
+    .filter(farm => day.tankers.all(tanker => farm.litres > tanker.capacity))
+    .map(farm => "{farm.name} has {litres_text(farm.litres)}, but {holds}.")
+}
+
+test "the summary has both plans' lengths and faults, and any farm that's too large" (seed: u32) {
+  (day, found) = each(random_outcome(seed), heavy_outcome(seed))
   (start, best) = (found.start.routes(), found.best.routes())
   (was, now) = (model.cost(day, start).3, model.cost(day, best).3)
   (old_faults, faults) = (plain_faults(day, start), plain_faults(day, best))
@@ -233,6 +259,7 @@ test "the summary has both plans' lengths and faults" (seed: u32) {
     lines.push("Best plan: {km(now)} km, {km(was - now)} km shorter")
   }
 
+  lines += plain_oversized(day)
   summary_lines = paragraphs(day, found)[0]
   expect summary_lines[..summary_lines.size - 1] == lines
 }
@@ -247,6 +274,13 @@ test "the random reports have several timetables, or none" {
   expect outcomes.count(found => {
     found.schedule is not none and found.best.routes().any(route => route.size > 1)
   }) >= 5
+}
+
+test "the random reports have several farms that are too large, none, and no tankers" {
+  days = List.filled_by(100, seed => heavy_outcome(u32(seed)).0)
+  expect days.count(day => plain_oversized(day).size > 1) >= 5
+  expect days.count(day => not day.tankers.is_empty() and plain_oversized(day).is_empty()) >= 5
+  expect days.count(day => day.tankers.is_empty()) >= 5
 }
 
 test "the random reports have flexible starts that save all of the waiting, and only some" {
