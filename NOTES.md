@@ -45,6 +45,8 @@
   and x is a tactic's name or a keyword. Then it's a row of instructions. The same goes for `join`.
 - Among equally good plans the earliest is printed, so a tie leaves the starting plan alone.
 - With no valid plan, the report lists the faults of the best invalid one, and the gains refer to it.
+- Farms that are too large for any tanker are named in the day's order, however many there are. A day
+  without tankers names none.
 - A circle may be of any length, span several tactics, and pass through invalid plans. Routes that
   were seen only in a circle that's been struck out are new when they come again.
 - A failed or discarded experiment earns nothing and strikes nothing out, even if it went back to

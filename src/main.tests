@@ -1379,3 +1379,11 @@ test "each farm that no tanker can hold is named, even if a tanker has runs to s
     }
   })
 }
+
+test "a farm that's too large can have 1 litre, and its name can't start a line" with scenarios {
+  with_tool(() => {
+    day = day_of([farm(`A\nsh`, 3, 0, `1`)], [tanker("Clover", `"capacity": 0`, "")])
+    expect run_on(day).stdout
+      .contains("\nA\u{fffd}sh has 1 litre, but the largest tanker holds 0.\nThe strategy")
+  })
+}

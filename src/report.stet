@@ -44,6 +44,7 @@ fn summary(day: Day, outcome: Outcome) -> Text {
   } else {
     text += "No valid plan was found. In the closest one:\n"
     text += fault_lines(day, outcome.best.faults(day))
+    text += oversized_farm_lines(day)
   }
 
   steps = counted(outcome.steps, "step")
@@ -76,6 +77,19 @@ fn describe(day: Day, fault: Fault) -> Text {
       "{day.tankers[tanker].name} is {counted(minutes, "minute")} late at {day.name_of(place)}"
     }
   }
+}
+
+// A farm is collected in one visit, so no plan can take more from it than the largest tanker holds.
+fn oversized_farm_lines(day: Day) -> Text {
+  largest = day.tankers.map(tanker => tanker.capacity).max() else return ""
+  var text = ""
+  for farm in day.farms {
+    if farm.litres <= largest { continue }
+    milk = shown("{farm.name} has {counted(farm.litres, "litre")}")
+    text += "{milk}, but the largest tanker holds {largest.with_commas()}.\n"
+  }
+
+  text
 }
 
 fn timetable(day: Day, tanker: Tanker, shift: Shift) -> Text {

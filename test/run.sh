@@ -9,6 +9,13 @@ grep -qxF 'Best plan: 144.637 km, 138.786 km shorter' report
 # The same input gives the same report.
 "$PROGRAM" "$examples/valley.json" "$examples/tricks.milk" | diff report -
 
+# A farm whose litres are mistyped is named, though the search runs and finds no plan.
+sed 's/"litres": 5300,/"litres": 53000,/' "$examples/valley.json" > mistyped.json
+status=0
+"$PROGRAM" mistyped.json "$examples/tricks.milk" > report || status=$?
+test "$status" = 1
+grep -qxF 'Ashgrove has 53,000 litres, but the largest tanker holds 22,000.' report
+
 # With no --steps, an endless strategy gets a million.
 echo 'tactic main { repeat { skip } }' > endless.milk
 "$PROGRAM" "$examples/valley.json" endless.milk > report
