@@ -1,11 +1,7 @@
 # Notes
 
 ## Open questions about the spec
-- **What should a flexible start do when all of the waiting is too much?** Setting off later by all of
-  it can miss the closing time of a farm that comes before a wait. Say a tanker leaves at 05:00, pumps
-  at Ash until 05:13, and then waits 43 minutes at Birch. If Ash closes at 05:30, leaving at 05:43
-  misses it. Rule 2 comes first, so the tanker sets off as late as the windows allow, at 05:17, and
-  still waits 26 minutes. That leaves no minute to spare at Ash. Would you rather have a margin?
+None.
 
 ## Rules that must always hold
 1. A failed strategy leaves the routes exactly as it found them, with every unloading.
@@ -33,7 +29,8 @@
 - A strategy that fails, or runs out of steps, still prints the best valid plan, and exits with 0.
 - A starting plan that lists a farm twice is refused.
 - A tanker with a flexible start sets off later by the minutes that it would have waited in the printed
-  plan, over all its runs. If that would miss a window, it sets off as late as keeps them all.
+  plan, over all its runs. If that would miss a window, it sets off as late as keeps them all,
+  with no margin.
 - A tanker leaves as soon as it has unloaded, and does any waiting at the next farm. Any number of
   tankers can unload at once.
 - A move's limit on runs is judged once its empty runs have gone. So a tanker that's at its limit can
