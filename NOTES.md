@@ -60,8 +60,8 @@ None.
 - A listed road is used for that pair of places only, even if a straight line would be shorter.
 - A one-way road's way back has to join the same two places. A way round by a third doesn't count.
 - A tanker with no farms stays at the depot, and adds no distance.
-- White space at the end of a name is what Unicode calls so, which includes line breaks. A zero-width
-  character isn't, so it makes a different name.
+- At either end of a name, all of Unicode's white space counts, including line breaks. A zero-width
+  character doesn't, so it makes a different name.
 - A tanker may have the same name as a place.
 - Only a day's first mistake is named. A missing way back, an early opening time and names that
   differ by white space come after all the others, in that order.

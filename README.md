@@ -138,8 +138,8 @@ the depot's included, says `road` if the drive there is a listed road, and other
 and you list only its road from the depot, a plan may reach it by straight lines through its
 neighbours, and call that shorter. List the roads between those too.
 
-With no valid plan, it lists the faults of the closest one instead. After those, it names each farm that
-has more milk than the largest tanker holds, which no plan can collect, however many runs it has:
+With no valid plan, there are no timetables, and the report lists the faults of the closest one. After
+those, it names each farm that has more milk than the largest tanker holds. Extra runs can't help there.
 
     Ashgrove has 53,000 litres, but the largest tanker holds 22,000.
 
@@ -220,7 +220,7 @@ checked at run time, and a failed check would stop the program without a plan.
   the columns for overload and lateness add up.
 - That a flexible start changes no route, length or tactic's figure.
 - Which faults the report lists, and so whether it calls your starting plan "valid" or "not valid".
-  So too for the farms that it names as too large for any tanker.
+- Which farms it names as having more milk than the largest tanker holds.
 - Reading the two files and the options. That includes each road's length, time and direction, and
   refusing two names that differ only by white space.
 - The report's text, and that accepted input causes no crash.
