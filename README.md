@@ -11,7 +11,8 @@ what each tactic cost and gained.
 
 It runs the tactic `main` for up to 1,000,000 steps, unless you say otherwise. The same files and
 options always give the same report. It exits with 0 if it printed a plan, 1 if it found no valid
-one, 2 for a mistake in the input, and 3 if it couldn't write the report.
+one, 2 for a mistake in the input, and 3 if it couldn't write the report. A strategy that fails, or
+runs out of steps, still prints the best valid plan and exits with 0.
 
 ## The day
 
