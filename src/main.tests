@@ -1,71 +1,38 @@
-// These tests run the real main on a simulated machine.
+// These tests run the real main on a simulated machine, to try its options and its output. The
+// files in command/ do that for one topic each, with the helpers here and the days of
+// day_json.tests.
 import random
 import server/scenarios { CommandResult, run_command, start_command, write_file }
+import ./day_json { DayJson, two_farms }
 
-// Red drives 0.25 + 7.5 + 5 km. The other way around, the road from Elm makes it 1.75 km longer.
-const two_farms: Str = embed "../test/data/two_farms.json"
-const tactics: Str = embed "../test/data/two_farms.milk"
+pub const do_nothing = `tactic main { skip }`
 
-fn run_on(day: Str, arguments: Str = "", strategy: Str = tactics) -> CommandResult {
-  write_file("day", day)
-  write_file("tricks", strategy)
-  run_command("day tricks {arguments}")
+// Its `main` tries to turn a run around, and then to give a farm to an empty tanker.
+pub const turn_and_split: Str = embed "../test/data/two_farms.milk"
+
+pub fn with_tool(scene: fn()) { scenarios.run(main, autostart: false, scene) }
+
+pub fn run_day(day: DayJson, strategy: Str = do_nothing, options: Str = "") -> CommandResult {
+  run_day_text(day.text(), strategy, options)
 }
 
-fn with_tool(scene: fn()) { scenarios.run(main, autostart: false, scene) }
+pub fn run_day_text(day: Str, strategy: Str = do_nothing, options: Str = "") -> CommandResult {
+  write_file("day", day)
+  write_file("tricks", strategy)
+  run_command("day tricks {options}")
+}
 
-fn refusal(message: Str) -> CommandResult {
+pub fn refusal(message: Str) -> CommandResult {
   CommandResult { exit_code: 2, stderr: "milkrun: {message}\n" }
 }
 
-test "the report has the best plan, and each tactic's attempts and gains" with scenarios {
-  with_tool(() => {
-    day = two_farms.replace(`["Elm", "Ash"]`, `["Ash", "Elm"]`).replace("1000", "500")
-    expect run_on(day) == CommandResult {
-      stdout: """
-        Starting plan: 14.500 km, valid
-        Best plan: 12.750 km, 1.750 km shorter
-        The strategy finished in 13 steps.
-
-        Red: 12.750 km, 1,600 of 2,000 litres
-          stop   arrive  pump   leave  window       litres  drive
-          Dairy                 04:30
-          Elm    04:31   04:31  04:31  any time        700  road
-          Ash    04:39   05:00  05:09  05:00-25:30     900  road
-          Dairy  05:14                                      straight
-
-        Blue: not needed
-
-        tactic  attempts  successes  steps  moves kept  km saved  km/1000 steps
-        turn           1          1      5           1     1.750        350.000
-        split          1          1      4           0     0.000          0.000
-        lift           0          0      0           0     0.000              -
-        main           1          1     13           1     1.750        134.615
-
-        Tried, but added nothing to the plan: split
-
-        """,
-    }
-  })
-}
-
-test "a strategy that fails, or has no budget, still gives back a valid start" with scenarios {
-  with_tool(() => {
-    unchanged = "Starting plan: 12.750 km, valid\nBest plan: 12.750 km, the same length\n"
-    failed = run_on(two_farms, "--tactic turn")
-    expect failed.exit_code == 0
-    expect failed.stdout.starts_with("{unchanged}The strategy failed after 6 steps.\n")
-    expect failed.stdout.ends_with("Tried, but added nothing to the plan: turn\n")
-    expect run_on(two_farms, "--steps 0").stdout
-      .starts_with("{unchanged}The strategy was stopped at its budget of 0 steps.\n")
-  })
-}
+fn run_on(day: Str, strategy: Str = turn_and_split) -> CommandResult { run_day_text(day, strategy) }
 
 test "the seed decides a shuffle, and is 1 unless it's given" with scenarios {
   with_tool(() => {
     // This takes one step more if the shuffle puts Blue first.
     strategy = `tactic main { first t in tankers shuffled { first a in farms on t { skip } } }`
-    reports = List.filled_by(12, seed => run_on(two_farms, "--seed {seed}", strategy).stdout)
+    reports = List.filled_by(12, seed => run_day(two_farms(), strategy, "--seed {seed}").stdout)
     for seed, text in reports {
       var tankers = [0, 1], rng = random.new(seed)
       rng.shuffle(edit tankers)
@@ -76,67 +43,15 @@ test "the seed decides a shuffle, and is 1 unless it's given" with scenarios {
 
     // Each round's shuffle shows in the count of steps, so few seeds give the same report.
     rounds = strategy.replace("main", "one") + `tactic main { repeat 500 { one } }`
-    expect run_on(two_farms, "", rounds) == run_on(two_farms, "--seed 1", rounds)
-    expect run_on(two_farms, "", rounds) != run_on(two_farms, "--seed 2", rounds)
+    expect run_day(two_farms(), rounds) == run_day(two_farms(), rounds, "--seed 1")
+    expect run_day(two_farms(), rounds) != run_day(two_farms(), rounds, "--seed 2")
   })
 }
 
 test "a run stops at the budget that it's given" with scenarios {
   with_tool(() => {
-    expect run_on(two_farms, "--steps 1234", `tactic main { repeat { skip } }`).stdout
+    expect run_day(two_farms(), `tactic main { repeat { skip } }`, "--steps 1234").stdout
       .contains("The strategy was stopped at its budget of 1,234 steps.\n")
-  })
-}
-
-test "an invalid start is explained, and its repair is credited" with scenarios {
-  with_tool(() => {
-    repaired = run_on(two_farms.replace("2000", "1000"))
-    expect repaired.exit_code == 0
-    expect repaired.stdout.starts_with("""
-      Starting plan: 12.750 km, not valid
-        Red is 600 litres over capacity
-      Best plan: 12.250 km, valid
-      """)
-    expect repaired.stdout.contains("overload cut") and not repaired.stdout.contains("lateness")
-  })
-}
-
-test "only the first ten faults of a start are listed, but all that remain" with scenarios {
-  with_tool(() => {
-    farms = List.filled_by(12, n => `{"x": 1, "y": 1, "litres": 1, "name": ` + "\"F{n}\"},")
-    day = two_farms.replace(`"farms": [`, `"farms": [` + farms.join(""))
-    text = run_on(day, "--steps 0").stdout
-    expect text.contains("  F9 isn't collected\n  and 2 more\nNo valid plan")
-    expect text.contains("  F11 isn't collected\nThe strategy")
-
-    // These leave eleven faults, and then just ten.
-    eleven = day.replace(`["Elm", "Ash"]`, `["Elm", "Ash", "F11"]`)
-    expect run_on(eleven, "--steps 0").stdout.contains("  F9 isn't collected\n  and 1 more\n")
-    ten = day.replace(`["Elm", "Ash"]`, `["Elm", "Ash", "F11", "F10"]`)
-    expect run_on(ten, "--steps 0").stdout.contains("  F9 isn't collected\nNo valid plan")
-  })
-}
-
-test "with no valid plan, none is printed" with scenarios {
-  with_tool(() => {
-    day = two_farms.replace(`["Elm", "Ash"]`, `["Ash"]`).replace("25:30", "05:08")
-    result = run_on(day, "--tactic turn")
-    expect result.exit_code == 1 and not result.stdout.contains("arrive")
-    expect result.stdout.contains("""
-      No valid plan was found. In the closest one:
-        Elm isn't collected
-        Red is 1 minute late at Ash
-      """)
-  })
-}
-
-test "a name can't put control characters in the report" with scenarios {
-  with_tool(() => {
-    day = two_farms.replace("Red", `R\u001b\nd`).replace("Elm", `E\u001b\nm`)
-    text = run_on(day.replace("2000", "1000")).stdout
-    expect text.contains("R\u{fffd}\u{fffd}d: ") and not text.contains("\u{1b}")
-    idle = run_on(two_farms.replace("Blue", `B\u001b\ne`), "--steps 0").stdout
-    expect idle.contains("B\u{fffd}\u{fffd}e: not needed")
   })
 }
 
@@ -154,54 +69,9 @@ test "a day can have roads alone, with no positions" with scenarios {
   })
 }
 
-// The proofs are about runs that don't panic, and don't rule out an overflow.
-test "a day with the largest numbers allowed still gets its plan" with scenarios {
-  with_tool(() => {
-    most = `"litres": 1000000000, "minutes": 1000000000, "opens": "99:59"`
-    day = `{"depot": {"name": "Dairy", "x": -100000, "y": -100000}, "speed_kmh": 1, "farms": [`
-      + `{"name": "Ash", "x": 100000, "y": 100000, `
-      + most
-      + `},`
-      + `{"name": "Elm", "x": 100000, "y": -100000, `
-      + most
-      + `}], "tankers": [`
-      + `{"name": "Red", "capacity": 1000000000, "leaves": "99:59", "route": ["Ash", "Elm"]},`
-      + `{"name": "Blue", "capacity": 1000000000, "leaves": "99:59"}]}`
-    result = run_on(day, "--steps 1000000000000000 --seed 9223372036854775807")
-    expect result.exit_code == 0 and result.stdout.contains("Best plan: 965,685.424 km, valid\n")
-  })
-}
-
-test "twenty runs with the longest unloading allowed still get their plan" with scenarios {
-  with_tool(() => {
-    farms = List.filled_by(20, n => `{"x": 1, "y": 0, "litres": 1000000000, "name": ` + "\"F{n}\"}")
-    day = `{"depot": {"name": "Dairy", "x": 0, "y": 0}, "speed_kmh": 60, "farms": [`
-      + farms.join(", ")
-      + `], "tankers": [{"name": "Red", "capacity": 1000000000, "leaves": "0:00", "runs": 20,`
-      + `"unload_minutes": 1000000000}]}`
-    strategy =
-      `tactic main { each a in missed, t in tankers { move a onto t; try { split before a } } }`
-    result = run_on(day, strategy: strategy)
-    expect result.exit_code == 0 and result.stdout.contains("Best plan: 40.000 km, valid\n")
-    expect result.stdout.contains("  Dairy  316666667:20\n")
-  })
-}
-
-test "bad input is refused, and says where" with scenarios {
-  with_tool(() => {
-    expect run_command("nowhere tricks") == refusal("nowhere: no such file or folder")
-    expect run_on(two_farms.replace("Blue", "Red")) == refusal("day: two tankers are named Red")
-    expect run_on(two_farms, strategy: "\n tactics") == refusal("tricks:2:2: expected `tactic`")
-    expect run_on(two_farms, "--tactic x") == refusal("tricks: no tactic is named `x`")
-    expect run_on(two_farms, "--tactic lift")
-      == refusal("tricks: `lift` has parameters, so it can't run by itself")
-    expect run_on(two_farms, "--steps -1").exit_code == 2
-  })
-}
-
 test "a report that can't be written is an error" with scenarios {
   with_tool(() => {
-    _ = run_on(two_farms)
+    _ = run_day(two_farms(), turn_and_split)
     process = start_command("day tricks")
     process.close_output()
     expect process.wait_for_exit(1m) == 3
@@ -1273,117 +1143,5 @@ test "every arrival is marked, at the depot too, and for a tanker that takes no 
 
           """,
       }
-  })
-}
-
-test "an opening time that must be meant for after midnight is refused" with scenarios {
-  with_tool(() => {
-    day = day_of(
-      [farm("Ash", 5, 0, `3000, "opens": "02:00"`, minutes: 0)],
-      [tanker("Clover", `"capacity": 10000`, "Ash", leaves: "22:00")],
-    )
-    expect run_on(day, strategy: `tactic main { skip }`) == refusal(
-      "day: Ash: opens at 02:00, more than 12 hours before any tanker leaves"
-        + " (for 1 a.m. the next day, write 25:00)"
-    )
-  })
-}
-
-test "a farm may open 12 hours early, at 00:00, or earlier if it has a closing time"
-    with scenarios {
-  with_tool(() => {
-    farms = [
-      farm("Ash", 3, 0, `3000, "opens": "10:00"`, minutes: 0),
-      farm("Birch", 3, 4, `3000, "opens": "00:00"`, minutes: 0),
-      farm("Cedar", -3, 0, `3000, "opens": "02:00", "closes": "23:30"`, minutes: 0),
-      farm("Damson", -3, -4, `3000, "opens": "26:00"`, minutes: 0),
-    ]
-    tankers = [
-      tanker("Daisy", `"capacity": 10000`, "Cedar Damson", leaves: "23:00"),
-      tanker("Clover", `"capacity": 10000`, "Ash Birch", leaves: "22:00"),
-    ]
-    expect run_on(day_of(farms, tankers), strategy: `tactic main { skip }`) == CommandResult {
-      stdout: """
-        Starting plan: 24.000 km, valid
-        Best plan: 24.000 km, the same length
-        The strategy finished in 2 steps.
-
-        Daisy: 12.000 km, 6,000 of 10,000 litres
-          stop    arrive  pump   leave  window       litres
-          Dairy                  23:00
-          Cedar   23:03   23:03  23:03  02:00-23:30   3,000
-          Damson  23:07   26:00  26:00  from 26:00    3,000
-          Dairy   26:05
-
-        Clover: 12.000 km, 6,000 of 10,000 litres
-          stop   arrive  pump   leave  window      litres
-          Dairy                 22:00
-          Ash    22:03   22:03  22:03  from 10:00   3,000
-          Birch  22:07   22:07  22:07  any time     3,000
-          Dairy  22:12
-
-        tactic  attempts  successes  steps  moves kept  km saved  km/1000 steps
-        main           1          1      2           0     0.000          0.000
-
-        Tried, but added nothing to the plan: main
-
-        """,
-    }
-  })
-}
-
-test "a farm that's entered again with a space after its name is refused" with scenarios {
-  with_tool(() => {
-    farms = [
-      farm("Ash", 5, 0, `3000`, minutes: 0),
-      farm("Birch", 5, 1, `3000`, minutes: 0),
-      farm("Again", 5, 0, `3000`, minutes: 0),
-    ]
-    day = day_of(farms, [tanker("Clover", `"capacity": 10000`, "Ash Birch Again")])
-    expect run_on(day.replace("Again", "Ash "), strategy: `tactic main { skip }`)
-      == refusal("day: two places are named Ash, apart from white space at either end")
-  })
-}
-
-test "each farm that no tanker can hold is named, even if a tanker has runs to spare"
-    with scenarios {
-  with_tool(() => {
-    farms = [
-      farm("Elm", 3, 0, `53000`, minutes: 0),
-      farm("Birch", 3, 4, `22000`, minutes: 0),
-      farm("Ash", -3, 0, `22001`, minutes: 0),
-    ]
-    tankers = [
-      tanker("Clover", `"capacity": 10000`, "Elm"),
-      tanker("Daisy", `"capacity": 22000, "runs": 3`, "Birch"),
-    ]
-    expect run_on(day_of(farms, tankers), strategy: `tactic main { skip }`) == CommandResult {
-      exit_code: 1,
-      stdout: """
-        Starting plan: 16.000 km, not valid
-          Ash isn't collected
-          Clover is 43,000 litres over capacity
-        No valid plan was found. In the closest one:
-          Ash isn't collected
-          Clover is 43,000 litres over capacity
-        Elm has 53,000 litres, but the largest tanker holds 22,000.
-        Ash has 22,001 litres, but the largest tanker holds 22,000.
-        The strategy finished in 2 steps.
-
-        tactic  attempts  successes  steps  moves kept  km saved  km/1000 steps
-        main           1          1      2           0     0.000          0.000
-
-        Tried, but added nothing to the plan: main
-
-        """,
-    }
-  })
-}
-
-test "a farm that's too large can have 1 litre, and its name can't start a line" with scenarios {
-  with_tool(() => {
-    day = day_of([farm(`A\nsh`, 3, 0, `1`)], [tanker("Clover", `"capacity": 0`, "")])
-    expect run_on(day).stdout
-      .contains("\nA\u{fffd}sh has 1 litre, but the largest tanker holds 0.\nThe strategy")
   })
 }

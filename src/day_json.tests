@@ -1,0 +1,65 @@
+// Days as a dispatcher writes them, for the tests that read one from JSON. A field that's none is
+// left out of the text, so that the program's own default applies.
+import json { Json }
+import ./units { Km }
+
+pub data DayJson {
+  depot: DepotJson = DepotJson { x: 0, y: 0 },
+  speed_kmh: Int = 60,  // A kilometre takes a minute.
+  farms: List<FarmJson>,
+  tankers: List<TankerJson>,
+  roads: List<RoadJson>? = none,
+}
+
+pub data DepotJson { name: Text = "Dairy", x: Km? = none, y: Km? = none }
+
+pub data FarmJson {
+  name: Text,
+  x: Km? = none,
+  y: Km? = none,
+  litres: Int,
+  opens: Text? = none,
+  closes: Text? = none,
+  minutes: Int? = none,
+}
+
+pub data TankerJson {
+  name: Text,
+  capacity: Int = 10_000,
+  leaves: Text = "05:00",
+  back_by: Text? = none,
+  runs: Int? = none,
+  unload_minutes: Int? = none,
+  flexible_start: Bool? = none,
+  route: List<Text> = [],
+}
+
+pub data RoadJson { from: Text, to: Text, km: Km, minutes: Int? = none, one_way: Bool? = none }
+
+pub DayJson is Json
+
+pub fn DayJson.text(self) -> Text { json.encode(self) }
+
+// Renames a farm, and every mention of it in the routes and the roads.
+pub fn DayJson.rename_farm(edit self, name: Str, new_name: Str) {
+  for edit farm in @farms {
+    if farm.name == name { farm.name = new_name }
+  }
+
+  for edit tanker in @tankers {
+    for edit stop in tanker.route {
+      if stop == name { stop = new_name }
+    }
+  }
+
+  edit roads = @roads else return
+  for edit road in roads {
+    if road.from == name { road.from = new_name }
+    if road.to == name { road.to = new_name }
+  }
+}
+
+// Red drives 0.25 + 7.5 + 5 km. The other way around, the road from Elm makes it 1.75 km longer.
+pub fn two_farms() -> DayJson { json.decode_strict<DayJson>(two_farms_text) }
+
+pub const two_farms_text: Str = embed "../test/data/two_farms.json"
