@@ -63,3 +63,15 @@ pub fn DayJson.rename_farm(edit self, name: Str, new_name: Str) {
 pub fn two_farms() -> DayJson { json.decode_strict<DayJson>(two_farms_text) }
 
 pub const two_farms_text: Str = embed "../test/data/two_farms.json"
+
+// Its farms are at the other corners of a rectangle of 4 km by 3, from the dairy.
+pub fn rectangle(clovers_route: List<Text>) -> DayJson {
+  DayJson {
+    farms: [
+      FarmJson { name: "Ash", x: 0, y: 3, litres: 3000 },
+      FarmJson { name: "Birch", x: 4, y: 3, litres: 2000 },
+      FarmJson { name: "Cedar", x: 4, y: 0, litres: 1000 },
+    ],
+    tankers: [TankerJson { name: "Clover", route: clovers_route }],
+  }
+}
