@@ -59,6 +59,13 @@ pub fn DayJson.rename_farm(edit self, name: Str, new_name: Str) {
   }
 }
 
+// Farms for a test's own day. Ash and Birch make a run of 12 km, as do Cedar and Damson, and Elm.
+pub const ash = FarmJson { name: "Ash", x: 3, y: 0, litres: 5000, minutes: 10 }
+pub const birch = FarmJson { name: "Birch", x: 3, y: 4, litres: 4000, minutes: 10 }
+pub const cedar = FarmJson { name: "Cedar", x: -3, y: 0, litres: 3000, minutes: 10 }
+pub const damson = FarmJson { name: "Damson", x: -3, y: -4, litres: 4000, minutes: 10 }
+pub const elm = FarmJson { name: "Elm", x: 0, y: 6, litres: 2000, minutes: 10 }
+
 // Red drives 0.25 + 7.5 + 5 km. The other way around, the road from Elm makes it 1.75 km longer.
 pub fn two_farms() -> DayJson { json.decode_strict<DayJson>(two_farms_text) }
 
