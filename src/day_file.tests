@@ -1,7 +1,9 @@
 import random
+import ./day_json { DayJson, FarmJson, RoadJson, TankerJson, two_farms }
 import ./schedule
 
-const sample: Str = embed "../test/data/two_farms.json"
+// Most of these tests change this text, so that they can make mistakes that no DayJson holds.
+const sample: Str = day_json.two_farms_text
 
 const road_to_elm = `{"from": "Dairy", "to": "Elm", "km": 0.25, "one_way": true}`
 
@@ -179,32 +181,34 @@ test "the day in README.md is accepted" {
   expect parse(example.trim_prefix("json")) succeeds
 }
 
-fn road_entry(from: Str, to: Str, km: Int, is_one_way: Bool) -> Text {
-  "\{\"from\": \"{from}\", \"to\": \"{to}\", \"km\": {km}, \"one_way\": {is_one_way}}"
-}
-
 type Joining = unlisted | two_way | only_there | only_back | there_and_back
 
 // This tries every way to join three places. No straight line between them is 10 km long.
 test "a day is accepted if each road has a way back, and then both ways are driven by road" {
   places = [("Dairy", Place.depot), ("Ash", Place.farm(0)), ("Elm", Place.farm(1))]
   joinings = [each(Joining.all), each(Joining.all), each(Joining.all)]
-  var entries = List<Text>(), lengths = List<(Place, Place, Int)>()
+  var roads = List<RoadJson>(), lengths = List<(Place, Place, Int)>()
   for at, joining in joinings {
     ((name, place), (next_name, next)) = (places[at], places[(at + 1) % 3])
     if joining is :two_way | :only_there | :there_and_back {
-      entries.push(road_entry(name, next_name, 10 + at, joining != :two_way))
+      roads.push(RoadJson {
+        from: name,
+        to: next_name,
+        km: Km(10 + at),
+        one_way: joining != :two_way,
+      })
+
       lengths.push((place, next, 10 + at))
     }
 
     if joining is :two_way { lengths.push((next, place, 10 + at)) }
     if joining is :only_back | :there_and_back {
-      entries.push(road_entry(next_name, name, 20 + at, true))
+      roads.push(RoadJson { from: next_name, to: name, km: Km(20 + at), one_way: true })
       lengths.push((next, place, 20 + at))
     }
   }
 
-  text = "{sample.cut_text(`"roads"`).0}\"roads\": [{entries.join(", ")}]}"
+  text = DayJson { ..two_farms(), roads }.text()
   if joinings.any(joining => joining is :only_there | :only_back) {
     expect parse(text) fails BadDay { .. }
     return
@@ -217,13 +221,14 @@ test "a day is accepted if each road has a way back, and then both ways are driv
 // Ash has only an opening time, and is at the depot. The first tanker, if there is one, collects
 // it.
 fn night_day(opens: Int, departures: [Int]) -> Text {
-  tankers = List.filled_by(departures.size, at => {
-    route = if at == 0 { `["Ash"]` } else { `[]` }
-    "\{\"name\": \"T{at}\", \"capacity\": 1, \"leaves\": \"{clock_text(departures[at])}\", \"route\": {route}}"
-  })
-
-  `{"depot": {"name": "Dairy", "x": 0, "y": 0}, "farms": [{"name": "Ash", "x": 0, "y": 0, `
-    + "\"litres\": 1, \"opens\": \"{clock_text(opens)}\"}], \"tankers\": [{tankers.join(", ")}]}"
+  DayJson {
+    farms: [FarmJson { name: "Ash", x: 0, y: 0, litres: 1, opens: clock_text(opens) }],
+    tankers: List.filled_by(departures.size, at => TankerJson {
+      name: "T{at}",
+      leaves: clock_text(departures[at]),
+      route: if at == 0 { ["Ash"] } else { [] },
+    }),
+  }.text()
 }
 
 type TimeOfDay = Int where 0 <= it < 24 * 60
