@@ -299,3 +299,76 @@ test "half a million turns of one run are credited as one" with scenarios {
     }
   })
 }
+
+test "a plan that was found in a failed experiment is credited, though the budget runs out"
+    with scenarios {
+  with_tool(() => {
+    day = rectangle(["Ash", "Cedar", "Birch"])
+    strategy = """
+      tactic probe(farm a, farm b) \{ swap a with b; fail }
+      tactic hunt \{ repeat \{ try \{ first a in farms \{ first b in farms after a \{ probe(a, b) } } } } }
+      tactic main \{ skip }
+      """
+    expect run_day(day, strategy, "--tactic hunt --steps 20") == CommandResult {
+      stdout: """
+        Starting plan: 16.000 km, valid
+        Best plan: 14.000 km, 2.000 km shorter
+        The strategy was stopped at its budget of 20 steps.
+
+        Clover: 14.000 km, 6,000 of 10,000 litres
+          stop   arrive  pump   leave  window    litres
+          Dairy                 05:00
+          Ash    05:03   05:03  05:03  any time   3,000
+          Birch  05:07   05:07  05:07  any time   2,000
+          Cedar  05:10   05:10  05:10  any time   1,000
+          Dairy  05:14
+
+        tactic  attempts  successes  steps  moves kept  km saved  km/1000 steps
+        probe          4          0     10           1     2.000        200.000
+        hunt           1          1     20           1     2.000        100.000
+        main           0          0      0           0     0.000              -
+
+        """,
+    }
+  })
+}
+
+test "a setback that's just within a tolerance is kept, and counts as a loss" with scenarios {
+  with_tool(() => {
+    day = rectangle(["Ash", "Cedar", "Birch"])
+    strategy = """
+      # A setback of just 2 km is allowed by one tactic, and not by the other.
+      tactic tight(farm a, farm b) \{ tolerate 1.999 km \{ swap a with b } }
+      tactic loose(farm a, farm b) \{ tolerate 2 km \{ swap a with b } }
+      tactic main \{
+        first a in farms, b in farms after a, c in farms after b \{
+          first \{ tight(a, b) | loose(a, b) }
+          move b after c
+        }
+      }
+      """
+    expect run_day(day, strategy) == CommandResult {
+      stdout: """
+        Starting plan: 16.000 km, valid
+        Best plan: 14.000 km, 2.000 km shorter
+        The strategy finished in 12 steps.
+
+        Clover: 14.000 km, 6,000 of 10,000 litres
+          stop   arrive  pump   leave  window    litres
+          Dairy                 05:00
+          Ash    05:03   05:03  05:03  any time   3,000
+          Birch  05:07   05:07  05:07  any time   2,000
+          Cedar  05:10   05:10  05:10  any time   1,000
+          Dairy  05:14
+
+        tactic  attempts  successes  steps  moves kept  km saved  km/1000 steps
+        tight          1          0      3           0     0.000          0.000
+        loose          1          1      3           1    -2.000       -666.667
+        main           1          1     12           2     2.000        166.667
+
+        Tried, but added nothing to the plan: tight
+
+        """,
+    }
+  })
+}

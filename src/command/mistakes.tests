@@ -1,6 +1,6 @@
 // Input that's refused, and which of its mistakes is named.
 import server/scenarios { CommandResult, run_command }
-import ../day_json { DayJson, FarmJson, TankerJson, two_farms }
+import ../day_json { DayJson, FarmJson, TankerJson, rectangle, two_farms }
 import ../main { refusal, run_day, turn_and_split, with_tool }
 
 test "bad input is refused, and says where" with scenarios {
@@ -91,5 +91,24 @@ test "a farm may open 12 hours early, at 00:00, or earlier if it has a closing t
 
         """,
     }
+  })
+}
+
+test "a tanker's name in a farm's place is refused, with its line and column" with scenarios {
+  with_tool(() => {
+    strategy = "tactic main \{\n  first t in tankers \{ drop t }\n}\n"
+    expect run_day(rectangle(["Ash", "Birch", "Cedar"]), strategy)
+      == refusal("tricks:2:29: `t` is a tanker, and this needs a farm")
+  })
+}
+
+test "a tanker's name that's repeated comes before a route's mistake, but a look-alike comes after"
+    with scenarios {
+  with_tool(() => {
+    var day = rectangle(["Ash", "Oak"])
+    day.tankers.push(TankerJson { name: "Clover", route: ["Birch"] })
+    expect run_day(day) == refusal("day: two tankers are named Clover")
+    day.tankers[1].name = "Clover "
+    expect run_day(day) == refusal("day: Clover: no farm is named Oak")
   })
 }

@@ -170,3 +170,44 @@ test "every arrival is marked, at the depot too, and for a tanker that takes no 
     }
   })
 }
+
+test "lateness is mended by a longer way round, on a day of roads alone" with scenarios {
+  with_tool(() => {
+    day = DayJson {
+      depot: DepotJson { x: none, y: none },
+      farms: [
+        FarmJson { name: "Ash", litres: 3000, minutes: 10 },
+        FarmJson { name: "Birch", litres: 2000, closes: "05:15", minutes: 5 },
+      ],
+      tankers: [TankerJson { name: "Clover", route: ["Ash", "Birch"] }],
+      roads: [
+        RoadJson { from: "Dairy", to: "Ash", km: 4 },
+        RoadJson { from: "Ash", to: "Birch", km: 3 },
+        RoadJson { from: "Dairy", to: "Birch", km: 6, minutes: 10, one_way: true },
+        RoadJson { from: "Birch", to: "Dairy", km: 5, one_way: true },
+      ],
+    }
+
+    strategy =
+      `tactic main { first a in farms late { first b in farms before a { move a before b } } }`
+    expect run_day(day, strategy) == CommandResult {
+      stdout: """
+        Starting plan: 12.000 km, not valid
+          Clover is 7 minutes late at Birch
+        Best plan: 13.000 km, valid
+        The strategy finished in 4 steps.
+
+        Clover: 13.000 km, 5,000 of 10,000 litres
+          stop   arrive  pump   leave  window       litres  drive
+          Dairy                 05:00
+          Birch  05:10   05:10  05:15  00:00-05:15   2,000  road
+          Ash    05:18   05:18  05:28  any time      3,000  road
+          Dairy  05:32                                      road
+
+        tactic  attempts  successes  steps  moves kept  lateness cut  km saved  km/1000 steps
+        main           1          1      4           1             7    -1.000       -250.000
+
+        """,
+    }
+  })
+}

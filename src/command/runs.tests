@@ -1,6 +1,6 @@
 // Tankers that make several runs, and unload between them.
 import server/scenarios { CommandResult }
-import ../day_json { DayJson, FarmJson, TankerJson, ash, birch, cedar, damson, elm }
+import ../day_json { DayJson, FarmJson, TankerJson, ash, birch, cedar, damson, elm, rectangle }
 import ../main { refusal, run_day, with_tool }
 
 test "a route with too many runs is refused" with scenarios {
@@ -363,6 +363,46 @@ test "a run is handed to another tanker, or to the end of its own" with scenario
         tactic     attempts  successes  steps  moves kept  overload cut  lateness cut  km saved  km/1000 steps
         hand_over         7          4     14           2         2,000            60     0.000          0.000
         main              1          1     29           2         2,000            60     0.000          0.000
+
+        """,
+    }
+  })
+}
+
+test "`split before` can be two calls and a move in one strategy" with scenarios {
+  with_tool(() => {
+    var day = rectangle(["Ash", "Birch", "Cedar"])
+    day.tankers[0] = TankerJson { ..day.tankers[0], capacity: 4000, runs: 2, unload_minutes: 20 }
+    strategy = """
+      tactic split \{ skip }
+      tactic before \{ skip }
+      tactic main \{
+        split before skip
+        first a in farms by litres not leading \{ split before a }
+      }
+      """
+    expect run_day(day, strategy) == CommandResult {
+      stdout: """
+        Starting plan: 14.000 km, not valid
+          Clover is 2,000 litres over capacity
+        Best plan: 18.000 km, valid
+        The strategy finished in 8 steps.
+
+        Clover: 18.000 km, 3,000 + 3,000 of 4,000 litres
+          stop   arrive  pump   leave  window    litres
+          Dairy                 05:00
+          Ash    05:03   05:03  05:03  any time   3,000
+          Dairy  05:06          05:26
+          Birch  05:31   05:31  05:31  any time   2,000
+          Cedar  05:34   05:34  05:34  any time   1,000
+          Dairy  05:38
+
+        tactic  attempts  successes  steps  moves kept  overload cut  km saved  km/1000 steps
+        split          1          1      2           0             0     0.000          0.000
+        before         1          1      2           0             0     0.000          0.000
+        main           1          1      8           1         2,000    -4.000       -500.000
+
+        Tried, but added nothing to the plan: split, before
 
         """,
     }

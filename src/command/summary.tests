@@ -2,6 +2,7 @@
 import server/scenarios { CommandResult }
 import ../day_json { DayJson, FarmJson, TankerJson, two_farms }
 import ../main { run_day, turn_and_split, with_tool }
+import ../units { Km }
 
 test "the report has the best plan, and each tactic's attempts and gains" with scenarios {
   with_tool(() => {
@@ -158,5 +159,71 @@ test "a name can't put control characters in the report" with scenarios {
     day.tankers[1].name = "B\u{1b}\ne"
     idle = run_day(day, options: "--steps 0").stdout
     expect idle.contains("B\u{fffd}\u{fffd}e: not needed")
+  })
+}
+
+test "a day that's planned from nothing starts with a fault for each farm" with scenarios {
+  with_tool(() => {
+    names = "Ash Birch Cedar Damson Elm Fir Gorse Hazel Ivy Juniper Kale Larch".words().list()
+    day = DayJson {
+      farms: List.filled_by(names.size, at => {
+        closes = if at < 6 { "7:00" } else { "6:00" }
+        FarmJson { name: names[at], x: Km(at + 1), y: 0, litres: 500, closes }
+      }),
+      tankers: [
+        TankerJson { name: "Clover", capacity: 3000 },
+        TankerJson { name: "Daisy", capacity: 3000 },
+      ],
+    }
+
+    strategy = """
+      tactic place(farm a) \{ best t in tankers \{ move a onto t } }
+      tactic main \{ each a in missed by closing \{ place(a) } }
+      """
+    expect run_day(day, strategy) == CommandResult {
+      stdout: """
+        Starting plan: 0.000 km, not valid
+          Ash isn't collected
+          Birch isn't collected
+          Cedar isn't collected
+          Damson isn't collected
+          Elm isn't collected
+          Fir isn't collected
+          Gorse isn't collected
+          Hazel isn't collected
+          Ivy isn't collected
+          Juniper isn't collected
+          and 2 more
+        Best plan: 36.000 km, valid
+        The strategy finished in 50 steps.
+
+        Clover: 24.000 km, 3,000 of 3,000 litres
+          stop     arrive  pump   leave  window       litres
+          Dairy                   05:00
+          Gorse    05:07   05:07  05:07  00:00-06:00     500
+          Hazel    05:08   05:08  05:08  00:00-06:00     500
+          Ivy      05:09   05:09  05:09  00:00-06:00     500
+          Juniper  05:10   05:10  05:10  00:00-06:00     500
+          Kale     05:11   05:11  05:11  00:00-06:00     500
+          Larch    05:12   05:12  05:12  00:00-06:00     500
+          Dairy    05:24
+
+        Daisy: 12.000 km, 3,000 of 3,000 litres
+          stop    arrive  pump   leave  window       litres
+          Dairy                  05:00
+          Ash     05:01   05:01  05:01  00:00-07:00     500
+          Birch   05:02   05:02  05:02  00:00-07:00     500
+          Cedar   05:03   05:03  05:03  00:00-07:00     500
+          Damson  05:04   05:04  05:04  00:00-07:00     500
+          Elm     05:05   05:05  05:05  00:00-07:00     500
+          Fir     05:06   05:06  05:06  00:00-07:00     500
+          Dairy   05:12
+
+        tactic  attempts  successes  steps  moves kept  farms placed  km saved  km/1000 steps
+        place         12         12     48          12            12   -36.000       -750.000
+        main           1          1     50          12            12   -36.000       -720.000
+
+        """,
+    }
   })
 }
