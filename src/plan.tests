@@ -1,5 +1,5 @@
 import random
-import ./day { Point }
+import ./day { Point, RunLimit }
 import ./model
 import ./sample_days {
   along_a_road, farm_count, random_day, random_routes, routes_of, spelled, tanker_count,
@@ -14,92 +14,90 @@ const e = 4
 const f = 5
 const missed = 6
 
-fn outcome(move: Move) -> Text {
-  day = along_a_road([1, 2, 3, 4, 5, 6, 7], 3)
-  next = Plan.new(day, routes_of("abcd/ef/")).after(day, move) else return "refused"
-  spelled(next.routes())
-}
-
-test "swap trades two farms' places" {
-  expect outcome(:swap(a, c)) == "cbad/ef/"
-  expect outcome(:swap(b, f)) == "afcd/eb/"
-  expect outcome(:swap(missed, b)) == "agcd/ef/"
-  expect outcome(:swap(a, a)) == "refused" and outcome(:swap(missed, missed)) == "refused"
-}
-
-test "reverse turns part of one run around, whichever end is named first" {
-  expect outcome(:reverse(b, d)) == "adcb/ef/" and outcome(:reverse(d, b)) == "adcb/ef/"
-  expect outcome(:reverse(a, each(a, e, missed))) == "refused"
-}
-
-test "cross trades the ends of two runs" {
-  expect outcome(:cross(c, f)) == "abf/ecd/"
-  expect outcome(:cross(a, e)) == "ef/abcd/"
-  expect outcome(:cross(a, each(a, c, missed))) == "refused"
-}
-
-test "a farm is put beside another, or at the end of a run" {
-  expect outcome(:put_before(a, d)) == "bcad/ef/" and outcome(:put_after(a, d)) == "bcda/ef/"
-  expect outcome(:put_before(d, a)) == "dabc/ef/" and outcome(:put_after(d, a)) == "adbc/ef/"
-  expect outcome(:put_after(b, e)) == "acd/ebf/" and outcome(:put_before(missed, e)) == "abcd/gef/"
-  expect outcome(:put_onto(b, 2)) == "acd/ef/b" and outcome(:put_onto(b, 0)) == "acdb/ef/"
-  expect outcome(:put_before(a, each(a, b, missed))) == "refused"
-  expect outcome(:put_after(b, each(a, b, missed))) == "refused"
-  expect outcome(:put_onto(d, 0)) == "refused"
-}
-
-test "drop takes a farm off its run" {
-  expect outcome(:drop(e)) == "abcd/f/" and outcome(:drop(missed)) == "refused"
-}
-
-// The first tanker may make three runs, and the others two.
-fn with_runs(routes: Str, move: Move) -> Text {
+// Spells the routes that a move leaves. Unless `max_runs` says otherwise, the first tanker may make
+// three runs, and the others two.
+fn after(routes: Str, move: Move, max_runs: [RunLimit; 3] = [3, 2, 2]) -> Text {
   var day = along_a_road([1, 2, 3, 4, 5, 6, 7], 3)
-  for at, edit tanker in day.tankers {
-    tanker.max_runs = if at == 0 { 3 } else { 2 }
-  }
-
+  for at, edit tanker in day.tankers { tanker.max_runs = max_runs[at] }
   next = Plan.new(day, routes_of(routes)).after(day, move) else return "refused"
   spelled(next.routes())
 }
 
+// The same, for tankers that make one run each.
+fn one_run_each(move: Move) -> Text { after("abcd/ef/", move, [1, 1, 1]) }
+
+test "swap trades two farms' places" {
+  expect one_run_each(:swap(a, c)) == "cbad/ef/"
+  expect one_run_each(:swap(b, f)) == "afcd/eb/"
+  expect one_run_each(:swap(missed, b)) == "agcd/ef/"
+  expect one_run_each(:swap(a, a)) == "refused" and one_run_each(:swap(missed, missed)) == "refused"
+}
+
+test "reverse turns part of one run around, whichever end is named first" {
+  expect one_run_each(:reverse(b, d)) == "adcb/ef/" and one_run_each(:reverse(d, b)) == "adcb/ef/"
+  expect one_run_each(:reverse(a, each(a, e, missed))) == "refused"
+}
+
+test "cross trades the ends of two runs" {
+  expect one_run_each(:cross(c, f)) == "abf/ecd/"
+  expect one_run_each(:cross(a, e)) == "ef/abcd/"
+  expect one_run_each(:cross(a, each(a, c, missed))) == "refused"
+}
+
+test "a farm is put beside another, or at the end of a run" {
+  expect one_run_each(:put_before(a, d)) == "bcad/ef/"
+    and one_run_each(:put_after(a, d)) == "bcda/ef/"
+  expect one_run_each(:put_before(d, a)) == "dabc/ef/"
+    and one_run_each(:put_after(d, a)) == "adbc/ef/"
+  expect one_run_each(:put_after(b, e)) == "acd/ebf/"
+    and one_run_each(:put_before(missed, e)) == "abcd/gef/"
+  expect one_run_each(:put_onto(b, 2)) == "acd/ef/b" and one_run_each(:put_onto(b, 0)) == "acdb/ef/"
+  expect one_run_each(:put_before(a, each(a, b, missed))) == "refused"
+  expect one_run_each(:put_after(b, each(a, b, missed))) == "refused"
+  expect one_run_each(:put_onto(d, 0)) == "refused"
+}
+
+test "drop takes a farm off its run" {
+  expect one_run_each(:drop(e)) == "abcd/f/" and one_run_each(:drop(missed)) == "refused"
+}
+
 test "swap, reverse and cross go by runs" {
-  expect with_runs("ab+cd+e/f/", :swap(a, d)) == "db+ca+e/f/"
-  expect with_runs("ab+cd+e/f/", :reverse(c, d)) == "ab+dc+e/f/"
-  expect with_runs("ab+cd+e/f/", :reverse(b, c)) == "refused"
-  expect with_runs("ab+cd+e/f/", :cross(b, c)) == "acd+b+e/f/"
-  expect with_runs("ab+cd+e/f/", :cross(b, f)) == "af+cd+e/b/"
-  expect with_runs("ab+cd+e/f/", :cross(c, d)) == "refused"
+  expect after("ab+cd+e/f/", :swap(a, d)) == "db+ca+e/f/"
+  expect after("ab+cd+e/f/", :reverse(c, d)) == "ab+dc+e/f/"
+  expect after("ab+cd+e/f/", :reverse(b, c)) == "refused"
+  expect after("ab+cd+e/f/", :cross(b, c)) == "acd+b+e/f/"
+  expect after("ab+cd+e/f/", :cross(b, f)) == "af+cd+e/b/"
+  expect after("ab+cd+e/f/", :cross(c, d)) == "refused"
 }
 
 test "a farm joins its neighbour's run, or a tanker's last, and an empty run disappears" {
-  expect with_runs("ab+c+de/f/", :put_after(d, b)) == "abd+c+e/f/"
-  expect with_runs("ab+c+de/f/", :put_before(c, d)) == "ab+cde/f/"
-  expect with_runs("ab+c+de/f/", :put_onto(c, 0)) == "ab+dec/f/"
-  expect with_runs("ab+c+de/f/", :put_onto(f, 2)) == "ab+c+de//f"
-  expect with_runs("ab+c+de/f/", :drop(c)) == "ab+de/f/"
-  expect with_runs("ab+c/f/", :put_onto(c, 0)) == "refused"
+  expect after("ab+c+de/f/", :put_after(d, b)) == "abd+c+e/f/"
+  expect after("ab+c+de/f/", :put_before(c, d)) == "ab+cde/f/"
+  expect after("ab+c+de/f/", :put_onto(c, 0)) == "ab+dec/f/"
+  expect after("ab+c+de/f/", :put_onto(f, 2)) == "ab+c+de//f"
+  expect after("ab+c+de/f/", :drop(c)) == "ab+de/f/"
+  expect after("ab+c/f/", :put_onto(c, 0)) == "refused"
 }
 
 test "a whole run becomes a tanker's last, if the tanker is left with no more than it may make" {
-  expect with_runs("ab+cd/ef/", :put_run_onto(b, 1)) == "cd/ef+ab/"
-  expect with_runs("ab+cd/ef/", :put_run_onto(e, 2)) == "ab+cd//ef"
-  expect with_runs("ab+c+d/e+f/", :put_run_onto(a, 0)) == "c+d+ab/e+f/"
-  expect with_runs("ab+cd/e+f/", :put_run_onto(a, 1)) == "refused"
-  expect with_runs("ab+cd/ef/", :put_run_onto(each(c, missed), 0)) == "refused"
+  expect after("ab+cd/ef/", :put_run_onto(b, 1)) == "cd/ef+ab/"
+  expect after("ab+cd/ef/", :put_run_onto(e, 2)) == "ab+cd//ef"
+  expect after("ab+c+d/e+f/", :put_run_onto(a, 0)) == "c+d+ab/e+f/"
+  expect after("ab+cd/e+f/", :put_run_onto(a, 1)) == "refused"
+  expect after("ab+cd/ef/", :put_run_onto(each(c, missed), 0)) == "refused"
 }
 
 test "split makes a new run straight after the old one, if the tanker may make another" {
-  expect with_runs("abc+d/ef/", :split(b)) == "a+bc+d/ef/"
-  expect with_runs("abc+d/ef/", :split(f)) == "abc+d/e+f/"
-  expect with_runs("abc+d/ef/", :split(each(a, d, missed))) == "refused"
-  expect with_runs("a+bc+d/ef/", :split(c)) == "refused"
+  expect after("abc+d/ef/", :split(b)) == "a+bc+d/ef/"
+  expect after("abc+d/ef/", :split(f)) == "abc+d/e+f/"
+  expect after("abc+d/ef/", :split(each(a, d, missed))) == "refused"
+  expect after("a+bc+d/ef/", :split(c)) == "refused"
 }
 
 test "join needs a farm that begins a later run" {
-  expect with_runs("a+bc+d/ef/", :join(b)) == "abc+d/ef/"
-  expect with_runs("a+bc+d/ef/", :join(d)) == "a+bcd/ef/"
-  expect with_runs("a+bc+d/ef/", :join(each(a, c, e, missed))) == "refused"
+  expect after("a+bc+d/ef/", :join(b)) == "abc+d/ef/"
+  expect after("a+bc+d/ef/", :join(d)) == "a+bcd/ef/"
+  expect after("a+bc+d/ef/", :join(each(a, c, e, missed))) == "refused"
 }
 
 test "each run's overload is listed, in order and before the lateness" {

@@ -29,12 +29,15 @@ fn delayed(take day: Day, minutes: Int) -> Day {
   day
 }
 
+fn searched(day: Day, routes: [Route], budget: Size, seed: u32) -> Outcome {
+  outcome.find(day, routes, Job { tactics: parser.parse(strategy), main: 2, budget, seed })
+}
+
 fn random_outcome(seed: u32) -> (Day, Outcome) {
   var rng = random.new(seed)
   day = delayed(random_day(edit rng), [0, 9 * 60, 23 * 60, 47 * 60][rng.below(4)])
   routes = random_routes(day, edit rng)
-  job = Job { tactics: parser.parse(strategy), main: 2, budget: rng.below(300), seed }
-  (day, outcome.find(day, routes, job))
+  (day, searched(day, routes, rng.below(300), seed))
 }
 
 // A valid plan on a day that has no roads, a few or all of them. Each is just as long as a straight
@@ -52,8 +55,7 @@ fn road_outcome(seed: u32) -> (Day, Outcome) {
     }
   }
 
-  job = Job { tactics: parser.parse(strategy), main: 2, budget: 100, seed }
-  (day, outcome.find(day, random_routes(day, edit rng), job))
+  (day, searched(day, random_routes(day, edit rng), 100, seed))
 }
 
 // A valid plan with long waits, on which many farms close soon after they're collected.
@@ -64,8 +66,7 @@ fn waiting_outcome(seed: u32) -> (Day, Outcome) {
     (tanker.capacity, tanker.back_by, tanker.has_flexible_start) = (3000, none, false)
   }
 
-  job = Job { tactics: parser.parse(strategy), main: 2, budget: 100, seed }
-  early = outcome.find(day, random_routes(day, edit rng), job)
+  early = searched(day, random_routes(day, edit rng), 100, seed)
   for at, shift in (early.schedule else panic("any plan with every farm is valid")).shifts {
     day.tankers[at].has_flexible_start = true
     for visit in shift.trips.flat_map(trip => trip.visits) {
@@ -73,7 +74,7 @@ fn waiting_outcome(seed: u32) -> (Day, Outcome) {
     }
   }
 
-  (day, outcome.find(day, early.best.routes(), job))
+  (day, searched(day, early.best.routes(), 100, seed))
 }
 
 // A day with up to three tankers, whose capacities are close to what single farms have.
@@ -85,8 +86,7 @@ fn heavy_outcome(seed: u32) -> (Day, Outcome) {
   var routes = random_routes(day, edit rng)
   day.tankers.truncate(rng.between(0, 3))
   routes.truncate(day.tankers.size)
-  job = Job { tactics: parser.parse(strategy), main: 2, budget: rng.below(300), seed }
-  (day, outcome.find(day, routes, job))
+  (day, searched(day, routes, rng.below(300), seed))
 }
 
 // The report's paragraphs, as lines that have one space between their words.

@@ -24,8 +24,8 @@ pub fn along_a_road(kms: [u8], tankers: u8) -> Day {
 pub const farm_count = 6
 pub const tanker_count = 3
 
-// A day on which some plans are valid, and many are overloaded or late. Some roads are one-way.
-// On most days, some tankers may make several runs, and some have a flexible start.
+// A day on which some plans are valid, and many are overloaded or late. On most days, some tankers
+// may make several runs, and some have a flexible start.
 pub fn random_day(edit rng: random.Rng) -> Day {
   var day = along_a_road([0; farm_count], tanker_count)
   for id, edit farm in day.farms {
@@ -45,6 +45,9 @@ pub fn random_day(edit rng: random.Rng) -> Day {
     tanker.unloading = rng.between(0, 12)
   }
 
+  // Most of these roads have no way back, which a day's file would be refused for. That's wanted:
+  // nothing after the reading relies on a way back, and a drive that's looked up the wrong way
+  // round then gets the wrong mark, as well as the wrong length and time.
   for from in 0..farm_count {
     to = rng.below(farm_count)
     day.roads[(:farm(from), if to == from { :depot } else { :farm(to) })] = Leg {

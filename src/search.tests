@@ -2,7 +2,8 @@ import ./credit { Gain }
 import ./parser
 import ./sample_days { along_a_road, routes_of, spelled }
 
-data Ending {
+// What a search holds once some instructions have run.
+data Trial {
   succeeded: Bool,
   routes: Text,
   best: Text,
@@ -13,7 +14,7 @@ data Ending {
 
 // Farms a to d are 10, 20, 30 and 40 km down the road, and a to d name them in the instructions.
 // So the starting routes, "badc/", are 100 km long, and the best are 80.
-fn ending(instructions: Str, budget: Size = 1000, helpers: Str = "") -> Ending {
+fn trial(instructions: Str, budget: Size = 1000, helpers: Str = "") -> Trial {
   var day = along_a_road([10, 20, 30, 40], 2)
   day.tankers[0].max_runs = 3
   tactics =
@@ -21,7 +22,7 @@ fn ending(instructions: Str, budget: Size = 1000, helpers: Str = "") -> Ending {
   start = Plan.new(day, routes_of("badc/"))
   var search = Search.new(day, tactics, start, budget, 1)
   succeeded = search.run(:call(tactics.size - 1, [0, 1, 2, 3]), [0, 1, 2, 3])
-  Ending {
+  Trial {
     succeeded,
     routes: spelled(search.current.plan.routes()),
     best: spelled(search.best.plan.routes()),
@@ -32,8 +33,8 @@ fn ending(instructions: Str, budget: Size = 1000, helpers: Str = "") -> Ending {
 }
 
 fn left_by(instructions: Str) -> Text {
-  end = ending(instructions)
-  if end.succeeded { end.routes } else { "failed, leaving {end.routes}" }
+  tried = trial(instructions)
+  if tried.succeeded { tried.routes } else { "failed, leaving {tried.routes}" }
 }
 
 const failed = "failed, leaving badc/"
@@ -110,33 +111,33 @@ test "valid fails for each kind of fault, however small" {
 
 test "a tactic gets its arguments in the order that they're written" {
   put = `tactic put(farm x, farm y) { move x before y }`
-  expect ending("put(c, b)", helpers: put).routes == "cbad/"
-  expect ending("put(b, c)", helpers: put).routes == "adbc/"
+  expect trial("put(c, b)", helpers: put).routes == "cbad/"
+  expect trial("put(b, c)", helpers: put).routes == "adbc/"
 }
 
 test "the best plan is remembered, even from an experiment that failed" {
-  expect ending("swap a with b; fail") is Ending { routes: "badc/", best: "abdc/", .. }
-  expect ending("drop d").best == "badc/"
+  expect trial("swap a with b; fail") is Trial { routes: "badc/", best: "abdc/", .. }
+  expect trial("drop d").best == "badc/"
 }
 
 test "each instruction costs a step, and an endless loop stops at the budget" {
-  expect ending(`skip; try { skip; fail; skip }`).steps == 5
-  expect ending(`repeat { skip }`, 77).steps == 77
-  expect ending(`repeat { try { repeat { fail } } }`, 78).steps == 78
-  expect ending("swap a with b", 1).best == "badc/" and ending("swap a with b", 2).best == "abdc/"
+  expect trial(`skip; try { skip; fail; skip }`).steps == 5
+  expect trial(`repeat { skip }`, 77).steps == 77
+  expect trial(`repeat { try { repeat { fail } } }`, 78).steps == 78
+  expect trial("swap a with b", 1).best == "badc/" and trial("swap a with b", 2).best == "abdc/"
 }
 
 test "a tactic pays for every attempt, but gains only by moves that lead to the best plan" {
-  end = ending(
+  tried = trial(
     `try { lift(d); fail } lift(a); try { lift(a) } put(a, b); lift(c)`,
     helpers: `tactic lift(farm x) { drop x } tactic put(farm x, farm y) { move x before y }`,
   )
-  expect end.efforts == [
+  expect tried.efforts == [
     Effort { attempts: 4, successes: 3, steps: 8 },
     Effort { attempts: 1, successes: 1, steps: 2 },
     Effort { attempts: 1, successes: 1, steps: 14 },
   ]
-  expect end.gains == [
+  expect tried.gains == [
     Gain { moves: 1, saved: Score { missed_farms: -1, metres: 20_000 } },
     Gain { moves: 1, saved: Score { missed_farms: 1 } },
     Gain { moves: 2, saved: Score { metres: 20_000 } },
@@ -144,18 +145,18 @@ test "a tactic pays for every attempt, but gains only by moves that lead to the 
 }
 
 test "moves that cancel out aren't credited, even if they lead on to a better plan" {
-  end = ending(
+  tried = trial(
     `repeat 3 { spoil(a, d); mend(a, d) } swap a with b`,
     helpers: `tactic spoil(farm x, farm y) { swap x with y }`
       + `tactic mend(farm x, farm y) { swap x with y }`,
   )
-  expect end.gains == [Gain {}, Gain {}, Gain { moves: 1, saved: Score { metres: 20_000 } }]
+  expect tried.gains == [Gain {}, Gain {}, Gain { moves: 1, saved: Score { metres: 20_000 } }]
 }
 
 test "routes that unload at different points aren't a circle" {
-  end = ending("split before a; split before c; join before a; join before c; swap a with b")
-  expect end.best == "abdc/" and end.gains[0].moves == 1
-  detour = ending("split before d; swap a with b; join before d")
+  tried = trial("split before a; split before c; join before a; join before c; swap a with b")
+  expect tried.best == "abdc/" and tried.gains[0].moves == 1
+  detour = trial("split before d; swap a with b; join before d")
   expect detour.best == "abdc/" and detour.gains[0].moves == 3
 }
 
