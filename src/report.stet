@@ -1,9 +1,9 @@
 // Writes up an outcome for the dispatcher.
 import unicode
-import ./day { Day, Tanker, Way }
+import ./day { Day, Farm, Tanker, Way }
 import ./outcome { Outcome, TacticResult }
 import ./plan { Fault }
-import ./schedule { Schedule, Shift }
+import ./schedule { Schedule, Shift, Trip, Visit }
 import ./units { clock_text, km_text }
 
 pub fn render(day: Day, outcome: Outcome) -> Text {
@@ -17,6 +17,8 @@ pub fn render(day: Day, outcome: Outcome) -> Text {
   sections.push(tactics_table(outcome.tactics))
   sections.join("\n")
 }
+
+// ---- The summary
 
 // A day that's planned from nothing starts with a fault for every farm.
 const max_starting_faults = 10
@@ -60,6 +62,8 @@ fn counted(count: i128, noun: Str) -> Text {
 }
 
 // Names come from a file, so they mustn't be able to move the cursor or start a line of their own.
+// `format_table` replaces a cell's control characters, and adds only a line break to a lone cell.
+// Using it here too makes a name read the same in a sentence as it does in a timetable.
 fn shown(name: Str) -> Text { unicode.format_table([[name]], []).trim_suffix("\n") }
 
 fn fault_lines(day: Day, faults: [Fault]) -> Text {
@@ -92,67 +96,117 @@ fn oversized_farm_lines(day: Day) -> Text {
   text
 }
 
-fn timetable(day: Day, tanker: Tanker, shift: Shift) -> Text {
-  if shift.trips.is_empty() { return "{shown(tanker.name)}: not needed\n" }
-  var rows: List<List<Text>> = [["", "stop", "arrive", "pump", "leave", "window", "litres"]]
-  if not day.roads.is_empty() { rows[0].push("drive") }
-  var back = "", way_back = ""  // The first run doesn't follow an arrival.
-  for trip in shift.trips {
-    rows.push(["", day.depot_name, back, "", clock_text(trip.leaves), "", "", way_back])
-    for visit in trip.visits {
-      farm = day.farms[visit.farm]
-      rows.push([
-        "",
-        farm.name,
-        clock_text(visit.arrives),
-        clock_text(visit.begins),
-        clock_text(visit.ends),
-        window_text(farm.opens, farm.closes),
-        farm.litres.with_commas(),
-        way_text(day, visit.way),
-      ])
-    }
+// ---- Timetables
 
-    back = clock_text(trip.back)
-    way_back = way_text(day, trip.way_back)
-  }
+// A row of a timetable. The first has no arrival, the last has no departure, and the depot's have
+// no collection.
+data Row { place: Str, arrival: Arrival?, collection: Collection?, leaves: Int? }
+data Arrival { time: Int, way: Way }
+data Collection { farm: read Farm, begins: Int }
 
-  rows.push(["", day.depot_name, back, "", "", "", "", way_back])
-  loads = shift.trips.map(trip => trip.litres.with_commas()).join(" + ")
-  "{shown(tanker.name)}: {km_text(shift.metres)} km, {loads} of {counted(tanker.capacity, "litre")}\n"
-    + unicode.format_table(rows, [:left, :left, :left, :left, :left, :left, :right])
+table TimetableColumn | heading: Str | alignment: unicode.Align {
+  margin              | ""           | :left
+  stop                | "stop"       | :left
+  arrive              | "arrive"     | :left
+  pump                | "pump"       | :left
+  leave               | "leave"      | :left
+  window              | "window"     | :left
+  litres              | "litres"     | :right
+  drive               | "drive"      | :left
 }
 
 // A day without roads has only straight lines, so they aren't marked.
-fn way_text(day: Day, way: Way) -> Text {
-  if day.roads.is_empty() { "" } else { way.name }
+fn TimetableColumn.is_shown(self, day: Day) -> Bool { self != :drive or not day.roads.is_empty() }
+
+// Returns none for a blank.
+fn TimetableColumn.cell(self, row: Row) -> Text? {
+  match self {
+    :margin => none
+    :stop => row.place
+    :arrive => clock_text(try row.arrival?.time)
+    :pump => clock_text(try row.collection?.begins)
+    :leave => clock_text(try row.leaves)
+    :window => window_text(try row.collection?.farm)
+    :litres => (try row.collection).farm.litres.with_commas()
+    :drive => (try row.arrival).way.name
+  }
 }
 
-fn window_text(opens: Int, closes: Int?) -> Text {
-  if closes is some(time) {
-    "{clock_text(opens)}-{clock_text(time)}"
-  } else if opens > 0 {
-    "from {clock_text(opens)}"
+fn for_each_row(day: Day, trips: [Trip], add: fn(Row)) {
+  add(Row { place: day.depot_name, arrival: none, collection: none, leaves: trips[0].leaves })
+  for at, trip in trips {
+    for visit in trip.visits { add(farm_row(day, visit)) }
+    add(Row {
+      place: day.depot_name,
+      arrival: Arrival { time: trip.back, way: trip.way_back },
+      collection: none,
+      leaves: trips.get(at + 1)?.leaves,
+    })
+  }
+}
+
+fn farm_row(day: Day, visit: Visit) -> Row {
+  farm = day.farms[visit.farm]
+  Row {
+    place: farm.name,
+    arrival: Arrival { time: visit.arrives, way: visit.way },
+    collection: Collection { farm, begins: visit.begins },
+    leaves: visit.ends,
+  }
+}
+
+fn timetable(day: Day, tanker: Tanker, shift: Shift) -> Text {
+  if shift.trips.is_empty() { return "{shown(tanker.name)}: not needed\n" }
+  columns = TimetableColumn.all.filter(column => column.is_shown(day))
+  var cells: List<List<Text>> = [columns.map(column => Text(column.heading))]
+  for_each_row(day, shift.trips, row => {
+    cells.push(columns.map(column => column.cell(row) else ""))
+  })
+
+  loads = shift.trips.map(trip => trip.litres.with_commas()).join(" + ")
+  "{shown(tanker.name)}: {km_text(shift.metres)} km, {loads} of {counted(tanker.capacity, "litre")}\n"
+    + unicode.format_table(cells, columns.map(column => column.alignment))
+}
+
+fn window_text(farm: Farm) -> Text {
+  if farm.closes is some(closes) {
+    "{clock_text(farm.opens)}-{clock_text(closes)}"
+  } else if farm.opens > 0 {
+    "from {clock_text(farm.opens)}"
   } else {
     "any time"
   }
 }
 
-table Column | heading: Str    | is_repair: Bool {
-  attempts   | "attempts"      | false
-  successes  | "successes"     | false
-  steps      | "steps"         | false
-  moves      | "moves kept"    | false
-  farms      | "farms placed"  | true
-  litres     | "overload cut"  | true
-  minutes    | "lateness cut"  | true
-  saved      | "km saved"      | false
-  rate       | "km/1000 steps" | false
+// ---- The table of tactics
+
+table TacticColumn | heading: Str    | alignment: unicode.Align {
+  tactic           | "tactic"        | :left
+  attempts         | "attempts"      | :right
+  successes        | "successes"     | :right
+  steps            | "steps"         | :right
+  moves            | "moves kept"    | :right
+  farms            | "farms placed"  | :right
+  litres           | "overload cut"  | :right
+  minutes          | "lateness cut"  | :right
+  saved            | "km saved"      | :right
+  rate             | "km/1000 steps" | :right
 }
 
-fn Column.cell(self, tactic: TacticResult) -> Text {
+// A column for a repair appears only if some tactic's kept moves changed that figure.
+fn TacticColumn.is_shown(self, tactics: [TacticResult]) -> Bool {
+  match self {
+    :farms => tactics.any(tactic => tactic.gain.saved.missed_farms != 0)
+    :litres => tactics.any(tactic => tactic.gain.saved.excess_litres != 0)
+    :minutes => tactics.any(tactic => tactic.gain.saved.late_minutes != 0)
+    :tactic | :attempts | :successes | :steps | :moves | :saved | :rate => true
+  }
+}
+
+fn TacticColumn.cell(self, tactic: TacticResult) -> Text {
   (effort, saved) = (tactic.effort, tactic.gain.saved)
   match self {
+    :tactic => tactic.name
     :attempts => effort.attempts.with_commas()
     :successes => effort.successes.with_commas()
     :steps => effort.steps.with_commas()
@@ -171,21 +225,11 @@ fn Column.cell(self, tactic: TacticResult) -> Text {
 }
 
 fn tactics_table(tactics: [TacticResult]) -> Text {
-  columns = Column.all.filter(column => {
-    not column.is_repair or tactics.any(tactic => column.cell(tactic) != "0")
-  })
+  columns = TacticColumn.all.filter(column => column.is_shown(tactics))
+  var cells: List<List<Text>> = [columns.map(column => Text(column.heading))]
+  for tactic in tactics { cells.push(columns.map(column => column.cell(tactic))) }
 
-  var rows: List<List<Text>> = [["tactic"]], alignments: List<unicode.Align> = [:left]
-  for column in columns {
-    rows[0].push(column.heading)
-    alignments.push(:right)
-  }
-
-  for tactic in tactics {
-    rows.push([tactic.name] + columns.map(column => column.cell(tactic)))
-  }
-
-  var text = unicode.format_table(rows, alignments)
+  var text = unicode.format_table(cells, columns.map(column => column.alignment))
   wasted = tactics.filter(tactic => tactic.effort.attempts > 0 and tactic.gain.moves == 0)
   if not wasted.is_empty() {
     text += "\nTried, but added nothing to the plan: {wasted.map(tactic => tactic.name).join(", ")}\n"
