@@ -1,17 +1,16 @@
-// Reads a day and its starting routes from JSON. README.md describes the format.
+// Reads a day and its starting routes from JSON. README.md describes the format. An entry is
+// checked here as it's read, and day_checks.stet has the rules for the day as a whole.
 import json { Json }
 import scan
-import unicode
 import ./day {
-  Coordinate, Day, Farm, FarmId, Leg, Place, Point, Route, Run, RunLimit, Speed, Tanker,
+  Coordinate, Day, Farm, FarmId, Leg, Place, Point, Route, Run, RunLimit, Speed, Tanker, TankerId,
   driving_minutes, has_no_farm_twice, times_listed, times_on,
 }
-import ./units { ClockTime, Km, Litres, Minutes, clock_text, parse_clock }
+import ./day_checks { BadDay, add_name, has_likely_openings, next_day_hint }
+import ./units { ClockTime, Km, Litres, Minutes, parse_clock }
 
 // `routes` has one for each tanker. No farm is in them twice, but some may be left out.
 pub data Input { day: Day, routes: List<Route> }
-
-pub data BadDay { message: Text }
 
 type Name = Text where not it.is_blank(), "can't be blank"
 type Offset = Km where -100_000 <= it <= 100_000
@@ -54,6 +53,7 @@ DayEntry is Json
 
 type Places = Map<Text, Place>
 
+// Fails with the first mistake that it meets, so the order of its steps decides which one is named.
 pub fn parse(text: Str) -> Input {
   claim if succeeds {
     result.day.allows(result.routes) and result.day.has_every_leg()
@@ -74,15 +74,9 @@ pub fn parse(text: Str) -> Input {
     roads: read_roads(entry.roads, places, entry.speed_kmh),
   }
 
-  check_legs_are_known(day)
+  day_checks.check_legs_are_known(day)
   routes = read_routes(entry.tankers, places)
-
-  // A day that fails these could be planned, but its report would mislead. Other mistakes come
-  // first.
-  check_ways_back(day)
-  check_openings(day)
-  check_names_differ("places", places.keys())
-  check_names_differ("tankers", day.tankers.map(tanker => tanker.name))
+  day_checks.check_not_misleading(day)
   Input { day, routes }
 }
 
@@ -98,19 +92,13 @@ fn locate(e: json.Error, text: Str) -> Text {
 fn name_places(entry: DayEntry) -> Places {
   var places = Places()
   places[entry.depot.name] = :depot
-  for id, farm in entry.farms {
-    if places.has(farm.name) { fail BadDay { message: "two places are named {farm.name}" } }
-    places[farm.name] = :farm(id)
-  }
-
+  for id, farm in entry.farms { add_name(edit places, :places, farm.name, :farm(id)) }
   places
 }
 
 fn read_clock(owner: Str, text: Str) -> ClockTime {
   parse_clock(text) else fail BadDay { message: "{owner}: \"{text}\" isn't a time such as 05:30" }
 }
-
-const next_day_hint = "(for 1 a.m. the next day, write 25:00)"
 
 // Reads the end of a window, which may be left open.
 fn read_deadline(owner: Str, begins: ClockTime, text: Text?) -> ClockTime? {
@@ -143,25 +131,25 @@ fn read_tankers(entries: [TankerEntry]) -> List<Tanker> {
       and every at, tanker in result { tanker.max_runs == entries[at].runs }
   }
 
-  var names = Set<Text>()
-  entries.map(entry => {
-    if names.has(entry.name) {
-      fail BadDay { message: "two tankers are named {entry.name}" }
-    }
-
-    names.add(entry.name)
-    leaves = read_clock(entry.name, entry.leaves)
-    back_by = read_deadline(entry.name, leaves, entry.back_by)
-    Tanker {
-      name: entry.name,
-      capacity: entry.capacity,
-      leaves,
-      back_by,
-      max_runs: entry.runs,
-      unloading: entry.unload_minutes,
-      has_flexible_start: entry.flexible_start,
-    }
+  var ids = Map<Text, TankerId>()
+  List.filled_by(entries.size, id => {
+    add_name(edit ids, :tankers, entries[id].name, id)
+    read_tanker(entries[id])
   })
+}
+
+fn read_tanker(entry: TankerEntry) -> Tanker {
+  leaves = read_clock(entry.name, entry.leaves)
+  back_by = read_deadline(entry.name, leaves, entry.back_by)
+  Tanker {
+    name: entry.name,
+    capacity: entry.capacity,
+    leaves,
+    back_by,
+    max_runs: entry.runs,
+    unloading: entry.unload_minutes,
+    has_flexible_start: entry.flexible_start,
+  }
 }
 
 fn read_roads(entries: [RoadEntry], places: Places, speed_kmh: Speed) -> Map<(Place, Place), Leg> {
@@ -187,88 +175,6 @@ fn read_roads(entries: [RoadEntry], places: Places, speed_kmh: Speed) -> Map<(Pl
   }
 
   roads
-}
-
-// A strategy may put any two places next to each other, so every leg needs a length.
-fn check_legs_are_known(day: Day) {
-  claim if succeeds { day.has_every_leg() }
-
-  places = [Place.depot] + List.filled_by(day.farms.size, id => Place.farm(id))
-  prove every place: Place {
-    if day.has_place(place) {
-      places[if place is :farm(id) { id + 1 } else { 0 }] == place
-    }
-  }
-
-  for at, place in places {
-    invariant every done in places[..at] {
-      day.point_of(done) is not none or every other in places { are_joined(day, done, other) }
-    }
-
-    if day.point_of(place) is not none { continue }
-    for other in places {
-      if other == place or (day.roads.has((place, other)) and day.roads.has((other, place))) {
-        continue
-      }
-
-      (name, other_name) = (day.name_of(place), day.name_of(other))
-      fail BadDay { message: "{name} needs an x and a y, or a road to and from {other_name}" }
-    }
-  }
-}
-
-spec fn are_joined(day: Day, a: Place, b: Place) -> Bool {
-  a == b or (day.roads.has((a, b)) and day.roads.has((b, a)))
-}
-
-// A way back that isn't listed would be a straight line, which may be the wrong way along the road.
-fn check_ways_back(day: Day) {
-  claim if succeeds { day.keeps_to_roads() }
-
-  for (from, to), _ in day.roads {
-    if day.roads.has((to, from)) { continue }
-    fail BadDay {
-      message: "roads: the one-way road from {day.name_of(from)} to {day.name_of(to)} needs a way back",
-    }
-  }
-}
-
-// An opening time that's long past when the first tanker leaves was probably meant for the next
-// day.
-fn check_openings(day: Day) {
-  claim succeeds == has_likely_openings(day)
-
-  earliest = day.tankers.map(tanker => tanker.leaves).min() else return
-  for farm in day.farms {
-    if farm.closes is none and 0 < farm.opens < earliest - 12 * 60 {
-      problem = "opens at {clock_text(farm.opens)}, more than 12 hours before any tanker leaves"
-      fail BadDay { message: "{farm.name}: {problem} {next_day_hint}" }
-    }
-  }
-}
-
-// Says that each farm with only an opening time has a tanker that leaves at most 12 hours after it.
-spec fn has_likely_openings(day: Day) -> Bool {
-  day.tankers.size == 0 or every farm in day.farms {
-    if farm.opens > 0 and farm.closes is none {
-      any tanker in day.tankers { tanker.leaves <= farm.opens + 12 * 60 }
-    }
-  }
-}
-
-// White space at either end of a name can't be seen in a report, so it can't tell two apart.
-fn check_names_differ(kind: Str, names: [Text]) {
-  var seen = Set<Text>()
-  for name in names {
-    trimmed = unicode.trim(name)
-    if seen.has(trimmed) {
-      fail BadDay {
-        message: "two {kind} are named {trimmed}, apart from white space at either end",
-      }
-    }
-
-    seen.add(trimmed)
-  }
 }
 
 fn read_routes(tankers: [TankerEntry], places: Places) -> List<Route> {

@@ -1,6 +1,7 @@
 import random
 import ./day_json { DayJson, FarmJson, RoadJson, TankerJson, two_farms }
 import ./schedule
+import ./units { clock_text }
 
 // Most of these tests change this text, so that they can make mistakes that no DayJson holds.
 const sample: Str = day_json.two_farms_text
@@ -320,5 +321,16 @@ test "a tanker may be named as a place is" {
 test "a mistake in a route is named before two names that look the same" {
   expect parse(sample.replace("Blue", "Red ").replace(`["Elm", "Ash"]`, `["Oak"]`)) fails BadDay {
     message: "Red: no farm is named Oak",
+  }
+}
+
+test "a tanker's name that's repeated is named after earlier tankers' mistakes, and before its own" {
+  repeated = sample.replace("Blue", "Red")
+  expect parse(repeated.replace("04:30", "4.30")) fails BadDay {
+    message: `Red: "4.30" isn't a time such as 05:30`,
+  }
+
+  expect parse(repeated.replace("06:00", "6.00")) fails BadDay {
+    message: "two tankers are named Red",
   }
 }
