@@ -13,23 +13,26 @@ pub const max_nesting = 500
 const name_chars = ascii_set_where(c => c is 'a'..='z' | 'A'..='Z' | '0'..='9' | '_')
 const number_chars = ascii_set("0123456789.")
 
-table Keyword | word: Str {
-  tactic      | "tactic"
-  swap        | "swap"
-  reverse     | "reverse"
-  cross       | "cross"
-  move        | "move"
-  drop        | "drop"
-  attempt     | "try"
-  repeat      | "repeat"
-  first       | "first"
-  best        | "best"
-  each        | "each"
-  improve     | "improve"
-  tolerate    | "tolerate"
-  valid       | "valid"
-  skip        | "skip"
-  give_up     | "fail"
+// The words that begin a tactic or an instruction. A tactic can't have a reserved one as its name.
+table Keyword | word: Str  | is_reserved: Bool {
+  tactic      | "tactic"   | true
+  swap        | "swap"     | true
+  reverse     | "reverse"  | true
+  cross       | "cross"    | true
+  move        | "move"     | true
+  drop        | "drop"     | true
+  split       | "split"    | false
+  join        | "join"     | false
+  attempt     | "try"      | true
+  repeat      | "repeat"   | true
+  first       | "first"    | true
+  best        | "best"     | true
+  each        | "each"     | true
+  improve     | "improve"  | true
+  tolerate    | "tolerate" | true
+  valid       | "valid"    | true
+  skip        | "skip"     | true
+  give_up     | "fail"     | true
 }
 
 fn find_keyword(word: Str) -> Keyword? { Keyword.all.first_where(keyword => keyword.word == word) }
@@ -139,9 +142,7 @@ fn Parser.tactic(edit self) {
   @need("tactic")
   at = @here()
   name = @name("the tactic's name")
-  if find_keyword(name) is not none or @defined.has(name) {
-    fail @input.error_at(at, "`{name}` already has a meaning")
-  }
+  if @has_meaning(name) { fail @input.error_at(at, "`{name}` already has a meaning") }
 
   @scope.clear()
   if @input.eat_token("(") {
@@ -168,6 +169,11 @@ fn Parser.tactic(edit self) {
   @tactics.push(Tactic { name, parameters: @scope.map(binding => binding.kind), body })
 }
 
+fn Parser.has_meaning(self, word: Str) -> Bool {
+  @defined.has(word) or (find_keyword(word) is some(keyword) and keyword.is_reserved)
+}
+
+// Notes that the tactic nests this deep, and refuses it if that's too deep.
 fn Parser.reach(edit self, nesting: Int) {
   if nesting > max_nesting {
     fail @input.error("this is nested more than {max_nesting} deep")
@@ -180,27 +186,41 @@ fn Parser.braces(edit self) -> Block {
   claim if succeeds { all_call_above(result, @tactics.size) }
 
   @input.expect_token("\{")
-  block = @block()
+  block = @block(:instructions)
   @input.expect_token("}")
   block
 }
 
-// Stops at the `|` or the `}` that ends it.
-fn Parser.block(edit self) -> Block {
+// What a block holds: the instructions that are written in it, or for `a in X, b in Y { … }`, the
+// one instruction that comes after the comma.
+type Contents = instructions | next_selection(Choice?)
+
+// Every block is read here, one level deeper than what's around it.
+fn Parser.block(edit self, contents: Contents) -> Block {
   claim if succeeds { all_call_above(result, @tactics.size) }
 
   @nesting += 1
   @reach(@nesting)
+  block: Block = match contents {
+    :instructions => @instructions()
+    :next_selection(choice) => [@over_selections(choice)]
+  }
+
+  @nesting -= 1
+  block
+}
+
+// Stops at the `|` or the `}` that ends them.
+fn Parser.instructions(edit self) -> Block {
+  claim if succeeds { all_call_above(result, @tactics.size) }
+
   var instructions = List<Instruction>()
   loop {
     instruction = @instruction()
     instructions.push(instruction)
     _ = @input.eat_token(";")
-    if @input.skip_to_token() is none | some('|' | '}') { break }
+    if @input.skip_to_token() is none | some('|' | '}') { return instructions }
   }
-
-  @nesting -= 1
-  instructions
 }
 
 fn Parser.instruction(edit self) -> Instruction {
@@ -208,13 +228,8 @@ fn Parser.instruction(edit self) -> Instruction {
 
   at = @here()
   word = @name("a move, a tactic's name, or a word such as `try`")
-  if (word == "split" or word == "join") and not @is_call(word) {
-    @need("before")
-    farm = @slot(:farm)
-    return :move(if word == "split" { :split(farm) } else { :join(farm) })
-  }
-
   keyword = find_keyword(word) else return @call(word, at)
+  if not keyword.is_reserved and @is_call(word) { return @call(word, at) }
   match keyword {
     :tactic => fail @input.error_at(at, "expected a `}` to end the tactic above")
     :swap => {
@@ -231,6 +246,8 @@ fn Parser.instruction(edit self) -> Instruction {
     }
     :move => :move(@relocation())
     :drop => :move(:drop(@slot(:farm)))
+    :split => :move(:split(@before_farm()))
+    :join => :move(:join(@before_farm()))
     :attempt => :attempt(@braces())
     :repeat => {
       rounds = if @input.skip_to_token() == '{' { none } else { some(@count()) }
@@ -250,18 +267,32 @@ fn Parser.instruction(edit self) -> Instruction {
   }
 }
 
-// `split` and `join` aren't keywords, so a tactic may have either name. Instructions need nothing
-// between them, so even `split before x` is calls, if each of its words could begin an instruction.
+// Says whether the `split` or `join` that was just read is a tactic's name. It begins a move only
+// if `before` comes next. Instructions need nothing between them, so even those are two calls if
+// both words read that way.
 fn Parser.is_call(self, name: Str) -> Bool {
-  (second, third) = @next_two_words()
-  if second != "before" { return true }
-  if not @is_bare_tactic(name) { return false }
-  if third.is_empty() { return @defined.has(second) }
-  @is_bare_tactic(second) and (@defined.has(third) or find_keyword(third) is not none)
+  (next, following) = @next_two_words()
+  next != "before" or (@is_bare_tactic(name) and @reads_as_call(next, following))
 }
 
+// With no word following, as in `before(a)`, any tactic will do. A word has to begin the next
+// instruction, which leaves no room for arguments.
+fn Parser.reads_as_call(self, name: Str, following: Str) -> Bool {
+  if following.is_empty() {
+    @defined.has(name)
+  } else {
+    @is_bare_tactic(name) and @has_meaning(following)
+  }
+}
+
+// A bare tactic has no parameters.
 fn Parser.is_bare_tactic(self, name: Str) -> Bool {
   @defined.get(name) is some(tactic) and @tactics[tactic.id].parameters.is_empty()
+}
+
+fn Parser.before_farm(edit self) -> Slot {
+  @need("before")
+  @slot(:farm)
 }
 
 fn Parser.two_farms(edit self, between: Str) -> (Slot, Slot) {
@@ -305,8 +336,8 @@ fn Parser.choice(edit self, choice: Choice) -> Instruction {
   claim if succeeds { calls_above(result, @tactics.size) }
 
   if not @input.eat_token("\{") { return @over_selections(choice) }
-  var branches: List<Block> = [@block()]
-  while @input.eat_token("|") { branches.push(@block()) }
+  var branches: List<Block> = [@block(:instructions)]
+  while @input.eat_token("|") { branches.push(@block(:instructions)) }
   @input.expect_token("}")
   :choose(choice, branches)
 }
@@ -319,16 +350,7 @@ fn Parser.over_selections(edit self, choice: Choice?) -> Instruction {
   @need("in")
   selection = @selection()
   @scope.push(Binding { name, kind: if selection is :tankers(_) { :tanker } else { :farm } })
-  body: Block = if @input.eat_token(",") {
-    @nesting += 1
-    @reach(@nesting)
-    inner = @over_selections(choice)
-    @nesting -= 1
-    [inner]
-  } else {
-    @braces()
-  }
-
+  body = if @input.eat_token(",") { @block(:next_selection(choice)) } else { @braces() }
   _ = @scope.pop()
   if choice is some(how) { :choose_in(how, selection, body) } else { :each_in(selection, body) }
 }

@@ -54,6 +54,11 @@ test "a call of split and then one of before are still calls" {
   expect body_with_before("(farm x)", "split before b") == [:move(:split(1))]
 }
 
+test "join isn't reserved, so after `split before` it's a farm's name unless it's a tactic's" {
+  expect body_with_before("", `each join in farms { split before join }`)
+    == [:each_in(:collected_farms([]), [:move(:split(2))])]
+}
+
 test "combinations" {
   expect body(`try { fail } improve { valid }`) == [:attempt([:give_up]), :improve([:valid])]
   expect body(`repeat { skip } repeat 3 { skip }`) == [:repeat(none, [:skip]), :repeat(3, [:skip])]
