@@ -2,9 +2,8 @@
 // anything: an instruction takes routes and returns new ones, or none if it fails.
 import random
 import ./day { Day, Place, Route, Run }
-import ./plan { Move }
 import ./selection { FarmGroup, FarmOrder, Refinement, Selection, TankerGroup, TankerOrder }
-import ./strategy { Instruction, Tactic }
+import ./strategy { Instruction, Tactic, WrittenMove }
 
 // Farms missed, litres too many, minutes late and metres.
 pub type Cost = (Int, Int, i128, Int)
@@ -51,7 +50,7 @@ pub fn lateness(day: Day, tanker: Size, route: [Run]) -> List<Int> {
   minutes
 }
 
-pub fn moved(day: Day, routes: [Route], move: Move, ids: [Size]) -> List<Route>? {
+pub fn moved(day: Day, routes: [Route], move: WrittenMove, ids: [Size]) -> List<Route>? {
   var next = copy routes
   match move {
     :drop(a) | :put_before(a, _) | :put_after(a, _) | :put_onto(a, _) =>

@@ -1,9 +1,9 @@
 // Reads a strategy file. Every name is checked here, so a strategy that parses can always run.
 import scan { Scanner }
-import ./plan { Move }
 import ./selection { FarmGroup, FarmOrder, Refinement, Selection, Slot, TankerGroup, TankerOrder }
 import ./strategy {
-  Block, Choice, Instruction, Kind, Tactic, TacticId, all_call_above, calls_above, has_no_recursion,
+  Block, Choice, Instruction, Kind, Tactic, TacticId, WrittenMove, all_call_above, calls_above,
+  has_no_recursion,
 }
 import ./units { Km, Metres }
 
@@ -301,7 +301,7 @@ fn Parser.two_farms(edit self, between: Str) -> (Slot, Slot) {
   (a, @slot(:farm))
 }
 
-fn Parser.relocation(edit self) -> Move {
+fn Parser.relocation(edit self) -> WrittenMove {
   // A farm may be named `run`, but then `with` can't come next.
   if @next_two_words() is ("run", "with") {
     @need("run")

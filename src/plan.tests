@@ -5,6 +5,7 @@ import ./sample_days {
   along_a_road, farm_count, random_day, random_routes, routes_of, spelled, tanker_count,
 }
 import ./schedule
+import ./strategy { WrittenMove }
 
 const a = 0
 const b = 1
@@ -131,7 +132,10 @@ test "a full tanker isn't a fault, but one litre more is" {
   expect Plan.new(day, routes_of("a")).faults(day) == [:overloaded(0, none, 1)]
 }
 
-fn random_move(edit rng: random.Rng) -> Move {
+// The model takes moves as they're written. Here, each slot holds the id of its own number.
+const ids: List<Size> = [a, b, c, d, e, f]
+
+fn random_move(edit rng: random.Rng) -> WrittenMove {
   (one, other) = (rng.below(farm_count), rng.below(farm_count))
   match rng.below(19) / 2 {
     0 => :swap(one, other)
@@ -152,7 +156,7 @@ test "after any moves, no farm is there twice, and the score agrees with the che
   day = random_day(edit rng)
   var plan = Plan.new(day, random_routes(day, edit rng))
   for _ in 0..50 {
-    plan = plan.after(day, random_move(edit rng)) else continue
+    plan = plan.after(day, random_move(edit rng).resolve(ids)) else continue
     expect (plan.collected_farms() + plan.missed_farms(day)).sorted() == [a, b, c, d, e, f]
     expect plan.score == Plan.new(day, plan.routes()).score
     expect plan.score.has_faults() == not plan.faults(day).is_empty()
@@ -167,8 +171,8 @@ test "every move gives the routes and the score that the model does" (seed: u32)
   var plan = Plan.new(day, random_routes(day, edit rng))
   for _ in 0..100 {
     move = random_move(edit rng)
-    next = plan.after(day, move)
-    expect next?.routes() == model.moved(day, plan.routes(), move, [a, b, c, d, e, f])
+    next = plan.after(day, move.resolve(ids))
+    expect next?.routes() == model.moved(day, plan.routes(), move, ids)
     plan = next else continue
     (left_out, excess, late, metres) = model.cost(day, plan.routes())
     expect plan.score
@@ -181,7 +185,7 @@ test "plans are equal, and share a fingerprint, just if their routes are the sam
   day = random_day(edit rng)
   var plan = Plan.new(day, random_routes(day, edit rng)), seen = Map<Fingerprint, List<Route>>()
   for _ in 0..200 {
-    plan = plan.after(day, random_move(edit rng)) else continue
+    plan = plan.after(day, random_move(edit rng).resolve(ids)) else continue
     expect plan == Plan.new(day, plan.routes())
     expect seen.get_or_insert(plan.fingerprint, plan.routes()) == plan.routes()
   }

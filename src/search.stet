@@ -173,7 +173,7 @@ fn Search.perform(edit self, instruction: Instruction, bound: [Size]) -> Bool {
 
   start = @score()
   match instruction {
-    :move(move) => @make(resolve(move, bound))
+    :move(move) => @make(move.resolve(bound))
     :call(tactic, arguments) => @call(tactic, arguments.map(slot => bound[slot]))
     :attempt(block) => {
       _ = @run_block(block, bound)
@@ -314,20 +314,4 @@ fn Search.make(edit self, move: Move) -> Bool {
   @current = Frozen.of(next)
   if @score() < @best.plan.score { @best = @current }
   true
-}
-
-// Replaces a move's slots with the ids that they hold.
-fn resolve(move: Move, bound: [Size]) -> Move {
-  match move {
-    :swap(a, b) => :swap(bound[a], bound[b])
-    :reverse(a, b) => :reverse(bound[a], bound[b])
-    :cross(a, b) => :cross(bound[a], bound[b])
-    :put_before(a, b) => :put_before(bound[a], bound[b])
-    :put_after(a, b) => :put_after(bound[a], bound[b])
-    :put_onto(a, tanker) => :put_onto(bound[a], bound[tanker])
-    :put_run_onto(a, tanker) => :put_run_onto(bound[a], bound[tanker])
-    :drop(a) => :drop(bound[a])
-    :split(a) => :split(bound[a])
-    :join(a) => :join(bound[a])
-  }
 }

@@ -15,7 +15,7 @@ pub data Tactic { name: Text, parameters: List<Kind>, body: Block }
 pub type Block = List<Instruction> where it.size > 0
 
 pub type Instruction =
-  | move(Move)  // It has slots in place of ids.
+  | move(WrittenMove)
   | call(TacticId, List<Slot>)
   | attempt(Block)
   | repeat(rounds: Size?, Block)
@@ -29,6 +29,36 @@ pub type Instruction =
   | give_up
 
 pub type Choice = first | best
+
+// A move as a strategy writes it, with a slot for each name. Which farms and tankers those stand
+// for is only known each time that it runs.
+pub type WrittenMove =
+  | swap(Slot, Slot)
+  | reverse(Slot, Slot)
+  | cross(Slot, Slot)
+  | put_before(Slot, Slot)
+  | put_after(Slot, Slot)
+  | put_onto(Slot, tanker: Slot)
+  | put_run_onto(Slot, tanker: Slot)
+  | drop(Slot)
+  | split(Slot)
+  | join(Slot)
+
+// `bound` has the id that's in each slot.
+pub fn WrittenMove.resolve(self, bound: [Size]) -> Move {
+  match self {
+    :swap(a, b) => :swap(bound[a], bound[b])
+    :reverse(a, b) => :reverse(bound[a], bound[b])
+    :cross(a, b) => :cross(bound[a], bound[b])
+    :put_before(a, b) => :put_before(bound[a], bound[b])
+    :put_after(a, b) => :put_after(bound[a], bound[b])
+    :put_onto(a, tanker) => :put_onto(bound[a], bound[tanker])
+    :put_run_onto(a, tanker) => :put_run_onto(bound[a], bound[tanker])
+    :drop(a) => :drop(bound[a])
+    :split(a) => :split(bound[a])
+    :join(a) => :join(bound[a])
+  }
+}
 
 pub spec fn has_no_recursion(tactics: [Tactic]) -> Bool {
   every id, tactic in tactics { all_call_above(tactic.body, id) }
