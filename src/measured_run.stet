@@ -2,6 +2,8 @@
 // all of a tanker's later runs, and this lets it time them without working out their drives again.
 import splitmix
 import ./day { Day, FarmId, Place, Run }
+import ./farm_bits { bits_for, has_bits_for }
+import ./list_hash { hash_with }
 import ./schedule
 
 // A farm that closes. If the run leaves after `leave_by`, it's that much late there. It's never
@@ -24,27 +26,6 @@ pub type MeasuredRun {
   claim has_bits_for(@farm_bits, @farms)
   claim @on_time_until < 0 or are_met(@deadlines, @on_time_until)
   claim @earliest_back >= 0
-
-// A set of bits lets a search for a farm pass over most short runs without reading them.
-pub spec fn has_bits_for(bits: u64, farms: [FarmId]) -> Bool {
-  opaque
-  every farm in farms { may_have(bits, farm) }
-}
-
-fn bits_for(farm: FarmId) -> u64 { (u64(1) << (farm % 64)) | (u64(1) << (farm % 61)) }
-
-pub fn may_have(bits: u64, farm: FarmId) -> Bool { (bits & bits_for(farm)) == bits_for(farm) }
-
-pub proof fn more_bits(one: u64, other: u64, farms: [FarmId]) {
-  claim if has_bits_for(one, farms) or has_bits_for(other, farms) {
-    has_bits_for(one | other, farms)
-  }
-}
-
-// Adds one more value to the hash of a list.
-pub fn hash_with(hash: u64, value: u64) -> u64 {
-  ((hash ^ value) *% splitmix.increment).rotate_left(29)
-}
 
 // Returns the deadlines that it may miss by leaving then.
 pub fn MeasuredRun.deadlines_at_risk(self, leaves: Int) -> [Deadline] {

@@ -3,7 +3,9 @@ part proofs/plan
 
 import splitmix
 import ./day { Day, FarmId, Place, Route, Run, TankerId, has_no_farm_twice, times_listed, times_on }
-import ./measured_run { MeasuredRun, has_bits_for, hash_with, may_have }
+import ./farm_bits { has_bits_for, may_have, more_bits }
+import ./list_hash { hash_with }
+import ./measured_run { MeasuredRun }
 import ./schedule
 import ./score { Score, farms_in }
 
@@ -24,7 +26,7 @@ fn ScoredRoute.new(
   var hash = splitmix.mix(u64(tanker) + 1), farm_bits: u64 = 0
   for at, run in runs {
     prove every done in runs[..at + 1] { has_bits_for(farm_bits | run.farm_bits, done.farms) } by {
-      measured_run.more_bits(farm_bits, run.farm_bits, done.farms)
+      more_bits(farm_bits, run.farm_bits, done.farms)
     }
 
     farm_bits |= run.farm_bits
