@@ -123,18 +123,10 @@ pub fn Plan.new(day: Day, routes: [Route]) -> Plan {
   claim result.listed() == routes
   claim if day.allows(routes) { result.is_sound(day) }
 
-  var plan = Plan {
-    scored: List.filled(routes.size, Frozen.of(ScoredRoute {
-      runs: [],
-      score: Score {},
-      fingerprint: 0,
-      farm_bits: 0,
-    })),
-    score: Score { missed_farms: day.farms.size },
-    fingerprint: 0,
-  }
-
+  // Without routes, every farm is missed. Each route's score then takes its own farms off.
+  var plan = Plan { scored: [], score: Score { missed_farms: day.farms.size }, fingerprint: 0 }
   for tanker, route in routes {
+    invariant plan.scored.size == tanker
     invariant every done in 0..tanker { farms_in(plan.scored[done].runs) == routes[done] }
     invariant every done in 0..tanker {
       score.fits_route(plan.scored[done].score, day, day.tankers[done], routes[done])
@@ -147,7 +139,10 @@ pub fn Plan.new(day: Day, routes: [Route]) -> Plan {
 
     invariant plan.adds_up(day) and plan.has_total_fingerprint()
 
-    plan.set_route(day, tanker, route.map(run => Frozen.of(MeasuredRun.new(day, run))))
+    scored = ScoredRoute.new(day, tanker, route.map(run => Frozen.of(MeasuredRun.new(day, run))))
+    plan.score = plan.score.plus(scored.score)
+    plan.fingerprint +%= scored.fingerprint
+    plan.scored.push(Frozen.of(scored))
   }
 
   plan
