@@ -123,6 +123,9 @@ pub fn Day.find_leg(self, from: Place, to: Place) -> Leg? {
   }
 
   if from == to { return Leg { metres: 0, minutes: 0 } }
+
+  // This runs for every drive of every move, and asking first spares a day without roads the
+  // hashing.
   if not @roads.is_empty() and @roads.get((from, to)) is some(road) { return road }
   (a, b) = (try @point_of(from), try @point_of(to))
   metres = ((a.x - b.x) * (a.x - b.x) + (a.y - b.y) * (a.y - b.y)).isqrt()

@@ -22,15 +22,16 @@ pub data Outcome {
   credited: ProofOnly<List<Made>>,  // Those that are left once the circles are struck out.
 }
 
-pub data Job {
-  tactics: List<Tactic>,
-  main: TacticId,
-  budget: Size,
-  seed: Int,
-  trail_slack: Size = search.default_trail_slack,
-}
+pub data Job { tactics: List<Tactic>, main: TacticId, budget: Size, seed: Int }
 
-pub fn find(day: Day, routes: [Route], job: Job) -> Outcome {
+// `trail_slack` changes no answer. Only tests pass it, to have a short run strike out circles as it
+// goes.
+pub fn find(
+  day: Day,
+  routes: [Route],
+  job: Job,
+  trail_slack: Size = search.default_trail_slack,
+) -> Outcome {
   proved require day.allows(routes)
   proved require has_no_recursion(job.tactics) and job.main < job.tactics.size
 
@@ -84,7 +85,7 @@ pub fn find(day: Day, routes: [Route], job: Job) -> Outcome {
   claim terminates
 
   start = Plan.new(day, routes)
-  var search = Search.new(day, job.tactics, start, job.budget, job.seed, job.trail_slack)
+  var search = Search.new(day, job.tactics, start, job.budget, job.seed, trail_slack)
   has_succeeded = search.run(:call(job.main, []), [])
   best = search.best.plan
   checked = schedule.check(day, best.routes())

@@ -106,11 +106,16 @@ test "so does a run that goes round in circles" (seed: u32) {
 
 test "and one that strikes out circles as it goes" (seed: u32) {
   (day, routes, job) = each(random_case(seed), wandering_case(seed))
-  expect_as_modelled(day, routes, Job { ..job, trail_slack: seed % 4 })
+  expect_as_modelled(day, routes, job, trail_slack: seed % 4)
 }
 
-fn expect_as_modelled(day: Day, routes: [Route], job: Job) {
-  found = find(day, routes, job)
+fn expect_as_modelled(
+  day: Day,
+  routes: [Route],
+  job: Job,
+  trail_slack: Size = search.default_trail_slack,
+) {
+  found = find(day, routes, job, trail_slack)
   start = Version { routes }
   var plain = Model {
     day,

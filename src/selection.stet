@@ -57,7 +57,7 @@ fn View.refine_farms(
     match refinement {
       :only(group) | :omit(group) => {
         var is_member = List.filled(@day.farms.size, false)
-        for farm in @farms_in(group) { is_member[farm] = true }
+        for farm in @members(group) { is_member[farm] = true }
         farms.retain(farm => is_member[farm] == (refinement is :only(_)))
       }
       :sort(order) => {
@@ -83,7 +83,7 @@ fn named_farm(refinement: Refinement<FarmGroup, FarmOrder>) -> Slot? {
   }
 }
 
-fn View.farms_in(self, group: FarmGroup) -> List<FarmId> {
+fn View.members(self, group: FarmGroup) -> List<FarmId> {
   match group {
     :ahead_of(slot) => @run_around(slot).0
     :behind(slot) => @run_around(slot).1
