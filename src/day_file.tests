@@ -178,8 +178,8 @@ test "a mistake in a route is named before a missing way back" {
 const readme: Str = embed "../README.md"
 
 test "the day in README.md is accepted" {
-  example = readme.split_text("```").list()[1]
-  expect parse(example.trim_prefix("json")) succeeds
+  from_example = readme.cut_text("```json").1 else panic("README.md shows a day")
+  expect parse(from_example.cut_text("```").0) succeeds
 }
 
 type Joining = unlisted | two_way | only_there | only_back | there_and_back

@@ -6,6 +6,11 @@ examples="$(dirname "$0")/../examples"
 "$PROGRAM" "$examples/valley.json" "$examples/tricks.milk" > report
 grep -qxF 'Best plan: 144.637 km, 138.786 km shorter' report
 
+# Each line of the report that README.md shows is in the real one.
+sed -n '/^```text$/,/^```$/p' "$examples/../README.md" | grep -vE '^(```|\.\.\.|$)' > shown
+test -s shown
+grep -xFf shown report | diff shown -
+
 # The same input gives the same report.
 "$PROGRAM" "$examples/valley.json" "$examples/tricks.milk" | diff report -
 
