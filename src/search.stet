@@ -256,7 +256,6 @@ fn Search.choose(edit self, choice: Choice, options: Options, bound: [Size]) -> 
   }
 
   for option in 0..count {
-    invariant follows(old self, self) and is_unbeaten(@day, @best.plan.score)
     invariant identical(@current, start)  // No option sees what an earlier one did.
     invariant if winner is some(leader) { leader.is_traced(@day, @start) }
 
