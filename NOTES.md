@@ -29,8 +29,9 @@
 - At either end of a name, all of Unicode's white space counts, including line breaks. A zero-width
   character doesn't, so it makes a different name.
 - A tanker may have the same name as a place.
-- Only a day's first mistake is named. A missing way back, an early opening time and names that
-  differ by white space come after all the others, in that order.
+- Only a day's first mistake is named. A name that's repeated exactly comes before any mistake in a
+  route. A missing way back, an early opening time and names that differ by white space come after all
+  the others, in that order.
 - Any number of tankers can unload at once.
 - A tanker with no farms stays at the depot, and adds no distance.
 
